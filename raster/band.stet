@@ -1,0 +1,127 @@
+// A band is a strip of scanlines that are drawn together.
+//
+// Each edge deposits its signed area into the cells that it crosses. A cell then holds how much
+// more of its pixel is covered than of the pixel to its left, so a running sum along the scanline
+// gives each pixel's coverage.
+
+import ./grid { Coordinate, Length, Point, subpixel_bits, subpixels }
+
+pub const band_rows = 16
+
+// Areas are doubled, so that a trapezoid's is a whole number.
+const area_bits = 2 * subpixel_bits + 1
+const full_area = 1 << area_bits
+
+type Row = Int where 0 <= it < band_rows
+
+// Ink is to the right of an edge that runs down (1), and to the left of one that runs up (-1).
+type Direction = Int where -1 <= it <= 1
+
+pub type Edge { pub readonly top: Point, pub readonly bottom: Point, direction: Direction }
+  where top.y < bottom.y
+
+// Returns none for a level line, which has no area to deposit.
+pub fn Edge.between(start: Point, end: Point) -> Edge? {
+  if start.y < end.y { return Edge { top: start, bottom: end, direction: 1 } }
+  if start.y > end.y { return Edge { top: end, bottom: start, direction: -1 } }
+  none
+}
+
+// Each column's cells are together, with one for each scanline. The extra column takes what spills
+// out of the last one.
+pub type Band { width: Length, columns: List<[i32; band_rows]> } where columns.size > width
+
+pub fn Band.new(width: Length) -> Band {
+  Band { width, columns: List.filled(width + 1, [i32(0); band_rows]) }
+}
+
+// Deposits the part of an edge that's in the band, whose first scanline begins at `band_top`.
+pub fn Band.deposit(edit self, edge: Edge, band_top: Coordinate) {
+  slope = F64(edge.bottom.x - edge.top.x) / F64(edge.bottom.y - edge.top.y)
+  end_y = min(edge.bottom.y, band_top + band_rows * subpixels)
+  var y = max(edge.top.y, band_top)
+  if y >= end_y { return }
+
+  var x = edge.x_at(y, slope)
+  while y < end_y {
+    row = (y - band_top) >> subpixel_bits
+    next_y = min(band_top + (row + 1) * subpixels, end_y)
+    next_x = edge.x_at(next_y, slope)
+    @deposit_span(row, min(x, next_x), max(x, next_x), next_y - y, edge.direction)
+    (x, y) = (next_x, next_y)
+  }
+}
+
+// This measures from the edge's own top, and not from where the band or the image cuts it, so
+// clipping never moves an edge.
+fn Edge.x_at(self, y: Coordinate, slope: F64) -> Coordinate {
+  if y == @bottom.y { return @bottom.x }
+  @top.x + ((F64(y - @top.y) * slope).to_int() else panic("an edge stays between its ends"))
+}
+
+// Deposits the piece of an edge that's in one scanline, where it runs from `left` to `right`.
+fn Band.deposit_span(
+  edit self,
+  row: Row,
+  left: Coordinate,
+  right: Coordinate,
+  height: Int,
+  direction: Direction,
+) {
+  require left <= right, 0 < height <= subpixels
+
+  // What's off the left side still covers all the pixels to its right, so its whole height goes in
+  // the first column. What's off the right side covers nothing.
+  if right <= 0 {
+    @deposit_cell(row, 0, 0, height * direction)
+    return
+  }
+
+  var x = left, done = 0
+  if left < 0 {
+    (x, done) = (0, height * -left / (right - left))
+    @deposit_cell(row, 0, 0, done * direction)
+  }
+
+  for column in (x >> subpixel_bits)..@width {
+    start = column * subpixels
+    next_x = min(start + subpixels, right)
+    reached = if next_x == right { height } else { height * (next_x - left) / (right - left) }
+    @deposit_cell(row, column, (x - start) + (next_x - start), (reached - done) * direction)
+    if next_x == right { return }
+    (x, done) = (next_x, reached)
+  }
+}
+
+// Deposits the piece of an edge that's in one pixel. `offsets` is the sum of its two ends'
+// distances from the pixel's left side. The pixel gains the trapezoid to the right of the piece,
+// and the next cell makes that up to the piece's whole height.
+fn Band.deposit_cell(edit self, row: Row, column: Int, offsets: Int, signed_height: Int) {
+  @columns[column][row] += i32(signed_height * (2 * subpixels - offsets))
+  @columns[column + 1][row] += i32(signed_height * offsets)
+}
+
+// Writes the ink of the band's first `rows` scanlines, and empties the band for its next use.
+pub fn Band.accumulate(edit self, edit pixels: [u8], rows: Int) {
+  require 0 <= rows <= band_rows, pixels.size == rows * @width
+
+  for row in 0..rows {
+    var area: i32 = 0
+    for x in 0..@width {
+      area += @columns[x][row]
+      pixels[row * @width + x] = ink(area)
+    }
+  }
+
+  @columns.fill([i32(0); band_rows])
+}
+
+// Turns the covered area of a pixel into the nearest level of ink. Shapes that overlap can cover
+// a pixel more than once, which is no darker.
+inline fn ink(area: i32) -> u8 {
+  claim if area <= 0 { result == 0 }
+  claim if area >= full_area { result == 255 }
+  claim if 0 <= area <= full_area { (result * full_area - area * 255).abs() <= full_area / 2 }
+
+  u8((area.clamp(0, full_area) * 255 + full_area / 2) >> area_bits)
+}

@@ -1,0 +1,40 @@
+// Fills a polygon, whose corners are in quarters of a pixel, and returns its first scanlines.
+fn filled(edit band: Band, corners: [(Int, Int)], rows: Int) -> List<u8> {
+  points = corners.map(((x, y)) => Point { x: x * subpixels / 4, y: y * subpixels / 4 })
+  for i, point in points {
+    if Edge.between(point, points[(i + 1) % points.size]) is some(edge) { band.deposit(edge, 0) }
+  }
+
+  var pixels = List.filled(rows * band.width, u8(0))
+  band.accumulate(edit pixels, rows)
+  pixels
+}
+
+test "a rectangle inks each pixel by the share that it covers" {
+  var band = Band(4)
+  pixels = filled(edit band, [(2, 1), (2, 8), (11, 8), (11, 1)], 2)
+  expect pixels == [96, 191, 143, 0, 128, 255, 191, 0]
+}
+
+test "a shallow edge shares its area among the pixels that it crosses" {
+  var band = Band(5)
+  expect filled(edit band, [(0, 0), (0, 4), (16, 4)], 1) == [223, 159, 96, 32, 0]
+  expect filled(edit band, [(16, 0), (0, 4), (16, 4)], 1) == [32, 96, 159, 223, 0]
+}
+
+test "an edge that runs off both sides leaves the middle as it was" {
+  var band = Band(2)
+  expect filled(edit band, [(-4, 0), (-4, 4), (12, 4)], 1) == [159, 96]
+}
+
+test "a shape that's larger than the band covers all of it" {
+  var band = Band(3)
+  pixels = filled(edit band, [(-99, -99), (-99, 99), (99, 99), (99, -99)], band_rows)
+  expect pixels.all(pixel => pixel == 255)
+}
+
+test "accumulating empties the band, even the scanlines that weren't wanted" {
+  var band = Band(3)
+  _ = filled(edit band, [(1, 1), (2, 60), (11, 50)], 1)
+  expect band == Band(3)
+}

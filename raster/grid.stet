@@ -1,0 +1,21 @@
+// Shapes are drawn on a grid that's much finer than the pixels. Its x runs right and its y runs
+// down, from the image's top left corner.
+//
+// Whole numbers on this grid make areas exact. The edges of a closed outline cancel to precisely
+// zero, so no rounding error is left to run along the rest of a scanline as a streak.
+
+pub const subpixel_bits = 10
+
+// The number of grid steps along one side of a pixel.
+pub const subpixels = 1 << subpixel_bits
+
+// The limit on any length in pixels. It keeps every position on the grid exact as an F64, and
+// every product of a length and a pixel's height inside an Int.
+pub const max_length = 1_000_000_000
+
+pub type Length = Int where 0 <= it <= max_length
+
+// There's room for a shape of the largest size that hangs off any side of the largest image.
+pub type Coordinate = Int where -(1 << 44) <= it <= 1 << 44
+
+pub data Point { x: Coordinate, y: Coordinate }
