@@ -29,9 +29,11 @@ pub fn Edge.between(start: Point, end: Point) -> Edge? {
 
 // Each column's cells are together, with one for each scanline. The extra column takes what spills
 // out of the last one.
-pub type Band { width: Length, columns: List<[i32; band_rows]> } where columns.size > width
+pub type Band { width: Length, columns: List<[i32; band_rows]> } where 0 < width < columns.size
 
 pub fn Band.new(width: Length) -> Band {
+  require width > 0
+
   Band { width, columns: List.filled(width + 1, [i32(0); band_rows]) }
 }
 

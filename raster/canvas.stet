@@ -1,0 +1,46 @@
+// A canvas collects the edges of closed outlines, and then fills them one band at a time. Only one
+// band's cells exist at once, so they stay in the processor's cache.
+
+import ./band { Band, Edge, band_rows }
+import ./grid { Length, Point, subpixels }
+
+const band_height = band_rows * subpixels
+
+// For each band from the top, `bands` has the edges that cross it.
+pub type Canvas { width: Length, height: Length, bands: List<List<Edge>> }
+  where bands.size == height.ceil_div(band_rows)
+
+pub fn Canvas.new(width: Length, height: Length) -> Canvas {
+  // With no columns there's nothing to draw, however many rows there are.
+  rows = if width == 0 { 0 } else { height }
+  Canvas { width, height: rows, bands: List.filled(rows.ceil_div(band_rows), List<Edge>()) }
+}
+
+// Adds a straight piece of an outline, which may be anywhere on or off the canvas. An outline runs
+// counterclockwise around ink and clockwise around a hole, and has to be closed before `fill`.
+pub fn Canvas.add_line(edit self, start: Point, end: Point) {
+  edge = Edge.between(start, end) else return
+  top = max(edge.top.y, 0)
+  bottom = min(edge.bottom.y, @height * subpixels)
+  if top >= bottom { return }
+
+  for index in top / band_height..=(bottom - 1) / band_height { @bands[index].push(edge) }
+}
+
+// Returns each pixel's ink, row by row from the top.
+pub fn Canvas.fill(self) -> List<u8> {
+  if @width == 0 or @height == 0 { return [] }
+
+  var pixels = List.filled(@width * @height, u8(0))
+  var band = Band(@width)
+  for index, edges in @bands {
+    if edges.is_empty() { continue }
+    for edge in edges { band.deposit(edge, index * band_height) }
+
+    first_row = index * band_rows
+    rows = min(band_rows, @height - first_row)
+    band.accumulate(edit pixels[first_row * @width..(first_row + rows) * @width], rows)
+  }
+
+  pixels
+}

@@ -1,0 +1,61 @@
+import random
+import /tests/exact { covered_share }
+
+// Corners in and around a canvas of 20 by 40 pixels. Many are on a pixel's or a band's border.
+fn any_corners(edit rng: random.Rng, count: Int) -> List<Point> {
+  List.filled_by(count, _ => {
+    step = rng.choice([1, 1, subpixels / 2, subpixels, 8 * subpixels]) else panic("there are steps")
+    x = rng.between(-12 * subpixels, 32 * subpixels)
+    y = rng.between(-12 * subpixels, 52 * subpixels)
+    Point { x: x / step * step, y: y / step * step }
+  })
+}
+
+fn filled(corners: [Point], width: Length, height: Length) -> List<u8> {
+  var canvas = Canvas(width, height)
+  for i, corner in corners { canvas.add_line(corner, corners[(i + 1) % corners.size]) }
+  canvas.fill()
+}
+
+fn moved(points: [Point], pixels: Int) -> List<Point> {
+  points.map(point => Point { x: point.x + pixels * subpixels, y: point.y + pixels * subpixels })
+}
+
+test "each pixel is as dark as the share of it that a triangle covers" (seed: u64) {
+  var rng = random.new(seed)
+  corners = any_corners(edit rng, 3)
+  polygon = corners.map(point => (F64(point.x) / F64(subpixels), F64(point.y) / F64(subpixels)))
+  for at, ink in filled(corners, 20, 40) {
+    // A clockwise triangle is a hole in nothing. Rounding to a level costs up to half a level, and
+    // rounding where the edges cross the pixel's sides costs up to one more.
+    share = covered_share(polygon, at % 20, at / 20).clamp(0.0, 1.0)
+    expect F64(ink).is_near(255.0 * share, 1.5)
+  }
+}
+
+test "clipping a polygon gives exactly a crop of the whole picture" (seed: u64) {
+  var rng = random.new(seed)
+  corners = any_corners(edit rng, 7)
+  width = rng.below(21)
+  height = rng.below(41)
+  whole = filled(moved(corners, 13), 46, 66)
+  crop = List.filled_by(width * height, at => whole[(at / width + 13) * 46 + at % width + 13])
+  expect filled(corners, width, height) == crop
+}
+
+test "a line and its reverse cancel exactly" (seed: u64) {
+  var rng = random.new(seed)
+  expect filled(any_corners(edit rng, 2), 20, 40).all(ink => ink == 0)
+}
+
+test "an edge from far outside crosses the canvas in the right place" {
+  far = 1 << 44
+  corners = [Point { x: -far, y: -far }, Point { x: -far, y: far }, Point { x: far, y: far }]
+  expect filled(corners, 3, 3) == [128, 0, 0, 255, 128, 0, 255, 255, 128]
+}
+
+test "a canvas with no columns or no rows has no pixels" {
+  corners = [Point { x: -9, y: -9 }, Point { x: -9, y: 9 }, Point { x: 9, y: 9 }]
+  expect filled(corners, 0, each(0, 5, 1_000_000_000)).is_empty()
+  expect filled(corners, 1_000_000_000, 0).is_empty()
+}

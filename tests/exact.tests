@@ -1,0 +1,32 @@
+// A model of coverage that shares nothing with the rasterizer. It cuts a polygon down to one pixel
+// and measures what's left, in floating point.
+
+pub type Polygon = List<(F64, F64)>
+
+// The share of a pixel that's inside the polygon. With y running down, it's positive if the polygon
+// runs counterclockwise.
+pub fn covered_share(polygon: Polygon, column: Int, row: Int) -> F64 {
+  var part = polygon.map(((x, y)) => (x - F64(column), y - F64(row)))
+
+  // Cut off what's past the left side, and turn the pixel to bring up the next side.
+  for _ in 0..4 { part = right_of_axis(part).map(((x, y)) => (y, 1.0 - x)) }
+
+  var doubled = 0.0
+  for i, (x, y) in part {
+    (next_x, next_y) = part[(i + 1) % part.size]
+    doubled += next_x * y - x * next_y
+  }
+
+  doubled / 2.0
+}
+
+fn right_of_axis(polygon: Polygon) -> Polygon {
+  var kept: Polygon = []
+  for i, (x, y) in polygon {
+    (next_x, next_y) = polygon[(i + 1) % polygon.size]
+    if x >= 0.0 { kept.push((x, y)) }
+    if (x < 0.0) != (next_x < 0.0) { kept.push((0.0, y + (next_y - y) * x / (x - next_x))) }
+  }
+
+  kept
+}
