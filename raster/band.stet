@@ -4,7 +4,7 @@
 // more of its pixel is covered than of the pixel to its left, so a running sum along the scanline
 // gives each pixel's coverage.
 
-import ./grid { Coordinate, Length, Point, subpixel_bits, subpixels }
+import ./grid { Coordinate, Length, Point, subpixel_bits, subpixels, truncated }
 
 pub const band_rows = 16
 
@@ -58,7 +58,7 @@ pub fn Band.deposit(edit self, edge: Edge, band_top: Coordinate) {
 // clipping never moves an edge.
 fn Edge.x_at(self, y: Coordinate, slope: F64) -> Coordinate {
   if y == @bottom.y { return @bottom.x }
-  @top.x + ((F64(y - @top.y) * slope).to_int() else panic("an edge stays between its ends"))
+  @top.x + truncated(F64(y - @top.y) * slope)
 }
 
 // Deposits the piece of an edge that's in one scanline, where it runs from `left` to `right`.

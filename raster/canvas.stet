@@ -2,9 +2,13 @@
 // band's cells exist at once, so they stay in the processor's cache.
 
 import ./band { Band, Edge, band_rows }
-import ./grid { Length, Point, subpixels }
+import ./grid { Length, Point, subpixels, truncated }
 
 const band_height = band_rows * subpixels
+
+// How far a flattened curve may stray from the true one. Rounding to the grid can add up to four
+// steps, which makes 1/64 of a pixel in all.
+const flatness = F64(subpixels / 64 - 4)
 
 // For each band from the top, `bands` has the edges that cross it.
 pub type Canvas { width: Length, height: Length, bands: List<List<Edge>> }
@@ -25,6 +29,34 @@ pub fn Canvas.add_line(edit self, start: Point, end: Point) {
   if top >= bottom { return }
 
   for index in top / band_height..=(bottom - 1) / band_height { @bands[index].push(edge) }
+}
+
+// Adds a quadratic Bézier curve of an outline, as short lines.
+pub fn Canvas.add_curve(edit self, start: Point, control: Point, end: Point) {
+  // Everything is measured from the start, so a curve flattens the same way wherever it is.
+  pull_x = F64(2 * (control.x - start.x))
+  pull_y = F64(2 * (control.y - start.y))
+  bend_x = F64(start.x - 2 * control.x + end.x)
+  bend_y = F64(start.y - 2 * control.y + end.y)
+
+  // Cut into n equal steps, a curve strays from its chords by at most bend / (4 * n * n).
+  bend = (bend_x * bend_x + bend_y * bend_y).sqrt()
+  steps = truncated((bend / (4.0 * flatness)).sqrt()) + 1
+  step = 1.0 / F64(steps)
+
+  var from = start
+  for i in 1..steps {
+    t = F64(i) * step
+    to = Point {
+      x: start.x + truncated(t * (pull_x + t * bend_x)),
+      y: start.y + truncated(t * (pull_y + t * bend_y)),
+    }
+
+    @add_line(from, to)
+    from = to
+  }
+
+  @add_line(from, end)
 }
 
 // Returns each pixel's ink, row by row from the top.

@@ -1,5 +1,5 @@
 import random
-import /tests/exact { covered_share }
+import /tests/exact { covered_share, curve_points }
 
 // Corners in and around a canvas of 20 by 40 pixels. Many are on a pixel's or a band's border.
 fn any_corners(edit rng: random.Rng, count: Int) -> List<Point> {
@@ -17,6 +17,10 @@ fn filled(corners: [Point], width: Length, height: Length) -> List<u8> {
   canvas.fill()
 }
 
+fn in_pixels(point: Point) -> (F64, F64) {
+  (F64(point.x) / F64(subpixels), F64(point.y) / F64(subpixels))
+}
+
 fn moved(points: [Point], pixels: Int) -> List<Point> {
   points.map(point => Point { x: point.x + pixels * subpixels, y: point.y + pixels * subpixels })
 }
@@ -24,7 +28,7 @@ fn moved(points: [Point], pixels: Int) -> List<Point> {
 test "each pixel is as dark as the share of it that a triangle covers" (seed: u64) {
   var rng = random.new(seed)
   corners = any_corners(edit rng, 3)
-  polygon = corners.map(point => (F64(point.x) / F64(subpixels), F64(point.y) / F64(subpixels)))
+  polygon = corners.map(in_pixels)
   for at, ink in filled(corners, 20, 40) {
     // A clockwise triangle is a hole in nothing. Rounding to a level costs up to half a level, and
     // rounding where the edges cross the pixel's sides costs up to one more.
@@ -58,4 +62,36 @@ test "a canvas with no columns or no rows has no pixels" {
   corners = [Point { x: -9, y: -9 }, Point { x: -9, y: 9 }, Point { x: 9, y: 9 }]
   expect filled(corners, 0, each(0, 5, 1_000_000_000)).is_empty()
   expect filled(corners, 1_000_000_000, 0).is_empty()
+}
+
+test "each pixel is as dark as the share of it that a curved shape covers" (seed: u64) {
+  var rng = random.new(seed)
+  [start, control, end] = any_corners(edit rng, 3) else panic("three were asked for")
+  var canvas = Canvas(20, 40)
+  canvas.add_curve(start, control, end)
+  canvas.add_line(end, start)
+
+  polygon = curve_points(in_pixels(start), in_pixels(control), in_pixels(end), 200)
+  pixels = canvas.fill()
+  for at, ink in pixels {
+    if at % 7 != Int(seed % 7) { continue }  // The model is slow.
+
+    // Flattening can also lose a sliver that's 1/64 of a pixel wide and a diagonal long.
+    share = covered_share(polygon, at % 20, at / 20).clamp(0.0, 1.0)
+    expect F64(ink).is_near(255.0 * share, 1.5 + 255.0 * 1.42 / 64.0)
+  }
+}
+
+test "a curve a billion pixels wide is flattened as closely as a small one" {
+  // The curve's lowest point is at (2, 1.5), and near there it's as good as level.
+  reach = 500_000_000 * subpixels
+  start = Point { x: 2 * subpixels - reach, y: 3 * subpixels / 2 - reach }
+  end = Point { x: start.x + 2 * reach, y: start.y }
+  var canvas = Canvas(4, 3)
+  canvas.add_curve(start, Point { x: start.x + reach, y: start.y + 2 * reach }, end)
+  canvas.add_line(end, start)
+
+  pixels = canvas.fill()
+  expect pixels[..4].all(ink => ink == 255) and pixels[8..].all(ink => ink == 0)
+  expect pixels[4..8].all(ink => F64(ink).is_near(127.5, 255.0 / 64.0))
 }

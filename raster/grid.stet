@@ -19,3 +19,8 @@ pub type Length = Int where 0 <= it <= max_length
 pub type Coordinate = Int where -(1 << 44) <= it <= 1 << 44
 
 pub data Point { x: Coordinate, y: Coordinate }
+
+// Drops the fraction of a number that was worked out from positions on the grid.
+pub inline fn truncated(number: F64) -> Int {
+  number.to_int() else panic("arithmetic on the grid stays finite")
+}

@@ -3,6 +3,23 @@
 
 pub type Polygon = List<(F64, F64)>
 
+// Points along a quadratic Bézier curve, with both of its ends.
+pub fn curve_points(
+  start: (F64, F64),
+  control: (F64, F64),
+  end: (F64, F64),
+  steps: Int,
+) -> Polygon {
+  List.filled_by(steps + 1, i => {
+    t = F64(i) / F64(steps)
+    between(between(start, control, t), between(control, end, t), t)
+  })
+}
+
+fn between(a: (F64, F64), b: (F64, F64), t: F64) -> (F64, F64) {
+  (a.0 + (b.0 - a.0) * t, a.1 + (b.1 - a.1) * t)
+}
+
 // The share of a pixel that's inside the polygon. With y running down, it's positive if the polygon
 // runs counterclockwise.
 pub fn covered_share(polygon: Polygon, column: Int, row: Int) -> F64 {
