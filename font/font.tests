@@ -1,0 +1,31 @@
+import ./outlines { Segment, Spot }
+
+fn spots_of(segment: Segment) -> List<Spot> {
+  match segment {
+    :line(start, end) => [start, end]
+    :curve(start, control, end) => [start, control, end]
+  }
+}
+
+test "every glyph stays inside its own space, so neighbors never touch" {
+  for _, glyph in glyphs {
+    for spot in glyph.segments.flat_map(spots_of) {
+      expect 0.0 < spot.x < F64(glyph.advance) and F64(-descent) <= spot.y <= F64(ascent)
+    }
+  }
+}
+
+test "every outline is closed exactly, since a gap would streak" {
+  for _, glyph in glyphs {
+    paths = glyph.segments.map(spots_of)
+    starts = paths.map(path => path[0])
+    ends = paths.map(path => path[path.size - 1])
+    for spot in starts {
+      expect starts.count(s => s == spot) == ends.count(s => s == spot)
+    }
+  }
+}
+
+test "the font has the capitals" {
+  expect "ABCDEFGHIJKLMNOPQRSTUVWXYZ ".char_list().all(char => glyphs.has(char))
+}

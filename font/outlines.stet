@@ -1,0 +1,111 @@
+// Reads the font's format, which glyphs.txt describes.
+
+// A position in font units, with y running up from the baseline.
+pub data Spot { x: F64, y: F64 }
+
+pub type Segment = line(Spot, Spot) | curve(Spot, Spot, Spot)
+
+// The segments make closed outlines, counterclockwise around ink and clockwise around holes. The
+// pen is at x = 0, and moves on by `advance`.
+pub data Glyph { advance: u8, segments: List<Segment> }
+
+pub type Flaw = bad_syntax | repeated_glyph | corners_collide | too_wide
+
+pub data BadGlyph { line_number: Int, flaw: Flaw }
+
+// A rounded corner begins to turn at a distance of `reach` from its spot.
+type Corner { spot: Spot, reach: F64 }
+
+pub fn parse(source: Str) -> Map<Char, Glyph> {
+  var glyphs = Map<Char, Glyph>()
+  for index, line in source.lines() {
+    if line.is_blank() or line.starts_with("//") { continue }
+    add_glyph(edit glyphs, line) catch flaw { fail BadGlyph { line_number: index + 1, flaw } }
+  }
+
+  glyphs
+}
+
+fn add_glyph(edit glyphs: Map<Char, Glyph>, line: Str) {
+  parts = line.split_text(" | ").list()
+  [name, margin_text] = parts[0].words().list() else fail Flaw.bad_syntax
+  char = parse_name(name) else fail Flaw.bad_syntax
+  margin = u8.of(margin_text.to_int() else fail Flaw.bad_syntax) else fail Flaw.too_wide
+  if glyphs.has(char) { fail Flaw.repeated_glyph }
+
+  var segments = List<Segment>(), width = 0.0
+  for part in parts[1..] {
+    corners = parse_outline(part, F64(margin))
+    segments.append(trace_outline(corners))
+    for corner in corners { width = max(width, corner.spot.x - F64(margin)) }
+  }
+
+  advance = (width.ceil() + 2.0 * F64(margin)).to_int(0, 255) else fail Flaw.too_wide
+  glyphs[char] = Glyph { advance: u8(advance), segments }
+}
+
+fn parse_name(name: Str) -> Char? {
+  if name == "space" { return ' ' }
+  [char] = name.char_list() else return none
+  char
+}
+
+// Returns the corners in the order that makes them ink or a hole, whichever way they were written.
+fn parse_outline(text: Str, left: F64) -> List<Corner> {
+  words = text.words().list()
+  if words.size < 4 or (words[0] != "ink" and words[0] != "hole") { fail Flaw.bad_syntax }
+
+  var corners = words[1..].map(word => parse_corner(word, left) else fail Flaw.bad_syntax)
+  if is_counterclockwise(corners) != (words[0] == "ink") { corners.reverse() }
+  corners
+}
+
+fn parse_corner(word: Str, left: F64) -> Corner? {
+  (position, reach) = word.cut('~')
+  (x, y) = position.cut(',')
+  Corner {
+    spot: Spot { x: left + (try x.to_float()), y: try (try y).to_float() },
+    reach: try (reach else "0").to_float(),
+  }
+}
+
+fn is_counterclockwise(corners: [Corner]) -> Bool {
+  var doubled_area = 0.0
+  for i, corner in corners {
+    next = corners[(i + 1) % corners.size].spot
+    doubled_area += corner.spot.x * next.y - next.x * corner.spot.y
+  }
+
+  doubled_area > 0.0
+}
+
+// Makes a curve of each rounded corner, and a line of what's left of each side.
+fn trace_outline(corners: [Corner]) -> List<Segment> {
+  var segments = List<Segment>()
+  for i, corner in corners {
+    previous = corners[(i + corners.size - 1) % corners.size]
+    next = corners[(i + 1) % corners.size]
+    side = distance(corner.spot, next.spot)
+    if side == 0.0 or corner.reach + next.reach > side { fail Flaw.corners_collide }
+
+    exit = corner.toward(next)
+    if corner.reach > 0.0 {
+      segments.push(:curve(corner.toward(previous), corner.spot, exit))
+    }
+
+    segments.push(:line(exit, next.toward(corner)))
+  }
+
+  segments
+}
+
+// Where the corner's curve meets the side that leads to another corner.
+fn Corner.toward(self, other: Corner) -> Spot {
+  side = distance(@spot, other.spot)
+  Spot {
+    x: @spot.x + (other.spot.x - @spot.x) * @reach / side,
+    y: @spot.y + (other.spot.y - @spot.y) * @reach / side,
+  }
+}
+
+fn distance(a: Spot, b: Spot) -> F64 { (b.x - a.x).hypot(b.y - a.y) }
