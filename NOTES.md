@@ -9,4 +9,4 @@
 3. A pixel inside a letter's hole, or anywhere else outside the letters, stays clear.
 4. When text runs off the label, what remains looks exactly as it would on a larger label, with no streaks.
 5. A pixel on the edge of a letter is as dark as the share of it that the letter covers, at any size.
-6. No character is silently left out or swapped, and no text or number that I pass crashes my program. I get the label, or the reason why not.
+6. No character is silently left out or swapped, and as long as the label fits in memory, no text or number that I pass crashes my program. I get the label, or the reason why not.
