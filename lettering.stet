@@ -23,6 +23,11 @@ pub type Image {
 }
   claim @pixels.size == @width * @height
 
+// Encodes the image as a binary PGM file, with black ink on white.
+pub fn Image.to_pgm(self) -> List<u8> {
+  concat(["P5\n{@width} {@height}\n255\n", @pixels.map(ink => 255 - ink)])
+}
+
 // The room that a line of text takes. All its ink is within `width` to the right of where it
 // starts, `ascent` above its baseline and `descent` below.
 pub data Extent { width: F64, ascent: F64, descent: F64 }

@@ -40,6 +40,11 @@ test "empty text makes a blank label" {
     == [0, 0]
 }
 
+test "a PGM file has black ink on white" {
+  stem = render_on(Label { width: 3, height: 1, left: -10.0, baseline: 30.0 }, "T", 50.0)
+  expect stem.to_pgm() == concat(["P5\n3 1\n255\n", [255, 127, 0]])
+}
+
 const small = Label { width: 8, height: 8, left: 0.0, baseline: 7.0 }
 
 test "a character that the font lacks is refused, even if it's off the label" {
