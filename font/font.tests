@@ -26,6 +26,10 @@ test "every outline is closed exactly, since a gap would streak" {
   }
 }
 
-test "the font has the capitals" {
-  expect "ABCDEFGHIJKLMNOPQRSTUVWXYZ ".char_list().all(char => glyphs.has(char))
+test "the font has all of printable ASCII" {
+  for code in u8(' ')..=u8('~') { expect glyphs.has(Char(code)) }
+}
+
+test "the digits are equally wide" {
+  for digit in "0123456789".chars { expect glyphs.get(digit)?.advance == 56 }
 }
