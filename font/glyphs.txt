@@ -5,6 +5,9 @@
 // is x,y if it's sharp, or x,y~r if it's rounded by a quadratic curve that begins r before it and
 // ends r after it. Outlines mustn't overlap, or the pixels where they do would come out too dark.
 //
+// A line such as `É = E ´ 18` makes a glyph from two earlier ones. The accent is centered on the
+// letter, and raised by the number.
+//
 // There are 100 units to the em, and y runs up from the baseline. Capitals are 70 tall, small
 // letters 52 and ascenders 74. Stems are 10 thick, and bars 9.
 
@@ -108,3 +111,73 @@ $ 5 | ink 42,66 27,66 27,78 19,78 19,66 0,66~18 0,34~14 36,28~7 36,13~8 2,13 2,4
 % 4 | ink 11,0 54,70 63,70 20,0 | ink 0,36~14 0,70~14 29,70~14 29,36~14 | hole 8,43.5~6 8,62.5~6 21,62.5~6 21,43.5~6 | ink 45,0~14 45,34~14 74,34~14 74,0~14 | hole 53,7.5~6 53,26.5~6 66,26.5~6 66,7.5~6
 & 4 | ink 40,70 3,70~19 3,40~9 12,36 0,33~12 0,0~20 51,0~20 51,31 60,31 60,40 51,40 51,51 41,51 41,40 13,40~10 13,61~9 40,61 | hole 41,31 10,31~10 10,9~10 41,9~10
 @ 5 | ink 56,-14 0,-14~30 0,68~30 72,68~30 72,8 20,8~16 20,47~16 52,47 52,16 63,16 63,60~21 9,60~21 9,-6~21 56,-6 | hole 29,16~7 29,39~7 43,39 43,16
+
+€ 3 | ink 54,70 8,70~25 8,45 0,45 0,38 8,38 8,32 0,32 0,25 8,25 8,0~25 54,0 54,9 18,9~15 18,25 42,25 42,32 18,32 18,38 42,38 42,45 18,45 18,61~15 54,61
+£ 4 | ink 0,0 0,9 8,9 8,31 0,31 0,40 8,40 8,70~22 45,70 45,61 18,61~12 18,40 38,40 38,31 18,31 18,9 48,9 48,0
+¢ 5 | ink 42,61 30,61 30,72 22,72 22,61 0,61~22 0,9~22 22,9 22,-2 30,-2 30,9 42,9 42,18 10,18~12 10,52~12 42,52
+° 4 | ink 0,46~13 0,74~13 28,74~13 28,46~13 | hole 7,53~6 7,67~6 21,67~6 21,53~6
+µ 6 | ink 0,-21 0,52 10,52 10,9~12 33,9 33,52 43,52 43,0 10,0 10,-21
+× 7 | ink 0,18.5 14,32.5 0,46.5 6,52.5 20,38.5 34,52.5 40,46.5 26,32.5 40,18.5 34,12.5 20,26.5 6,12.5
+– 4 | ink 0,25 0,34 46,34 46,25
+’ 5 | ink 3,74 14,74 7,49 0,49
+ß 5 | ink 0,0 0,74~21 43,74~19 43,44~9 34,40 48,37~13 48,0~21 20,0 20,9 38,9~11 38,35~11 20,35 20,44 33,44~9 33,65~9 10,65~11 10,0
+
+// The parts of accented letters.
+ı 9 | ink 0,0 0,52 10,52 10,0
+´ 6 | ink 21,74 9,74 0,59 9,59
+ˆ 4 | ink 0,59 8,73 18,73 26,59 18,59 13,67 8,59
+¨ 4 | ink 0,61~4 0,71~4 10,71~4 10,61~4 | ink 16,61~4 16,71~4 26,71~4 26,61~4
+˜ 4 | ink 0,66 9,75~10 25,66~6 30,71 34,66 25,57~10 9,66~6 4,61
+˚ 4 | ink 0,56~8 0,74~8 18,74~8 18,56~8 | hole 5,61~3.5 5,69~3.5 13,69~3.5 13,61~3.5
+¸ 4 | ink 12,0 20,0 20,-18~11 0,-18 0,-11 12,-11~4
+
+à = a ` 0
+á = a ´ 0
+â = a ˆ 0
+ã = a ˜ 0
+ä = a ¨ 0
+å = a ˚ 0
+ç = c ¸ 0
+è = e ` 0
+é = e ´ 0
+ê = e ˆ 0
+ë = e ¨ 0
+ì = ı ` 0
+í = ı ´ 0
+î = ı ˆ 0
+ï = ı ¨ 0
+ñ = n ˜ 0
+ò = o ` 0
+ó = o ´ 0
+ô = o ˆ 0
+õ = o ˜ 0
+ö = o ¨ 0
+ù = u ` 0
+ú = u ´ 0
+û = u ˆ 0
+ü = u ¨ 0
+À = A ` 18
+Á = A ´ 18
+Â = A ˆ 18
+Ã = A ˜ 17
+Ä = A ¨ 18
+Å = A ˚ 18
+Ç = C ¸ 0
+È = E ` 18
+É = E ´ 18
+Ê = E ˆ 18
+Ë = E ¨ 18
+Ì = I ` 18
+Í = I ´ 18
+Î = I ˆ 18
+Ï = I ¨ 18
+Ñ = N ˜ 17
+Ò = O ` 18
+Ó = O ´ 18
+Ô = O ˆ 18
+Õ = O ˜ 17
+Ö = O ¨ 18
+Ù = U ` 18
+Ú = U ´ 18
+Û = U ˆ 18
+Ü = U ¨ 18

@@ -9,7 +9,7 @@ pub type Segment = line(Spot, Spot) | curve(Spot, Spot, Spot)
 // pen is at x = 0, and moves on by `advance`.
 pub data Glyph { advance: u8, segments: List<Segment> }
 
-pub type Flaw = bad_syntax | repeated_glyph | corners_collide | too_wide
+pub type Flaw = bad_syntax | repeated_glyph | unknown_part | corners_collide | too_wide
 
 pub data BadGlyph { line_number: Int, flaw: Flaw }
 
@@ -27,11 +27,38 @@ pub fn parse(source: Str) -> Map<Char, Glyph> {
 }
 
 fn add_glyph(edit glyphs: Map<Char, Glyph>, line: Str) {
-  parts = line.split_text(" | ").list()
-  [name, margin_text] = parts[0].words().list() else fail Flaw.bad_syntax
+  (name, rest) = line.cut(' ')
   char = parse_name(name) else fail Flaw.bad_syntax
-  margin = u8.of(margin_text.to_int() else fail Flaw.bad_syntax) else fail Flaw.too_wide
   if glyphs.has(char) { fail Flaw.repeated_glyph }
+
+  design = rest else fail Flaw.bad_syntax
+  glyphs[char] = match design.strip_prefix("= ") {
+    some(recipe) => parse_accented(recipe, glyphs)
+    none => parse_drawn(design)
+  }
+}
+
+fn parse_accented(recipe: Str, glyphs: Map<Char, Glyph>) -> Glyph {
+  [letter_name, accent_name, rise] = recipe.words().list() else fail Flaw.bad_syntax
+  letter = glyphs.get(parse_name(letter_name) else fail Flaw.bad_syntax) else fail Flaw.unknown_part
+  accent = glyphs.get(parse_name(accent_name) else fail Flaw.bad_syntax) else fail Flaw.unknown_part
+  right = (F64(letter.advance) - F64(accent.advance)) / 2.0
+  up = rise.to_float() else fail Flaw.bad_syntax
+  Glyph { ..letter, segments: letter.segments + accent.segments.map(s => s.moved(right, up)) }
+}
+
+fn Segment.moved(self, right: F64, up: F64) -> Segment {
+  match self {
+    :line(a, b) => :line(a.moved(right, up), b.moved(right, up))
+    :curve(a, b, c) => :curve(a.moved(right, up), b.moved(right, up), c.moved(right, up))
+  }
+}
+
+fn Spot.moved(self, right: F64, up: F64) -> Spot { Spot { x: @x + right, y: @y + up } }
+
+fn parse_drawn(design: Str) -> Glyph {
+  parts = design.split_text(" | ").list()
+  margin = u8.of(parts[0].to_int() else fail Flaw.bad_syntax) else fail Flaw.too_wide
 
   var segments = List<Segment>(), width = 0.0
   for part in parts[1..] {
@@ -41,7 +68,7 @@ fn add_glyph(edit glyphs: Map<Char, Glyph>, line: Str) {
   }
 
   advance = (width.ceil() + 2.0 * F64(margin)).to_int(0, 255) else fail Flaw.too_wide
-  glyphs[char] = Glyph { advance: u8(advance), segments }
+  Glyph { advance: u8(advance), segments }
 }
 
 fn parse_name(name: Str) -> Char? {

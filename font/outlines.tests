@@ -18,6 +18,12 @@ test "ink runs counterclockwise and a hole clockwise, however they're written" {
   expect glyph_of("a 0 | hole 0,0 9,0 9,9").segments[0] == :line(at(9.0, 9.0), at(9.0, 0.0))
 }
 
+test "an accent is centered over its letter and raised" {
+  glyph = glyph_of("b 1 | ink 0,0 10,0 10,10\nc 1 | ink 0,0 2,0 2,2\na = b c 20")
+  expect glyph.advance == 12 and glyph.segments.size == 6
+  expect glyph.segments[3] == :line(at(5.0, 20.0), at(7.0, 20.0))
+}
+
 fn flaw_of(line: Str) -> Flaw? {
   _ = parse("// The first glyph is sound.\n\nspace 9\n{line}") catch e {
     expect e.line_number == 4
@@ -34,6 +40,7 @@ test flaw_of {
   "a 1 | ink 0,0 9,0"         => :bad_syntax
   "a 1 | ink 0,0 9,0 9"       => :bad_syntax
   "a 1 | blot 0,0 9,0 9,9"    => :bad_syntax
+  "a = space b 0"             => :unknown_part
   "ab 1"                      => :bad_syntax
   "space 1"                   => :repeated_glyph
   "a 99 | ink 0,0 99,0 99,99" => :too_wide
