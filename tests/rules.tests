@@ -1,0 +1,133 @@
+// Checks rendered text against the font's true outlines, and against itself on other labels.
+import random
+import /font/font
+import /font/outlines { Spot }
+import /lettering { Image, Label, measure, render, render_on }
+import ./exact { Polygon, covered_share, curve_points }
+
+const characters = font.glyphs.keys()
+
+fn any_char(edit rng: random.Rng) -> Char { rng.choice(characters) else panic("there are glyphs") }
+
+fn any_text(edit rng: random.Rng, count: Int) -> Text {
+  List.filled_by(count, _ => "{any_char(edit rng)}").join("")
+}
+
+// A glyph's outlines in pixels, with their curves followed far more closely than the package does.
+fn true_outlines(char: Char, size: F64, left: F64, baseline: F64) -> List<Polygon> {
+  glyph = font.glyphs.get(char) else panic("the font has it")
+  steps = size.sqrt().to_int_clamped() * 4 + 8
+  var closed = List<Polygon>(), open: Polygon = []
+  for segment in glyph.segments {
+    open.append(match segment {
+      :line(a, b) => [in_ems(a), in_ems(b)]
+      :curve(a, b, c) => curve_points(in_ems(a), in_ems(b), in_ems(c), steps)
+    })
+
+    if open.first() == open.last() { closed.push(open.take()) }
+  }
+
+  expect open.is_empty()
+  closed.map(outline => outline.map(((x, y)) => (left + x * size, baseline - y * size)))
+}
+
+fn in_ems(spot: Spot) -> (F64, F64) { (spot.x / 100.0, spot.y / 100.0) }
+
+// The share that's covered of a square that's `margin` larger than the pixel on every side.
+fn share_around(outlines: [Polygon], column: Int, row: Int, margin: F64) -> F64 {
+  side = 1.0 + 2.0 * margin
+  outlines.sum(outline => {
+    moved = outline.map(((x, y)) => (x - F64(column) + margin, y - F64(row) + margin))
+    covered_share(moved.map(((x, y)) => (x / side, y / side)), 0, 0)
+  })
+}
+
+fn check_pixel(image: Image, outlines: [Polygon], column: Int, row: Int) {
+  ink = image.pixels[row * image.width + column]
+  around = share_around(outlines, column, row, 1.0 / 64.0)
+  if around.is_near(1.0, 1e-9) {
+    expect ink == 255
+  } else if around.is_near(0.0, 1e-9) {
+    expect ink == 0
+  } else {
+    // An outline that's off by 1/64 of a pixel along a diagonal is worth 5.7 levels.
+    expect F64(ink).is_near(255.0 * share_around(outlines, column, row, 0.0), 1.5 + 5.7)
+  }
+
+  // Nothing in the font is inked twice, and no hole is outside its letter.
+  expect -1e-9 < around < 1.0 + 1e-9
+}
+
+test "every glyph has solid strokes, clear holes and edges as dark as they're covered" {
+  set_time_limit(120s)
+  for char in characters {
+    image = render("{char}", 20.0)
+    outlines = true_outlines(char, 20.0, 0.0, 19.0)
+    for at in 0..image.pixels.size {
+      check_pixel(image, outlines, at % image.width, at / image.width)
+    }
+  }
+}
+
+test "so does any glyph at any size, seen through a small label on its outline" (seed: u64) {
+  var rng = random.new(seed)
+  char = any_char(edit rng)
+  size = 2.0.pow(rng.float() * 14.0 - 2.0)
+  (x, y) = rng.choice(true_outlines(char, size, 0.0, 0.0).flat_map(points => points)) else return
+  label = Label {
+    width: 5,
+    height: 5,
+    left: 2.0 + rng.float() - x,
+    baseline: 2.0 + rng.float() - y,
+  }
+
+  image = render_on(label, "{char}", size)
+  outlines = true_outlines(char, size, label.left, label.baseline)
+  for at in 0..25 { check_pixel(image, outlines, at % 5, at / 5) }
+}
+
+test "an O's stroke and hole are exact from when they hold a pixel up to the largest size" {
+  size = each(20.0, 33.3, 1000.0, 123_456.7, 1e9)
+
+  // The O is 0.7 of the size each way, with its left stroke from 0.05 to 0.15.
+  hole = Label { width: 1, height: 1, left: 0.5 - 0.35 * size, baseline: 0.5 + 0.35 * size }
+  expect render_on(hole, "O", size).pixels == [0]
+  expect render_on(Label { ..hole, left: 0.5 - 0.1 * size }, "O", size).pixels == [255]
+}
+
+test "text that runs off a label is exactly a crop of the same text on a larger one" (seed: u64) {
+  var rng = random.new(seed)
+  text = any_text(edit rng, 5)
+  size = 1.0 + 50.0 * rng.float()
+  left = F64(rng.below(4096)) / 2048.0
+  baseline = 50.0 + F64(rng.below(4096)) / 2048.0
+  whole = render_on(Label { width: 230, height: 70, left, baseline }, text, size)
+
+  x = rng.below(100)
+  y = rng.below(60)
+  width = rng.between(1, 100)
+  height = rng.between(1, 70 - y)
+  label = Label { width, height, left: left - F64(x), baseline: baseline - F64(y) }
+  crop = List.filled_by(width * height, at => whole.pixels[(y + at / width) * 230 + x + at % width])
+  expect render_on(label, text, size).pixels == crop
+}
+
+test "a fitted label holds all of its text's ink" (seed: u64) {
+  var rng = random.new(seed)
+  text = any_text(edit rng, 6)
+  size = 0.1 + 30.0 * rng.float()
+  fitted = render(text, size)
+  baseline = measure(text, size).ascent.ceil() + 5.0
+  roomy = Label { width: fitted.width + 10, height: fitted.height + 10, left: 5.0, baseline }
+  expect total_ink(fitted) == total_ink(render_on(roomy, text, size))
+}
+
+fn total_ink(image: Image) -> Int { image.pixels.sum(ink => Int(ink)) }
+
+test "the end of a long line is as clean as its start" {
+  // At this size, "OO" is exactly 14 pixels wide.
+  pair = render("OO", 10.0)
+  line = render("OO".repeat(1000), 10.0)
+  expect line.width == 14_000
+  for at, ink in line.pixels { expect ink == pair.pixels[at / 14_000 * 14 + at % 14] }
+}
