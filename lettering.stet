@@ -82,6 +82,12 @@ pub fn render_on(label: Label, text: Str, size: F64) -> Image fails Problem {
     result.width == label.width and result.height == label.height
   }
 
+  canvas = lay_out(label, text, size)
+  Image { width: label.width, height: label.height, pixels: canvas.fill() }
+}
+
+// Returns a canvas of the label's size that has the text's edges on it.
+internal fn lay_out(label: Label, text: Str, size: F64) -> Canvas fails Problem {
   check_size(size)
   width = Length.of(label.width) else fail :bad_label
   height = Length.of(label.height) else fail :bad_label
@@ -104,7 +110,7 @@ pub fn render_on(label: Label, text: Str, size: F64) -> Image fails Problem {
     pen += glyph.advance
   }
 
-  Image { width, height, pixels: canvas.fill() }
+  canvas
 }
 
 fn check_size(size: F64) fails Problem {

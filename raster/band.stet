@@ -17,8 +17,11 @@ type Row = Int where 0 <= it < band_rows
 // Ink is to the right of an edge that runs down (1), and to the left of one that runs up (-1).
 type Direction = Int where -1 <= it <= 1
 
-pub type Edge { pub readonly top: Point, pub readonly bottom: Point, direction: Direction }
-  where top.y < bottom.y
+pub type Edge {
+  pub readonly top: Point,
+  pub readonly bottom: Point,
+  pub readonly direction: Direction,
+} where top.y < bottom.y
 
 // Returns none for a level line, which has no area to deposit.
 pub fn Edge.between(start: Point, end: Point) -> Edge? {

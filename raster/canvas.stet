@@ -11,8 +11,11 @@ const band_height = band_rows * subpixels
 const flatness = F64(subpixels / 64 - 4)
 
 // For each band from the top, `bands` has the edges that cross it.
-pub type Canvas { width: Length, height: Length, bands: List<List<Edge>> }
-  where bands.size == height.ceil_div(band_rows)
+pub type Canvas {
+  pub readonly width: Length,
+  pub readonly height: Length,
+  pub readonly bands: List<List<Edge>>,
+} where bands.size == height.ceil_div(band_rows)
 
 pub fn Canvas.new(width: Length, height: Length) -> Canvas {
   // With no columns there's nothing to draw, however many rows there are.

@@ -1,5 +1,6 @@
 import random
 import /tests/exact { covered_share, curve_points }
+import /tests/plain
 
 // Corners in and around a canvas of 20 by 40 pixels. Many are on a pixel's or a band's border.
 fn any_corners(edit rng: random.Rng, count: Int) -> List<Point> {
@@ -45,6 +46,14 @@ test "clipping a polygon gives exactly a crop of the whole picture" (seed: u64) 
   whole = filled(moved(corners, 13), 46, 66)
   crop = List.filled_by(width * height, at => whole[(at / width + 13) * 46 + at % width + 13])
   expect filled(corners, width, height) == crop
+}
+
+test "filling matches the plain version exactly, even where outlines cross" (seed: u64) {
+  var rng = random.new(seed)
+  var canvas = Canvas(rng.below(50), rng.below(50))
+  corners = any_corners(edit rng, 9)
+  for i, corner in corners { canvas.add_line(corner, corners[(i + 1) % corners.size]) }
+  expect canvas.fill() == plain.fill(canvas)
 }
 
 test "a line and its reverse cancel exactly" (seed: u64) {

@@ -2,8 +2,9 @@
 import random
 import /font/font
 import /font/outlines { Spot }
-import /lettering { Image, Label, measure, render, render_on }
+import /lettering { Image, Label, lay_out, measure, render, render_on }
 import ./exact { Polygon, covered_share, curve_points }
+import ./plain
 
 const characters = font.glyphs.keys()
 
@@ -93,6 +94,20 @@ test "an O's stroke and hole are exact from when they hold a pixel up to the lar
   hole = Label { width: 1, height: 1, left: 0.5 - 0.35 * size, baseline: 0.5 + 0.35 * size }
   expect render_on(hole, "O", size).pixels == [0]
   expect render_on(Label { ..hole, left: 0.5 - 0.1 * size }, "O", size).pixels == [255]
+}
+
+test "any text matches the plain version exactly" (seed: u64) {
+  var rng = random.new(seed)
+  text = any_text(edit rng, 8)
+  size = 2.0.pow(rng.float() * 10.0 - 2.0)
+  label = Label {
+    width: rng.below(150),
+    height: rng.below(70),
+    left: size * (rng.float() - 0.8),
+    baseline: 30.0 * rng.float() + size * (rng.float() - 0.2),
+  }
+
+  expect render_on(label, text, size).pixels == plain.fill(lay_out(label, text, size))
 }
 
 test "text that runs off a label is exactly a crop of the same text on a larger one" (seed: u64) {

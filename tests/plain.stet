@@ -1,0 +1,56 @@
+// The plain version of Canvas.fill, which works on one scanline at a time. It's kept apart from
+// the real one, and calls none of it, so that one slip can't change both.
+import /raster/band { Edge }
+import /raster/canvas { Canvas }
+
+const pixel = 1024
+const full = 2 * pixel * pixel
+
+pub fn fill(canvas: Canvas) -> List<u8> {
+  var pixels = List<u8>()
+  for row in 0..canvas.height {
+    var cells = List.filled(canvas.width, 0)
+    for edge in canvas.bands[row / 16] { deposit(edit cells, edge, row) }
+
+    var area = 0
+    for cell in cells {
+      area += cell
+      pixels.push(u8((area.clamp(0, full) * 255 + full / 2) / full))
+    }
+  }
+
+  pixels
+}
+
+// This walks across every pixel that the edge crosses in the row, on the canvas or off it.
+fn deposit(edit cells: [Int], edge: Edge, row: Int) {
+  top = max(edge.top.y, row * pixel)
+  bottom = min(edge.bottom.y, (row + 1) * pixel)
+  if top >= bottom { return }
+
+  left = min(x_at(edge, top), x_at(edge, bottom))
+  right = max(x_at(edge, top), x_at(edge, bottom))
+  for column in left.floor_div(pixel)..=right.floor_div(pixel) {
+    from = max(left, column * pixel)
+    to = min(right, (column + 1) * pixel)
+    var height = bottom - top
+    if left < right {
+      height = height * (to - left) / (right - left) - height * (from - left) / (right - left)
+    }
+
+    left_area = height * (from + to - 2 * column * pixel)
+    add(edit cells, column, edge.direction * (height * 2 * pixel - left_area))
+    add(edit cells, column + 1, edge.direction * left_area)
+  }
+}
+
+fn x_at(edge: Edge, y: Int) -> Int {
+  if y == edge.bottom.y { return edge.bottom.x }
+  slope = F64(edge.bottom.x - edge.top.x) / F64(edge.bottom.y - edge.top.y)
+  edge.top.x + ((F64(y - edge.top.y) * slope).to_int() else panic("the slope is finite"))
+}
+
+// A cell to the left of the canvas would have been summed before the first one.
+fn add(edit cells: [Int], column: Int, area: Int) {
+  if max(column, 0) < cells.size { cells[max(column, 0)] += area }
+}
