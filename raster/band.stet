@@ -30,14 +30,26 @@ pub fn Edge.between(start: Point, end: Point) -> Edge? {
   none
 }
 
-// Each column's cells are together, with one for each scanline. The extra column takes what spills
-// out of the last one.
-pub type Band { width: Length, columns: List<[i32; band_rows]> } where 0 < width < columns.size
+// A column has a cell for each scanline, so it can be loaded as a vector.
+type Column = [i32; band_rows]
+
+const empty_column: Column = [0; band_rows]
+
+// Pixels are written out a square tile at a time.
+const tile_width = 16
+
+type Tile = [[u8; band_rows]; tile_width]
+
+pub type Band { width: Length, columns: List<Column> }
+  where width > 0 and columns.size == column_count(width)
+
+// A whole number of tiles, with room for what spills out of the last pixel.
+fn column_count(width: Length) -> Int { (width / tile_width + 1) * tile_width }
 
 pub fn Band.new(width: Length) -> Band {
   require width > 0
 
-  Band { width, columns: List.filled(width + 1, [i32(0); band_rows]) }
+  Band { width, columns: List.filled(column_count(width), empty_column) }
 }
 
 // Deposits the part of an edge that's in the band, whose first scanline begins at `band_top`.
@@ -110,15 +122,71 @@ fn Band.deposit_cell(edit self, row: Row, column: Int, offsets: Int, signed_heig
 pub fn Band.accumulate(edit self, edit pixels: [u8], rows: Int) {
   require 0 <= rows <= band_rows, pixels.size == rows * @width
 
+  sweep(edit @columns, edit pixels, @width, rows)
+}
+
+// Accumulates one scanline at a time. This is only here for `sweep`'s claim.
+fn plain_sweep(edit columns: [Column], edit pixels: [u8], width: Length, rows: Int) {
+  require 0 <= rows <= band_rows, pixels.size == rows * width
+  require columns.size == column_count(width)
+
   for row in 0..rows {
     var area: i32 = 0
-    for x in 0..@width {
-      area += @columns[x][row]
-      pixels[row * @width + x] = ink(area)
+    for x in 0..width {
+      area += columns[x][row]
+      pixels[row * width + x] = ink(area)
     }
   }
 
-  @columns.fill([i32(0); band_rows])
+  columns.fill(empty_column)
+}
+
+// Runs along all the band's scanlines at once, with one in each lane. Each lane adds its own cells
+// from left to right, just as it would alone.
+simd fn sweep(edit columns: [Column], edit pixels: [u8], width: Length, rows: Int) {
+  require 0 <= rows <= band_rows, pixels.size == rows * width
+  require columns.size == column_count(width)
+  tested claim same as plain_sweep
+
+  var areas = empty_column
+  for left in 0..columns.size by tile_width {
+    edit cells = columns[left..left + tile_width]
+    var inks = [[u8(0); band_rows]; tile_width]
+    for x in 0..tile_width {
+      // An overflow guard would slow every lane. The sums can't wrap, since an i32 has room for a
+      // pixel that's covered a thousand times over, and glyphs don't overlap.
+      for row in 0..band_rows { areas[row] = areas[row] +% cells[x][row] }
+      for row in 0..band_rows { inks[x][row] = ink(areas[row]) }
+      for row in 0..band_rows { cells[x][row] = 0 }
+    }
+
+    tile = transposed(inks)
+    if left + tile_width <= width {
+      for row in 0..rows {
+        pixels[row * width + left..][..tile_width].copy_from(tile[row])
+      }
+    } else {
+      for row in 0..rows {
+        pixels[row * width + left..(row + 1) * width].copy_from(tile[row][..width - left])
+      }
+    }
+  }
+}
+
+// Swaps a tile's rows and columns. Each shuffle rotates the 8 bits of an item's position by one.
+inline fn transposed(tile: Tile) -> Tile { shuffled(shuffled(shuffled(shuffled(tile)))) }
+
+// Interleaves the first half of a tile with the second, at one instruction for each vector.
+inline fn shuffled(tile: Tile) -> Tile {
+  var out = [[u8(0); 16]; 16]
+  for i in 0..16 {
+    for k in 0..16 {
+      from = i % 2 * 8 + k / 2
+      out[i][k] = if k % 2 == 0 { tile[i / 2][from] } else { tile[i / 2 + 8][from] }
+    }
+  }
+
+  out
 }
 
 // Turns the covered area of a pixel into the nearest level of ink. Shapes that overlap can cover

@@ -1,3 +1,5 @@
+import random
+
 // Fills a polygon, whose corners are in quarters of a pixel, and returns its first scanlines.
 fn filled(edit band: Band, corners: [(Int, Int)], rows: Int) -> List<u8> {
   points = corners.map(((x, y)) => Point { x: x * subpixels / 4, y: y * subpixels / 4 })
@@ -37,4 +39,35 @@ test "accumulating empties the band, even the scanlines that weren't wanted" {
   var band = Band(3)
   _ = filled(edit band, [(1, 1), (2, 60), (11, 50)], 1)
   expect band == Band(3)
+}
+
+test "each lane keeps to its own scanline, whatever part of a tile the band ends in" {
+  width = each(1..=49)
+  rows = each(1, 7, 15, 16)
+  var band = Band(width), pixels = List.filled(rows * width, u8(0))
+  for x in 0..=width {
+    for row in 0..band_rows { band.columns[x][row] = i32((row + 1) * full_area / 1020) }
+  }
+
+  band.accumulate(edit pixels, rows)
+  for at, pixel in pixels {
+    expect F64(pixel).is_near(F64((at / width + 1) * (at % width + 1)) / 4.0, 0.51)
+  }
+
+  expect band == Band(width)
+}
+
+test "the vector sweep matches the plain one on any cells" (seed: u64) {
+  var rng = random.new(seed)
+  var band = Band(rng.between(1, 70))
+  for edit column in band.columns {
+    for edit cell in column { cell = i32(rng.between(-full_area, full_area)) }
+  }
+
+  rows = rng.between(0, band_rows)
+  var expected = List.filled(rows * band.width, u8(0)), columns = copy band.columns
+  var pixels = copy expected
+  plain_sweep(edit columns, edit expected, band.width, rows)
+  band.accumulate(edit pixels, rows)
+  expect pixels == expected and band.columns == columns
 }
