@@ -7,12 +7,16 @@
 import ./grid { Coordinate, Length, Point, subpixel_bits, subpixels, truncated }
 
 pub const band_rows = 16
+pub const band_height = band_rows * subpixels
 
 // Areas are doubled, so that a trapezoid's is a whole number.
 const area_bits = 2 * subpixel_bits + 1
 const full_area = 1 << area_bits
 
 type Row = Int where 0 <= it < band_rows
+
+// A distance down from the top of a band, in grid steps.
+type Depth = Int where 0 <= it <= band_height
 
 // Ink is to the right of an edge that runs down (1), and to the left of one that runs up (-1).
 type Direction = Int where -1 <= it <= 1
@@ -52,18 +56,62 @@ pub fn Band.new(width: Length) -> Band {
   Band { width, columns: List.filled(column_count(width), empty_column) }
 }
 
-// Deposits the part of an edge that's in the band, whose first scanline begins at `band_top`.
-pub fn Band.deposit(edit self, edge: Edge, band_top: Coordinate) {
-  slope = F64(edge.bottom.x - edge.top.x) / F64(edge.bottom.y - edge.top.y)
-  end_y = min(edge.bottom.y, band_top + band_rows * subpixels)
-  var y = max(edge.top.y, band_top)
-  if y >= end_y { return }
+// Deposits the part of each edge that's in the band, whose first scanline begins at `band_top`.
+pub simd fn Band.deposit(edit self, edges: [Edge], band_top: Coordinate) {
+  for edge in edges {
+    top = max(edge.top.y - band_top, 0)
+    bottom = min(edge.bottom.y - band_top, band_height)
+    if top >= bottom { continue }
 
-  var x = edge.x_at(y, slope)
-  while y < end_y {
-    row = (y - band_top) >> subpixel_bits
-    next_y = min(band_top + (row + 1) * subpixels, end_y)
-    next_x = edge.x_at(next_y, slope)
+    if edge.top.x == edge.bottom.x {
+      @deposit_upright(edge.top.x, top, bottom, edge.direction)
+    } else {
+      @deposit_slanted(edge, band_top, top, bottom)
+    }
+  }
+}
+
+// An upright edge stays in one column, so it's deposited in all the scanlines at once.
+inline fn Band.deposit_upright(
+  edit self,
+  x: Coordinate,
+  top: Depth,
+  bottom: Depth,
+  direction: Direction,
+) {
+  column = max(x, 0) >> subpixel_bits
+  if column >= @width { return }
+
+  offsets = 2 * (max(x, 0) & (subpixels - 1))
+  inside = i32((2 * subpixels - offsets) * direction)
+  beyond = i32(offsets * direction)
+  var heights = empty_column
+  for row in 0..band_rows {
+    row_top = i32(row * subpixels)
+    heights[row] =
+      (i32(bottom) - row_top).clamp(0, subpixels) - (i32(top) - row_top).clamp(0, subpixels)
+  }
+
+  // As in `sweep`, these can't wrap, and a guard would slow every lane.
+  edit cells = @columns[column..column + 2]
+  for row in 0..band_rows { cells[0][row] = cells[0][row] +% heights[row] *% inside }
+  for row in 0..band_rows { cells[1][row] = cells[1][row] +% heights[row] *% beyond }
+}
+
+inline fn Band.deposit_slanted(
+  edit self,
+  edge: Edge,
+  band_top: Coordinate,
+  top: Depth,
+  bottom: Depth,
+) {
+  require top < bottom
+
+  slope = F64(edge.bottom.x - edge.top.x) / F64(edge.bottom.y - edge.top.y)
+  var y: Int = top, x = edge.x_at(band_top + top, slope)
+  for row in top >> subpixel_bits..=(bottom - 1) >> subpixel_bits {
+    next_y = min((row + 1) * subpixels, bottom)
+    next_x = edge.x_at(band_top + next_y, slope)
     @deposit_span(row, min(x, next_x), max(x, next_x), next_y - y, edge.direction)
     (x, y) = (next_x, next_y)
   }
@@ -71,13 +119,14 @@ pub fn Band.deposit(edit self, edge: Edge, band_top: Coordinate) {
 
 // This measures from the edge's own top, and not from where the band or the image cuts it, so
 // clipping never moves an edge.
-fn Edge.x_at(self, y: Coordinate, slope: F64) -> Coordinate {
+inline fn Edge.x_at(self, y: Coordinate, slope: F64) -> Coordinate {
+  if y == @top.y { return @top.x }
   if y == @bottom.y { return @bottom.x }
   @top.x + truncated(F64(y - @top.y) * slope)
 }
 
 // Deposits the piece of an edge that's in one scanline, where it runs from `left` to `right`.
-fn Band.deposit_span(
+inline fn Band.deposit_span(
   edit self,
   row: Row,
   left: Coordinate,
@@ -86,6 +135,13 @@ fn Band.deposit_span(
   direction: Direction,
 ) {
   require left <= right, 0 < height <= subpixels
+
+  // Most pieces are within one pixel.
+  first = left >> subpixel_bits
+  if 0 <= first < @width and right <= (first + 1) * subpixels {
+    @deposit_cell(row, first, left + right - 2 * first * subpixels, height * direction)
+    return
+  }
 
   // What's off the left side still covers all the pixels to its right, so its whole height goes in
   // the first column. What's off the right side covers nothing.
@@ -113,7 +169,7 @@ fn Band.deposit_span(
 // Deposits the piece of an edge that's in one pixel. `offsets` is the sum of its two ends'
 // distances from the pixel's left side. The pixel gains the trapezoid to the right of the piece,
 // and the next cell makes that up to the piece's whole height.
-fn Band.deposit_cell(edit self, row: Row, column: Int, offsets: Int, signed_height: Int) {
+inline fn Band.deposit_cell(edit self, row: Row, column: Int, offsets: Int, signed_height: Int) {
   @columns[column][row] += i32(signed_height * (2 * subpixels - offsets))
   @columns[column + 1][row] += i32(signed_height * offsets)
 }

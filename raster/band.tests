@@ -4,7 +4,7 @@ import random
 fn filled(edit band: Band, corners: [(Int, Int)], rows: Int) -> List<u8> {
   points = corners.map(((x, y)) => Point { x: x * subpixels / 4, y: y * subpixels / 4 })
   for i, point in points {
-    if Edge.between(point, points[(i + 1) % points.size]) is some(edge) { band.deposit(edge, 0) }
+    if Edge.between(point, points[(i + 1) % points.size]) is some(edge) { band.deposit([edge], 0) }
   }
 
   var pixels = List.filled(rows * band.width, u8(0))

@@ -1,10 +1,8 @@
 // A canvas collects the edges of closed outlines, and then fills them one band at a time. Only one
 // band's cells exist at once, so they stay in the processor's cache.
 
-import ./band { Band, Edge, band_rows }
+import ./band { Band, Edge, band_height, band_rows }
 import ./grid { Length, Point, subpixels, truncated }
-
-const band_height = band_rows * subpixels
 
 // How far a flattened curve may stray from the true one. Rounding to the grid can add up to four
 // steps, which makes 1/64 of a pixel in all.
@@ -70,7 +68,7 @@ pub fn Canvas.fill(self) -> List<u8> {
   var band = Band(@width)
   for index, edges in @bands {
     if edges.is_empty() { continue }
-    for edge in edges { band.deposit(edge, index * band_height) }
+    band.deposit(edges, index * band_height)
 
     first_row = index * band_rows
     rows = min(band_rows, @height - first_row)
