@@ -88,6 +88,8 @@ pub fn render_on(label: Label, text: Str, size: F64) -> Image fails Problem {
 
 // Returns a canvas of the label's size that has the text's edges on it.
 internal fn lay_out(label: Label, text: Str, size: F64) -> Canvas fails Problem {
+  claim if succeeds { text.char_list().all(char => has_glyph(char)) }
+
   check_size(size)
   width = Length.of(label.width) else fail :bad_label
   height = Length.of(label.height) else fail :bad_label
