@@ -10,3 +10,10 @@
 4. When text runs off the label, what remains looks exactly as it would on a larger label, with no streaks.
 5. A pixel on the edge of a letter is as dark as the share of it that the letter covers, at any size.
 6. No character is silently left out or swapped, and as long as the label fits in memory, no text or number that I pass crashes my program. I get the label, or the reason why not.
+
+## Other rules
+- A line break, a tab or a combining accent is refused like any other character that the font lacks. Accented letters have to be precomposed (NFC).
+- A fitted label's height depends only on the size, and its baseline is on a pixel's border, so lines of the same size can be stacked or set side by side.
+- Empty text, or a label with a side of 0, gives a blank or empty image and isn't an error.
+- There's no kerning or hinting, so a text's width is the sum of its characters' widths and is proportional to its size. The digits are all equally wide.
+- Ink is proportional to the covered area, with no gamma correction.
