@@ -8,13 +8,11 @@
 import lettering { Image, Label }
 import random
 
-const label_count = 60_000
-
 // Half of the labels use one of the dozen whole sizes.
-table Kind   | shortest: Int | longest: Int | smallest: F64 | largest: F64 | sizes: [F64; 4] {
-  ingredient | 60            | 120          | 8.0           | 24.0         | [9.0, 12.0, 16.0, 22.0]
-  product    | 10            | 25           | 30.0          | 70.0         | [32.0, 48.0, 56.0, 64.0]
-  heading    | 8             | 20           | 150.0         | 400.0        | [160.0, 240.0, 300.0, 380.0]
+table Kind   | count: Int | lengths: (Int, Int) | sizes: (Int, Int) | whole_sizes: [Int; 4] {
+  ingredient | 30_000     | (60, 120)           | (8, 24)           | [9, 12, 16, 22]
+  product    | 24_000     | (10, 25)            | (30, 70)          | [32, 48, 56, 64]
+  heading    | 6_000      | (8, 20)             | (150, 400)        | [160, 240, 300, 380]
 }
 
 const ingredients: List<Text> = [
@@ -65,7 +63,7 @@ fn phrase(edit rng: random.Rng, words: [Text], separator: Str, length: Int) -> T
 }
 
 fn any_text(edit rng: random.Rng, kind: Kind) -> Text {
-  length = rng.between(kind.shortest, kind.longest)
+  length = rng.between(kind.lengths.0, kind.lengths.1)
   match kind {
     :ingredient => phrase(edit rng, ingredients, ", ", length)
     :product =>
@@ -74,9 +72,25 @@ fn any_text(edit rng: random.Rng, kind: Kind) -> Text {
   }
 }
 
+// Picks one of the labels that are left to print, so that the kinds come in mixed order.
+fn draw_kind(edit rng: random.Rng, edit left: [Int]) -> Kind? {
+  if left.sum() == 0 { return none }
+
+  var position = rng.below(left.sum())
+  for kind in Kind.all {
+    position -= left[Int(kind)]
+    if position < 0 {
+      left[Int(kind)] -= 1
+      return kind
+    }
+  }
+
+  none
+}
+
 fn any_size(edit rng: random.Rng, kind: Kind) -> F64 {
-  if rng.below(2) == 0 { return kind.sizes[rng.below(4)] }
-  kind.smallest + (kind.largest - kind.smallest) * rng.float()
+  if rng.below(2) == 0 { return F64(kind.whole_sizes[rng.below(4)]) }
+  F64(kind.sizes.0) + F64(kind.sizes.1 - kind.sizes.0) * rng.float()
 }
 
 fn centered(width: Int, height: Int, text: Str, size: F64) -> Image {
@@ -113,13 +127,8 @@ fn main() {
 
   var rng = random.new(1), pixels = 0, digest: u64 = 0
   start = Clock.monotonic()
-  for _ in 0..label_count {
-    kind: Kind = match rng.below(10) {
-      0..=4 => :ingredient
-      5..=8 => :product
-      else => :heading
-    }
-
+  var left = Kind.all.map(kind => kind.count)
+  while draw_kind(edit rng, edit left) is some(kind) {
     if not kinds.is_empty() and not kinds.has(kind) { continue }
     text = any_text(edit rng, kind)
     size = any_size(edit rng, kind)
