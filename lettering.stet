@@ -7,10 +7,9 @@
 
 pub module
 
-import ./font/font
-import ./font/outlines { Glyph, Spot }
-import ./raster/canvas { Canvas }
-import ./raster/grid { Length, Point, max_length, subpixels, truncated }
+import ./font/font { GlyphId }
+import ./raster/grid { Length, Point, max_length, nearest, subpixels }
+import ./raster/line { Line, Placed }
 
 // The most items that a List can hold.
 const max_pixels = 1 << 48
@@ -52,13 +51,13 @@ Problem is Shown {
 
 // Says whether the font can draw a character. Text with any other is refused, since a label with a
 // character missing could be misread.
-pub fn has_glyph(char: Char) -> Bool { font.glyphs.has(char) }
+pub fn has_glyph(char: Char) -> Bool { font.find(char) is not none }
 
 pub fn measure(text: Str, size: F64) -> Extent fails Problem {
   check_size(size)
 
   var units = 0
-  for char in text.chars { units += glyph_for(char).advance }
+  for char in text.chars { units += font.advances[glyph_for(char)] }
 
   Extent {
     width: in_pixels(units, size),
@@ -82,37 +81,38 @@ pub fn render_on(label: Label, text: Str, size: F64) -> Image fails Problem {
     result.width == label.width and result.height == label.height
   }
 
-  canvas = lay_out(label, text, size)
-  Image { width: label.width, height: label.height, pixels: canvas.fill() }
-}
-
-// Returns a canvas of the label's size that has the text's edges on it.
-internal fn lay_out(label: Label, text: Str, size: F64) -> Canvas fails Problem {
-  claim if succeeds { text.char_list().all(char => has_glyph(char)) }
-
   check_size(size)
   width = Length.of(label.width) else fail :bad_label
   height = Length.of(label.height) else fail :bad_label
   if width * height > max_pixels { fail :bad_label }
   start = Point { x: grid_position(label.left), y: grid_position(label.baseline) }
 
-  var canvas = Canvas(width, height), pen = 0
+  Image { width, height, pixels: lay_out(text, size, start, width).draw(width, height) }
+}
+
+// Places the glyphs that can be seen on a label of this width.
+fn lay_out(text: Str, size: F64, start: Point, width: Length) -> Line fails Problem {
+  claim if succeeds { text.char_list().all(char => has_glyph(char)) }
+
+  var glyphs = List<Placed>(), pen = 0
+  glyphs.reserve(min(text.size, width))
   scale = size * F64(subpixels) / F64(font.units_per_em)
   for char in text.chars {
-    glyph = glyph_for(char)
+    id = glyph_for(char)
+    advance = font.advances[id]
 
     // Glyphs that miss the label by over a pixel are skipped. Their edges would only cancel out.
     offset = F64(pen) * scale
     left = F64(start.x) + offset
-    right = left + F64(glyph.advance) * scale
+    right = left + F64(advance) * scale
     if right > F64(-subpixels) and left < F64((width + 1) * subpixels) {
-      add_glyph(edit canvas, glyph, Point { x: start.x + nearest(offset), y: start.y }, scale)
+      glyphs.push(Placed { id, x: start.x + nearest(offset) })
     }
 
-    pen += glyph.advance
+    pen += advance
   }
 
-  canvas
+  Line { glyphs, baseline: start.y, scale }
 }
 
 fn check_size(size: F64) fails Problem {
@@ -124,29 +124,6 @@ fn grid_position(pixels: F64) -> Int fails Problem {
   nearest(pixels * F64(subpixels))
 }
 
-fn glyph_for(char: Char) -> read Glyph fails Problem {
-  font.glyphs.get(char) else fail :no_glyph(char)
-}
+fn glyph_for(char: Char) -> GlyphId fails Problem { font.find(char) else fail :no_glyph(char) }
 
 fn in_pixels(units: Int, size: F64) -> F64 { F64(units) * size / F64(font.units_per_em) }
-
-// `scale` is the number of grid steps in a font unit.
-fn add_glyph(edit canvas: Canvas, glyph: Glyph, origin: Point, scale: F64) {
-  for segment in glyph.segments {
-    match segment {
-      :line(start, end) => canvas.add_line(place(start, origin, scale), place(end, origin, scale))
-      :curve(start, control, end) => canvas.add_curve(
-        place(start, origin, scale),
-        place(control, origin, scale),
-        place(end, origin, scale),
-      )
-    }
-  }
-}
-
-fn place(spot: Spot, origin: Point, scale: F64) -> Point {
-  Point { x: origin.x + nearest(spot.x * scale), y: origin.y - nearest(spot.y * scale) }
-}
-
-// Halves always round up, so that moving text by whole pixels doesn't change how it's drawn.
-fn nearest(steps: F64) -> Int { truncated((steps + 0.5).floor()) }

@@ -39,3 +39,12 @@ test "the font has the accents and signs that groceries need" {
 test "the digits are equally wide" {
   for digit in "0123456789".chars { expect glyphs.get(digit)?.advance == 56 }
 }
+
+test "each character finds its own glyph, and no other character finds one" {
+  for code in 0..ids.size + 300 {
+    char = Char.of(u32(code)) else continue
+    expect find(char).map(id => by_id[id]) == glyphs.get(char)
+  }
+
+  expect find('😀') is none
+}

@@ -24,3 +24,6 @@ pub data Point { x: Coordinate, y: Coordinate }
 pub inline fn truncated(number: F64) -> Int {
   number.to_int() else panic("arithmetic on the grid stays finite")
 }
+
+// Halves always round up, so that moving text by whole pixels doesn't change how it's drawn.
+pub inline fn nearest(steps: F64) -> Int { truncated((steps + 0.5).floor()) }

@@ -1,7 +1,7 @@
 // Renders a few thousand made-up labels with the built code, and times that. Then it compares each
 // one with the plain version, since ordinary tests don't run the real vector instructions.
 import random
-import /lettering { Label, lay_out, render_on }
+import /lettering { Label, render_on }
 import /tests/plain
 
 const label_count = 3000
@@ -40,7 +40,7 @@ fn main() -> u8 {
 
   plain_start = Clock.monotonic()
   for index, job in jobs {
-    if plain.fill(lay_out(job.label, job.text, job.size)) != images[index].pixels {
+    if plain.draw(job.label, job.text, job.size) != images[index].pixels {
       Log.line("label {index} differs from the plain version")
       return 1
     }

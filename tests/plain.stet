@@ -1,10 +1,48 @@
-// The plain version of Canvas.fill, which works on one scanline at a time. It's kept apart from
-// the real one, and calls none of it, so that one slip can't change both.
+// The plain version of drawing a label, which flattens every glyph where it stands, and then works
+// on one scanline at a time. It's kept apart from the real one so that one slip can't change both,
+// and only uses a Canvas to flatten curves and to hold the edges.
+import /font/font
+import /font/outlines { Spot }
+import /lettering { Label }
 import /raster/band { Edge }
 import /raster/canvas { Canvas }
+import /raster/grid { Point }
 
 const pixel = 1024
 const full = 2 * pixel * pixel
+
+pub fn draw(label: Label, text: Str, size: F64) -> List<u8> {
+  var canvas = Canvas(label.width, label.height), pen = 0
+  scale = size * F64(pixel) / 100.0
+  for char in text.chars {
+    origin = Point {
+      x: rounded(label.left * F64(pixel)) + rounded(F64(pen) * scale),
+      y: rounded(label.baseline * F64(pixel)),
+    }
+
+    add_glyph(edit canvas, char, origin, scale)
+    pen += font.glyphs.get(char)?.advance else panic("the font has it")
+  }
+
+  fill(canvas)
+}
+
+pub fn add_glyph(edit canvas: Canvas, char: Char, origin: Point, scale: F64) {
+  glyph = font.glyphs.get(char) else panic("the font has it")
+  for segment in glyph.segments {
+    match segment {
+      :line(a, b) => canvas.add_line(place(a, origin, scale), place(b, origin, scale))
+      :curve(a, b, c) =>
+        canvas.add_curve(place(a, origin, scale), place(b, origin, scale), place(c, origin, scale))
+    }
+  }
+}
+
+fn place(spot: Spot, origin: Point, scale: F64) -> Point {
+  Point { x: origin.x + rounded(spot.x * scale), y: origin.y - rounded(spot.y * scale) }
+}
+
+fn rounded(steps: F64) -> Int { (steps + 0.5).floor().to_int() else panic("it's finite") }
 
 pub fn fill(canvas: Canvas) -> List<u8> {
   var pixels = List<u8>()

@@ -2,7 +2,7 @@
 import random
 import /font/font
 import /font/outlines { Spot }
-import /lettering { Image, Label, lay_out, measure, render, render_on }
+import /lettering { Image, Label, measure, render, render_on }
 import ./exact { Polygon, covered_share, curve_points }
 import ./plain
 
@@ -107,7 +107,7 @@ test "any text matches the plain version exactly" (seed: u64) {
     baseline: 30.0 * rng.float() + size * (rng.float() - 0.2),
   }
 
-  expect render_on(label, text, size).pixels == plain.fill(lay_out(label, text, size))
+  expect render_on(label, text, size).pixels == plain.draw(label, text, size)
 }
 
 test "text that runs off a label is exactly a crop of the same text on a larger one" (seed: u64) {
