@@ -6,7 +6,7 @@ import ./grid { Length, Point, subpixels, truncated }
 
 // How far a flattened curve may stray from the true one. Rounding to the grid can add up to five
 // steps, which makes 1/64 of a pixel in all.
-const flatness = F64(subpixels / 64 - 5)
+pub const flatness = F64(subpixels / 64 - 5)
 
 // For each band from the top, `bands` has the edges that cross it.
 pub type Canvas {

@@ -1,0 +1,63 @@
+// Each glyph's segments, sorted by how they're drawn and arranged for vectors when the program is
+// built. Level lines are left out, since they have no area to deposit.
+
+import ./font
+import ./outlines { Glyph, Segment, Spot }
+
+pub const curve_lanes = 8
+
+// The same point of several curves, with one in each lane.
+pub data Spots { x: [F64; curve_lanes], y: [F64; curve_lanes] }
+
+pub data Curves {
+  starts: Spots,
+  controls: Spots,
+  ends: Spots,
+  count: Int where 0 <= it <= curve_lanes,
+}
+
+// The x and y of a line's start, and then those of its end.
+pub type Straight = [F64; 4]
+
+pub data Parts {
+  curves: List<Curves>,
+  uprights: List<Straight>,
+  slants: List<Straight>,
+  top: F64,     // nothing is above this, or the baseline
+  bottom: F64,  // nothing is below this, or the baseline
+}
+
+pub const by_id: List<Parts> = font.by_id.map(parts_of)
+
+fn parts_of(glyph: Glyph) -> Parts {
+  var curves = List<[Spot; 3]>(), lines = List<Straight>(), heights: List<F64> = [0.0]
+  for segment in glyph.segments {
+    match segment {
+      :line(start, end) => {
+        if start.y != end.y { lines.push([start.x, start.y, end.x, end.y]) }
+        heights.push(start.y)
+      }
+      :curve(start, control, end) => {
+        curves.push([start, control, end])
+        heights.extend([start.y, control.y])
+      }
+    }
+  }
+
+  Parts {
+    curves: curves.chunks(curve_lanes).map(side_by_side),
+    uprights: lines.filter(line => line[0] == line[2]),
+    slants: lines.filter(line => line[0] != line[2]),
+    top: heights.max() else 0.0,
+    bottom: heights.min() else 0.0,
+  }
+}
+
+fn side_by_side(curves: [[Spot; 3]]) -> Curves {
+  var points = [Spots { x: [0.0; curve_lanes], y: [0.0; curve_lanes] }; 3]
+  for lane, curve in curves {
+    for i, spot in curve { (points[i].x[lane], points[i].y[lane]) = (spot.x, spot.y) }
+  }
+
+  Curves { starts: points[0], controls: points[1], ends: points[2], count: curves.size }
+}

@@ -1,0 +1,44 @@
+import random
+import /font/font
+import /font/parts
+import ./band { Edge }
+import ./canvas { Canvas }
+import ./grid { Point, nearest }
+import /font/outlines { Spot }
+
+// Flattens a glyph's curves both ways, onto canvases that are tall enough to keep every edge.
+fn check_glyph(id: Int, scale: F64) {
+  baseline = nearest(100.0 * scale)
+  height = 2 * baseline / 1024 + 1
+  var expected = Canvas(1, height), found = Canvas(1, height), points = Points {}
+  for segment in font.by_id[id].segments {
+    :curve(a, b, c) = segment else continue
+    placed = [a, b, c].map(spot => {
+      Point { x: nearest(spot.x * scale), y: baseline - nearest(spot.y * scale) }
+    })
+
+    expected.add_curve(placed[0], placed[1], placed[2])
+  }
+
+  for curves in parts.by_id[id].curves {
+    points.add_curves(curves, Sizing { scale, baseline: i32(baseline) })
+  }
+
+  for i in 1..points.count {
+    if points.xs[i] & 1 == 0 { found.add_line(points.at(i - 1), points.at(i)) }
+  }
+
+  expect found.bands == expected.bands
+}
+
+fn Points.at(self, i: Int) -> Point { Point { x: @xs[i] >> 1, y: @ys[i] } }
+
+test "every glyph's curves flatten to the same edges as on a canvas" {
+  size = each(0.001, 9.0, 57.3, 999.9)
+  for id in 0..font.by_id.size { check_glyph(id, size * 10.24) }
+}
+
+test "so do any glyph's, at any size" (seed: u64) {
+  var rng = random.new(seed)
+  check_glyph(rng.below(font.by_id.size), 2.0.pow(rng.float() * 20.0 - 7.0))
+}
