@@ -1,10 +1,8 @@
 import random
 import /font/font
 import /font/parts
-import ./band { Edge }
 import ./canvas { Canvas }
 import ./grid { Point, nearest }
-import /font/outlines { Spot }
 
 // Flattens a glyph's curves both ways, onto canvases that are tall enough to keep every edge.
 fn check_glyph(id: Int, scale: F64) {

@@ -60,18 +60,23 @@ pub fn fill(canvas: Canvas) -> List<u8> {
   pixels
 }
 
-// This walks across every pixel that the edge crosses in the row, on the canvas or off it.
-fn deposit(edit cells: [Int], edge: Edge, row: Int) {
+// The left end, right end and height of the piece of an edge that's in one scanline.
+pub fn span(edge: Edge, row: Int) -> (Int, Int, Int)? {
   top = max(edge.top.y, row * pixel)
   bottom = min(edge.bottom.y, (row + 1) * pixel)
-  if top >= bottom { return }
+  if top >= bottom { return none }
 
-  left = min(x_at(edge, top), x_at(edge, bottom))
-  right = max(x_at(edge, top), x_at(edge, bottom))
+  (upper, lower) = (x_at(edge, top), x_at(edge, bottom))
+  (min(upper, lower), max(upper, lower), bottom - top)
+}
+
+// This walks across every pixel that the edge crosses in the row, on the canvas or off it.
+fn deposit(edit cells: [Int], edge: Edge, row: Int) {
+  (left, right, whole_height) = span(edge, row) else return
   for column in left.floor_div(pixel)..=right.floor_div(pixel) {
     from = max(left, column * pixel)
     to = min(right, (column + 1) * pixel)
-    var height = bottom - top
+    var height = whole_height
     if left < right {
       height = height * (to - left) / (right - left) - height * (from - left) / (right - left)
     }

@@ -110,6 +110,34 @@ test "any text matches the plain version exactly" (seed: u64) {
   expect render_on(label, text, size).pixels == plain.draw(label, text, size)
 }
 
+test "so does a long line of small text, whose glyphs share pixels" (seed: u64) {
+  var rng = random.new(seed)
+  size = 2.0.pow(rng.float() * 6.0 - 1.0)
+  text = any_text(edit rng, 60)
+  label = Label {
+    width: rng.between(100, 400),
+    height: rng.between(1, 30),
+    left: size * (1.0 - 3.0 * rng.float()),
+    baseline: size * rng.float() + 3.0,
+  }
+
+  expect render_on(label, text, size).pixels == plain.draw(label, text, size)
+}
+
+test "so does text that's too small to see, or is drawn in several slabs, or on a canvas" {
+  set_time_limit(120s)
+  (text, size) = each(
+    ("Yy%@".repeat(300), 0.004),
+    ("YÅy".repeat(400), 0.3),
+    ("Åj%W", 210.7),
+    ("W@", 1000.0),
+    ("W@", 1000.001),
+  )
+
+  label = Label { width: 1000, height: 250, left: -0.3, baseline: 0.6 * size + 70.0 }
+  expect render_on(label, text, size).pixels == plain.draw(label, text, size)
+}
+
 test "text that runs off a label is exactly a crop of the same text on a larger one" (seed: u64) {
   var rng = random.new(seed)
   text = any_text(edit rng, 5)

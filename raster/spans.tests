@@ -1,0 +1,89 @@
+import random
+import /font/font
+import /font/parts
+import /tests/plain
+import ./canvas { Canvas }
+import ./flatten { max_scale }
+import ./grid { Point, nearest }
+
+// A piece of an edge: its scanline in the slab, its left and right ends, and its signed height.
+type Piece = (Int, Int, Int, Int)
+
+fn cut(id: Int, sizing: Sizing, slab: Slab) -> List<Piece> {
+  glyph = parts.by_id[id]
+  var points = Points {}, spans = Spans {}, uprights = List<Upright>(), pieces = List<Piece>()
+  for curves in glyph.curves { points.add_curves(curves, sizing) }
+  spans.add_edges(points, 0, points.count, slab)
+  spans.add_slants(glyph.slants, sizing, slab)
+  add_uprights(edit uprights, glyph.uprights, sizing, slab)
+
+  band_length = Int(slab.columns) * subpixels
+  for i in 0..spans.count {
+    (start, shape) = (Int(spans.starts[i]), Int(spans.shapes[i]))
+    (band, left) = (start / 16 / band_length, start / 16 % band_length)
+    pieces.push((16 * band + start % 16, left, left + (shape & 0x3fff), shape >> 14))
+  }
+
+  for upright in uprights {
+    (band, x) = (upright.x / band_length, upright.x % band_length)
+    for row, height in upright.heights {
+      if height != 0 { pieces.push((16 * band + row, x, x, height)) }
+    }
+  }
+
+  pieces.sorted()
+}
+
+// Cuts a glyph both ways, in the slab of `rows` scanlines that begins at `first_row`.
+fn check_glyph(id: Int, scale: F64, fraction: Int, first_row: Int, rows: Int) {
+  baseline = nearest(92.0 * scale) + fraction
+  var canvas = Canvas(1, first_row + rows), expected = List<Piece>()
+  plain.add_glyph(edit canvas, font.glyphs.keys()[id], Point { x: 0, y: baseline }, scale)
+  for row in first_row..first_row + rows {
+    for edge in canvas.bands[row / 16] {
+      (left, right, height) = plain.span(edge, row) else continue
+      expected.push((row - first_row, left, right, height * edge.direction))
+    }
+  }
+
+  slab = Slab {
+    top: i32(first_row * subpixels),
+    bottom: i32((first_row + rows) * subpixels),
+    columns: i32(nearest(scale / 10.24) + 2),
+  }
+
+  expect cut(id, Sizing { scale, baseline: i32(baseline) }, slab) == expected.sorted()
+}
+
+test "every glyph is cut as the plain version cuts it" {
+  size = each(0.001, 12.0, 57.3)
+  for id in 0..font.by_id.size { check_glyph(id, size * 10.24, 700, 0, 70) }
+}
+
+test "so is any slab of any glyph, at any size" (seed: u64) {
+  var rng = random.new(seed)
+  scale = max_scale * 2.0.pow(-9.0 * rng.float())
+  first_row = rng.below(nearest(scale / 9.0) + 1)
+  check_glyph(rng.below(font.by_id.size), scale, rng.below(1024), first_row, rng.between(1, 16))
+}
+
+test "no line in the font is shallow enough to make a span that's too wide" {
+  for glyph in parts.by_id {
+    for line in glyph.slants {
+      expect (line[2] - line[0]).abs() <= 15.0 * (line[3] - line[1]).abs() + 1.0
+    }
+  }
+}
+
+test "nor is any edge of a curve that wide, even at the largest size" {
+  for glyph in parts.by_id {
+    var points = Points {}
+    for curves in glyph.curves {
+      points.add_curves(curves, Sizing { scale: max_scale, baseline: 0 })
+    }
+
+    for i in 1..points.count {
+      expect points.xs[i] & 1 == 1 or (points.xs[i] - points.xs[i - 1]).abs() / 2 < 15 * subpixels
+    }
+  }
+}
