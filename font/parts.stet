@@ -16,8 +16,11 @@ pub data Curves {
   count: Int where 0 <= it <= curve_lanes,
 }
 
-// The x and y of a line's start, and then those of its end.
-pub type Straight = [F64; 4]
+// `ends` has the x and y of a line's top, and then those of its bottom.
+pub data Straight { ends: [F64; 4], direction: Direction }
+
+// An edge runs down (1) or up (-1).
+pub type Direction = i32 where -1 <= it <= 1
 
 pub data Parts {
   curves: List<Curves>,
@@ -34,7 +37,8 @@ fn parts_of(glyph: Glyph) -> Parts {
   for segment in glyph.segments {
     match segment {
       :line(start, end) => {
-        if start.y != end.y { lines.push([start.x, start.y, end.x, end.y]) }
+        if start.y > end.y { lines.push(straight(start, end, 1)) }
+        if start.y < end.y { lines.push(straight(end, start, -1)) }
         heights.push(start.y)
       }
       :curve(start, control, end) => {
@@ -46,11 +50,15 @@ fn parts_of(glyph: Glyph) -> Parts {
 
   Parts {
     curves: curves.chunks(curve_lanes).map(side_by_side),
-    uprights: lines.filter(line => line[0] == line[2]),
-    slants: lines.filter(line => line[0] != line[2]),
+    uprights: lines.filter(line => line.ends[0] == line.ends[2]),
+    slants: lines.filter(line => line.ends[0] != line.ends[2]),
     top: heights.max() else 0.0,
     bottom: heights.min() else 0.0,
   }
+}
+
+fn straight(top: Spot, bottom: Spot, direction: Direction) -> Straight {
+  Straight { ends: [top.x, top.y, bottom.x, bottom.y], direction }
 }
 
 fn side_by_side(curves: [[Spot; 3]]) -> Curves {

@@ -10,7 +10,7 @@ import ./canvas { flatness }
 pub const lanes = 16
 
 // A distance in grid steps that's no more than the size of a glyph.
-const max_offset = 1 << 22
+const max_offset = 1 << 21
 
 pub type Offset = i32 where -max_offset <= it <= max_offset
 
@@ -18,7 +18,7 @@ pub type Offset = i32 where -max_offset <= it <= max_offset
 pub type Position = i32 where -4 * max_offset <= it <= 4 * max_offset
 
 // Drops a fraction. This is the only conversion that becomes a vector instruction, and it never has
-// to clamp, since a Sizing keeps a whole glyph to under half the range.
+// to clamp, since a Sizing keeps a whole glyph within the range.
 pub inline fn offset(steps: F64) -> Offset { i32(steps.to_int_clamped(-max_offset, max_offset)) }
 
 // That's text of 1,000 pixels.

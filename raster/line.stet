@@ -7,8 +7,8 @@ import ./band { band_height, band_rows }
 import ./canvas { Canvas }
 import ./flatten { Points, Sizing, max_scale }
 import ./grid { Coordinate, Length, Point, nearest, subpixel_bits, subpixels }
-import ./spans { Slab, Spans, Upright, add_uprights, max_columns }
-import ./window { Window, tile_width }
+import ./spans { Cut, Range, Slab, Spans, max_bands, max_columns, tile_width }
+import ./window { Window }
 
 // A glyph, and where the pen is as it begins.
 pub data Placed { id: GlyphId, x: Coordinate }
@@ -25,13 +25,8 @@ pub fn Line.draw(self, width: Length, height: Length) -> List<u8> {
   pixels
 }
 
-// What the copies of one glyph share. The pairs are ranges of the line's lists.
-data Shared {
-  id: GlyphId,
-  points: (Size, Size) = (0, 0),
-  spans: (Size, Size) = (0, 0),
-  uprights: (Size, Size) = (0, 0),
-}
+// What the copies of one glyph share.
+data Shared { id: GlyphId, points: Range = Range {}, cut: Cut = Cut {} }
 
 fn Line.draw_into(self, edit pixels: [u8], width: Length, height: Length) {
   var shared = List<Shared>(), slots = [u8(0); 256], highest = 0.0, lowest = 0.0, widest = 0
@@ -55,34 +50,28 @@ fn Line.draw_into(self, edit pixels: [u8], width: Length, height: Length) {
   for edit glyph in shared {
     first = points.count
     for curves in parts.by_id[glyph.id].curves { points.add_curves(curves, sizing) }
-    glyph.points = (first, points.count)
+    glyph.points = Range { start: first, end: points.count }
   }
 
   // A glyph can begin anywhere in a pixel, and spills into the columns after its last.
   reach = (nearest(F64(widest) * @scale) >> subpixel_bits) + 5
   all_bands = (end_row - first_row).ceil_div(band_rows)
   tiles_across = max(reach.ceil_div(tile_width), 8)
-  bands = min(all_bands, max_columns / tile_width / tiles_across)
+  bands = min(min(all_bands, max_bands), max_columns / tile_width / tiles_across)
   columns = tiles_across * tile_width
 
-  var window = Window(tiles_across, bands), spans = Spans {}, uprights = List<Upright>()
+  var window = Window(tiles_across, bands), spans = Spans {}
   for row in first_row..end_row by bands * band_rows {
     rows = min(bands * band_rows, end_row - row)
     slab = Slab {
       top: i32((row - top_row) * subpixels),
-      bottom: i32((row + rows - top_row) * subpixels),
+      height: i32(rows * subpixels),
       columns: i32(columns),
     }
 
-    spans.count = 0
-    uprights.clear()
+    spans.clear()
     for edit glyph in shared {
-      (first_span, first_upright) = (spans.count, uprights.size)
-      spans.add_edges(points, glyph.points.0, glyph.points.1, slab)
-      spans.add_slants(parts.by_id[glyph.id].slants, sizing, slab)
-      spans.pad()
-      add_uprights(edit uprights, parts.by_id[glyph.id].uprights, sizing, slab)
-      (glyph.spans, glyph.uprights) = ((first_span, spans.count), (first_upright, uprights.size))
+      glyph.cut = spans.add_glyph(parts.by_id[glyph.id], points, glyph.points, sizing, slab)
     }
 
     edit strip = pixels[row * width..(row + rows) * width]
@@ -107,14 +96,7 @@ fn Line.draw_into(self, edit pixels: [u8], width: Length, height: Length) {
         left = column
       }
 
-      own = shared[slots[glyph.id] - 1]
-      pen = i32(glyph.x - left * subpixels)
-      window.deposit_uprights(uprights[own.uprights.0..own.uprights.1], pen)
-      window.deposit_spans(
-        spans.starts[own.spans.0..own.spans.1],
-        spans.shapes[own.spans.0..own.spans.1],
-        pen,
-      )
+      window.deposit(spans, shared[slots[glyph.id] - 1].cut, i32(glyph.x - left * subpixels))
     }
 
     for band in 0..rows.ceil_div(band_rows) {

@@ -11,20 +11,19 @@ type Piece = (Int, Int, Int, Int)
 
 fn cut(id: Int, sizing: Sizing, slab: Slab) -> List<Piece> {
   glyph = parts.by_id[id]
-  var points = Points {}, spans = Spans {}, uprights = List<Upright>(), pieces = List<Piece>()
+  var points = Points {}, spans = Spans {}, pieces = List<Piece>()
   for curves in glyph.curves { points.add_curves(curves, sizing) }
-  spans.add_edges(points, 0, points.count, slab)
-  spans.add_slants(glyph.slants, sizing, slab)
-  add_uprights(edit uprights, glyph.uprights, sizing, slab)
+  _ = spans.add_glyph(glyph, points, Range { start: 0, end: points.count }, sizing, slab)
 
   band_length = Int(slab.columns) * subpixels
   for i in 0..spans.count {
     (start, shape) = (Int(spans.starts[i]), Int(spans.shapes[i]))
     (band, left) = (start / 16 / band_length, start / 16 % band_length)
+    if shape >> 14 == 0 { continue }
     pieces.push((16 * band + start % 16, left, left + (shape & 0x3fff), shape >> 14))
   }
 
-  for upright in uprights {
+  for upright in spans.uprights {
     (band, x) = (upright.x / band_length, upright.x % band_length)
     for row, height in upright.heights {
       if height != 0 { pieces.push((16 * band + row, x, x, height)) }
@@ -48,7 +47,7 @@ fn check_glyph(id: Int, scale: F64, fraction: Int, first_row: Int, rows: Int) {
 
   slab = Slab {
     top: i32(first_row * subpixels),
-    bottom: i32((first_row + rows) * subpixels),
+    height: i32(rows * subpixels),
     columns: i32(nearest(scale / 10.24) + 2),
   }
 
@@ -70,7 +69,7 @@ test "so is any slab of any glyph, at any size" (seed: u64) {
 test "no line in the font is shallow enough to make a span that's too wide" {
   for glyph in parts.by_id {
     for line in glyph.slants {
-      expect (line[2] - line[0]).abs() <= 15.0 * (line[3] - line[1]).abs() + 1.0
+      expect (line.ends[2] - line.ends[0]).abs() <= 15.0 * (line.ends[3] - line.ends[1]).abs() + 1.0
     }
   }
 }

@@ -8,9 +8,10 @@ import masks
 import ./band { band_rows }
 import ./flatten { lanes }
 import ./grid { Length, subpixel_bits, subpixels }
-import ./spans { Shape, Start, Upright, max_columns, row_bits, width_bits }
-
-pub const tile_width = 16
+import ./spans {
+  Cut, Shape, Spans, Start, Upright, Width, max_columns, max_width, row_bits, tile_bits, tile_width,
+  width_bits,
+}
 
 const tile_cells = tile_width * band_rows
 const area_bits = 2 * subpixel_bits + 1
@@ -37,81 +38,116 @@ pub fn Window.new(tiles_across: Size, bands: Size) -> Window {
   }
 }
 
-pub simd fn Window.deposit_uprights(edit self, uprights: [Upright], pen: Inset) {
-  var touched = @touched
-  for upright in uprights {
-    x = upright.x + pen
-    column = Int(x >> subpixel_bits)
-    beyond = 2 * full_ink * (x & (subpixels - 1))
-    inside = 2 * full_ink * subpixels - beyond
-
-    edit cells = @cells[column * band_rows..][..2 * band_rows]
-    for row in 0..band_rows {
-      cells[row] = cells[row] +% i32(upright.heights[row]) * inside
-    }
-
-    for row in 0..band_rows {
-      cells[band_rows + row] = cells[band_rows + row] +% i32(upright.heights[row]) * beyond
-    }
-
-    touched |= (u64(1) << (column >> 4)) | (u64(1) << ((column + 1) >> 4))
+// Deposits a copy of a glyph, whose pen is this far into the window.
+pub simd fn Window.deposit(edit self, spans: Spans, glyph: Cut, pen: Inset) {
+  edit cells = @cells[..]
+  for upright in spans.uprights[glyph.uprights.start..glyph.uprights.end] {
+    deposit_upright(edit cells, upright, pen)
   }
 
-  @touched = touched
+  starts = spans.starts[glyph.spans.start..glyph.spans.end]
+  shapes = spans.shapes[glyph.spans.start..glyph.spans.end]
+  var at: Size = 0
+  while at + lanes <= starts.size {
+    deposit_spans(edit cells, unpacked(starts[at..at + lanes], shapes[at..at + lanes], pen))
+    at += lanes
+  }
+
+  // The glyph's tiles allow for a pen that's anywhere in a tile's first pixel.
+  tiles = glyph.tiles << Int(pen >> (subpixel_bits + tile_bits))
+  @touched |= if (pen >> subpixel_bits) % tile_width == 0 { tiles } else { tiles | (tiles <<% 1) }
 }
 
-// Deposits sixteen spans at a time, moving them all a column to the right in each pass.
-pub simd fn Window.deposit_spans(edit self, starts: [Start], shapes: [Shape], pen: Inset) {
-  require starts.size == shapes.size
+inline fn deposit_upright(edit cells: [i32], upright: Upright, pen: Inset) {
+  x = upright.x + pen
+  beyond = 2 * full_ink * (x & (subpixels - 1))
+  inside = 2 * full_ink * subpixels - beyond
 
-  var touched = [u64(0); lanes]
-  for at in 0..starts.size - lanes + 1 by lanes {
-    var index = [i32(0); lanes], left = [i32(0); lanes], right = [i32(0); lanes]
-    var height = [i32(0); lanes], weight = [i32(0); lanes], width = [i32(0); lanes]
+  edit own = cells[Int(x >> subpixel_bits) * band_rows..][..2 * band_rows]
+  for row in 0..band_rows { own[row] = own[row] +% i32(upright.heights[row]) * inside }
+  for row in 0..band_rows {
+    own[band_rows + row] = own[band_rows + row] +% i32(upright.heights[row]) * beyond
+  }
+}
+
+type Fraction = i32 where 0 <= it < subpixels
+type Rise = i32 where 0 <= it <= subpixels
+type Weight = i32 where -full_ink <= it <= full_ink
+
+// Sixteen spans. Each begins at `left` in the pixel of its `cell`.
+data Lanes {
+  cell: [Start; lanes] = [0; lanes],
+  left: [Fraction; lanes] = [0; lanes],
+  width: [Width; lanes] = [0; lanes],
+  height: [Rise; lanes] = [0; lanes],
+  weight: [Weight; lanes] = [0; lanes],
+}
+
+inline fn unpacked(starts: [Start], shapes: [Shape], pen: Inset) -> Lanes {
+  var spans = Lanes {}
+  for k in 0..lanes {
+    start = starts[k] + (pen << row_bits)
+    signed_height = shapes[k] >> width_bits
+    spans.cell[k] = (start >> (subpixel_bits + row_bits)) * band_rows + (start & (band_rows - 1))
+    spans.left[k] = (start >> row_bits) & (subpixels - 1)
+    spans.width[k] = shapes[k] & max_width
+    spans.height[k] = max(signed_height, -signed_height)
+    spans.weight[k] = if signed_height < 0 { -full_ink } else { full_ink }
+  }
+
+  spans
+}
+
+// Every lane deposits in as many cells as the widest needs, so that there's no branch for each.
+inline fn deposit_spans(edit cells: [i32], spans: Lanes) {
+  if spans.all_within(2) {
+    deposit_in<3>(edit cells, spans)
+  } else if spans.all_within(3) {
+    deposit_in<4>(edit cells, spans)
+  } else if spans.all_within(5) {
+    deposit_in<6>(edit cells, spans)
+  } else if spans.all_within(8) {
+    deposit_in<9>(edit cells, spans)
+  } else {
+    deposit_in<18>(edit cells, spans)
+  }
+}
+
+inline fn Lanes.all_within(self, columns: i32) -> Bool {
+  masks.bitmask_x16(k => @left[k] + @width[k] > columns * subpixels) == 0
+}
+
+type Area = i32 where -(1 << 29) <= it <= 1 << 29
+
+// Deposits spans that cross at most n - 1 pixels. Each pixel gains the trapezoid to the right of
+// the span's piece in it, and the next cell makes that up to the piece's whole height.
+inline fn deposit_in<n>(edit cells: [i32], spans: Lanes) {
+  var areas = [[i32(0); lanes]; n], done = [Rise(0); lanes], spill = [Area(0); lanes]
+  for column in 0..n - 1 {
+    border = i32((column + 1) * subpixels)
     for k in 0..lanes {
-      start = starts[at + k] + (pen << row_bits)
-      column = start >> (subpixel_bits + row_bits)
-      index[k] = column * band_rows + (start & (band_rows - 1))
-      left[k] = (start >> row_bits) & (subpixels - 1)
-      width[k] = shapes[at + k] & ((1 << width_bits) - 1)
-      right[k] = left[k] + width[k]
-      signed = shapes[at + k] >> width_bits
-      height[k] = max(signed, -signed)
-      weight[k] = if signed < 0 { -full_ink } else { full_ink }
-      last = (column + (right[k] >> subpixel_bits) + 1) >> 4
-      bits = (u64(2) <<% Int(last & 63)) -% (u64(1) << Int((column >> 4) & 63))
-      touched[k] |= if signed == 0 { 0 } else { bits }
-    }
-
-    var done = [i32(0); lanes], spill = [i32(0); lanes], column: Int = 0
-    loop {
-      border = i32(column + 1) * subpixels
-      var areas = [i32(0); lanes]
-      for k in 0..lanes {
-        run = (border - left[k]).clamp(0, 16383)
-        reached = if right[k] <= border { height[k] } else { height[k] * run / max(width[k], 1) }
-        weighted = (reached -% done[k]) *% weight[k]
-        offsets = max(left[k] - border + subpixels, 0) + min(right[k] - border, 0) + subpixels
-        beyond = weighted *% offsets
-        areas[k] = spill[k] +% (weighted *% (2 * subpixels)) -% beyond
-        (done[k], spill[k]) = (reached, beyond)
+      (left, width, height) = (spans.left[k], spans.width[k], spans.height[k])
+      reached = if column == n - 2 {
+        height
+      } else {
+        min(height * (border - left) / max(width, 1), height)
       }
 
-      scatter(edit @cells[column * band_rows..], index, areas)
-      column += 1
-      if masks.bitmask_x16(k => right[k] > border) == 0 { break }
+      weighted = (reached - done[k]) * spans.weight[k]
+      from = if column == 0 { left } else { 0 }
+      beyond = weighted * (from + (left + width - border + subpixels).clamp(0, subpixels))
+      areas[column][k] = spill[k] + weighted * (2 * subpixels) - beyond
+      (spill[k], done[k]) = (beyond, reached)
     }
-
-    scatter(edit @cells[column * band_rows..], index, spill)
   }
 
-  var all = @touched
-  for k in 0..lanes { all |= touched[k] }
-  @touched = all
-}
-
-inline fn scatter(edit cells: [i32], index: [i32; lanes], areas: [i32; lanes]) {
-  for k in 0..lanes { cells[index[k]] = cells[index[k]] +% areas[k] }
+  for k in 0..lanes { areas[n - 1][k] = spill[k] }
+  for k in 0..lanes {
+    edit own = cells[spans.cell[k]..][..(n - 1) * band_rows + 1]
+    for column in 0..n {
+      own[column * band_rows] = own[column * band_rows] +% areas[column][k]
+    }
+  }
 }
 
 // Takes what the glyphs so far have left in `column` and the two after it, with all that's to the
