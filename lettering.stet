@@ -9,7 +9,8 @@ pub module
 
 import ./font/font { GlyphId }
 import ./raster/grid { Length, Point, max_length, nearest, subpixels }
-import ./raster/line { Line, Placed }
+import ./raster/line { Line }
+import ./raster/window { Stamp }
 
 // The most items that a List can hold.
 const max_pixels = 1 << 48
@@ -94,8 +95,12 @@ pub fn render_on(label: Label, text: Str, size: F64) -> Image fails Problem {
 fn lay_out(text: Str, size: F64, start: Point, width: Length) -> Line fails Problem {
   claim if succeeds { text.char_list().all(char => has_glyph(char)) }
 
-  var glyphs = List<Placed>(), pen = 0
-  glyphs.reserve(min(text.size, width))
+  var shapes = List<GlyphId>(), stamps = List<Stamp>(), pen = 0
+  shapes.reserve(min(text.size, 64))
+  stamps.reserve(min(text.size, width))
+
+  // For each glyph that's been seen, this has one more than its position in `shapes`.
+  var seen = [u8(0); 256]
   scale = size * F64(subpixels) / F64(font.units_per_em)
   for char in text.chars {
     id = glyph_for(char)
@@ -106,13 +111,18 @@ fn lay_out(text: Str, size: F64, start: Point, width: Length) -> Line fails Prob
     left = F64(start.x) + offset
     right = left + F64(advance) * scale
     if right > F64(-subpixels) and left < F64((width + 1) * subpixels) {
-      glyphs.push(Placed { id, x: start.x + nearest(offset) })
+      if seen[id] == 0 {
+        shapes.push(id)
+        seen[id] = u8(shapes.size)
+      }
+
+      stamps.push(Stamp { shape: seen[id] - 1, x: start.x + nearest(offset) })
     }
 
     pen += advance
   }
 
-  Line { glyphs, baseline: start.y, scale }
+  Line { shapes, stamps, baseline: start.y, scale }
 }
 
 fn check_size(size: F64) fails Problem {

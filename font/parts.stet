@@ -23,6 +23,7 @@ pub data Straight { ends: [F64; 4], direction: Direction }
 pub type Direction = i32 where -1 <= it <= 1
 
 pub data Parts {
+  advance: u8,
   curves: List<Curves>,
   uprights: List<Straight>,
   slants: List<Straight>,
@@ -49,6 +50,7 @@ fn parts_of(glyph: Glyph) -> Parts {
   }
 
   Parts {
+    advance: glyph.advance,
     curves: curves.chunks(curve_lanes).map(side_by_side),
     uprights: lines.filter(line => line.ends[0] == line.ends[2]),
     slants: lines.filter(line => line.ends[0] != line.ends[2]),

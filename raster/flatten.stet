@@ -6,8 +6,7 @@
 
 import /font/parts { Curves, curve_lanes }
 import ./canvas { flatness }
-
-pub const lanes = 16
+import ./vectors { lanes }
 
 // A distance in grid steps that's no more than the size of a glyph.
 const max_offset = 1 << 21

@@ -7,8 +7,9 @@
 import masks
 import /font/parts { Direction, Parts, Straight }
 import ./band { band_height, band_rows }
-import ./flatten { Offset, Points, Position, Sizing, lanes, offset }
+import ./flatten { Offset, Points, Position, Sizing, offset }
 import ./grid { subpixel_bits, subpixels }
+import ./vectors { keep, lanes }
 
 // Cells are swept in square tiles, and a slab has few enough that a u64 has a bit for each.
 pub const tile_bits = 4
@@ -54,7 +55,17 @@ pub data Range { start: Size = 0, end: Size = 0 }
 
 // One glyph's part of the Spans, which is a whole number of vectors. `tiles` has a bit for each
 // tile that it can touch when its pen is in the first pixel.
-pub data Cut { spans: Range = Range {}, uprights: Range = Range {}, tiles: u64 = 0 }
+pub data Cut {
+  spans: Range = Range {},
+  uprights: Range = Range {},
+  tiles: u64 = 0,
+  columns: Size = 0,
+}
+
+// A glyph can begin anywhere in a pixel, and spills into the columns after its last.
+pub inline fn columns_for(advance: u8, sizing: Sizing) -> Size {
+  (Int(max(offset(F64(advance) * sizing.scale), 0)) >> subpixel_bits) + 5
+}
 
 pub fn Spans.clear(edit self) {
   @count = 0
@@ -92,16 +103,16 @@ pub simd fn Spans.add_glyph(
   edit spare_starts = starts[count..count + lanes]
   edit spare_shapes = shapes[count..count + lanes]
   for k in 0..lanes { (spare_starts[k], spare_shapes[k]) = (i32(k), 0) }
-  end = count.round_up(lanes)
 
   var tiles: u64 = 0
   for line in glyph.uprights { tiles |= cut_upright(edit @uprights, line, sizing, slab) }
-  tiles |= tiles_under(@starts[first..end], @shapes[first..end])
-  @count = end
+  tiles |= tiles_under(@starts[first..count + lanes - 1], @shapes[first..count + lanes - 1])
+  @count = count.round_up(lanes)
   Cut {
-    spans: Range { start: first, end },
+    spans: Range { start: first, end: count },
     uprights: Range { start: first_upright, end: @uprights.size },
     tiles,
+    columns: columns_for(glyph.advance, sizing),
   }
 }
 
@@ -152,14 +163,15 @@ inline fn cut_edges(
 
     var active = masks.bitmask_x16(k => rest[k] > 0)
     if active == 0 { continue }
-    wide = masks.bitmask_x16(k => max(top_x[k] - bottom_x[k], bottom_x[k] - top_x[k]) > max_width)
-    if wide & active != 0 { panic(too_wide) }
 
-    var slope = [0.0; lanes], x = [Reach(0); lanes]
+    var run = [i32(0); lanes], rise = [i32(0); lanes], x = [Reach(0); lanes], slope = [0.0; lanes]
     for k in 0..lanes {
-      slope[k] = F64(bottom_x[k] - top_x[k]) / F64(max(bottom_y[k] - top_y[k], 1))
+      (run[k], rise[k]) = (bottom_x[k] - top_x[k], max(bottom_y[k] - top_y[k], 1))
       x[k] = top_x[k]
     }
+
+    if masks.bitmask_x16(k => run[k].abs() > max_width) & active != 0 { panic(too_wide) }
+    for k in 0..lanes { slope[k] = F64(run[k]) / F64(rise[k]) }
 
     if masks.bitmask_x16(k => top_y[k] < slab.top) != 0 {
       for k in 0..lanes {
@@ -202,31 +214,6 @@ inline fn cut_edges(
 
 type Rise = i32 where 0 <= it <= subpixels
 type Reach = i32 where -(3 << 22) <= it <= 3 << 22
-type Lane = u8 where it < 8
-
-// For each mask of eight lanes, the lanes whose bits are set.
-const set_lanes: [[Lane; 8]; 256] = all_set_lanes()
-
-fn all_set_lanes() -> [[Lane; 8]; 256] {
-  var table = [[Lane(0); 8]; 256]
-  for mask in 0..256 {
-    for i, lane in List.filled_by(8, lane => lane).filter(lane => (mask >> lane) & 1 == 1) {
-      table[mask][i] = u8(lane)
-    }
-  }
-
-  table
-}
-
-// Stores the lanes whose bits are set, next to each other, and anything after those.
-inline fn keep<T: Plain>(edit to: [T], row: [T; lanes], mask: u16) {
-  (low_bits, high_bits) = (u8(mask & 255), u8(mask >> 8))
-  var low = [row[0]; 8], high = [row[0]; 8]
-  for k in 0..8 { (low[k], high[k]) = (row[k], row[8 + k]) }
-  for k in 0..8 { to[k] = low[set_lanes[low_bits][k]] }
-  edit after = to[low_bits.count_ones()..][..8]
-  for k in 0..8 { after[k] = high[set_lanes[high_bits][k]] }
-}
 
 data Ends { top_x: Offset, top_y: Position, bottom_x: Offset, bottom_y: Position }
 

@@ -6,12 +6,12 @@
 
 import masks
 import ./band { band_rows }
-import ./flatten { lanes }
-import ./grid { Length, subpixel_bits, subpixels }
+import ./grid { Coordinate, Length, subpixel_bits, subpixels }
 import ./spans {
   Cut, Shape, Spans, Start, Upright, Width, max_columns, max_width, row_bits, tile_bits, tile_width,
   width_bits,
 }
+import ./vectors { keep, lanes }
 
 const tile_cells = tile_width * band_rows
 const area_bits = 2 * subpixel_bits + 1
@@ -25,37 +25,60 @@ pub type Inset = i32 where 0 <= it < max_columns * subpixels
 
 // The bands' cells are end to end, and each band's are in columns. `touched` has a bit for each
 // tile that anything was deposited in.
-pub data Window { tiles_across: Size, cells: List<i32>, touched: u64 = 0 }
+pub data Window { tiles_across: Size, cells: List<i32>, touched: u64 = 0, queue: Queue = Queue {} }
 
 pub fn Window.new(tiles_across: Size, bands: Size) -> Window {
   require tiles_across * bands * tile_width <= max_columns
 
-  // A lane whose span has ended deposits zeros for as long as any other goes on.
-  spare = (1 << (width_bits - subpixel_bits)) + 2
-  Window {
-    tiles_across,
-    cells: List.filled(tiles_across * bands * tile_cells + spare * band_rows, 0),
-  }
+  Window { tiles_across, cells: List.filled(tiles_across * bands * tile_cells + 2 * band_rows, 0) }
 }
 
-// Deposits a copy of a glyph, whose pen is this far into the window.
-pub simd fn Window.deposit(edit self, spans: Spans, glyph: Cut, pen: Inset) {
+// A glyph, and where the pen is as it begins.
+pub data Stamp { shape: u8, x: Coordinate }
+
+// Deposits as many of the stamps as fit, when the window's first column is `left`, and returns how
+// many that is.
+pub simd fn Window.deposit(
+  edit self,
+  stamps: [Stamp],
+  cuts: [Cut],
+  spans: Spans,
+  left: Int,
+) -> Size {
   edit cells = @cells[..]
-  for upright in spans.uprights[glyph.uprights.start..glyph.uprights.end] {
-    deposit_upright(edit cells, upright, pen)
+  edit queue = @queue
+  var count: Size = 0, queued: Size = 0, touched = @touched
+  for stamp in stamps {
+    glyph = cuts[stamp.shape]
+    inset = stamp.x - left * subpixels
+    if (inset >> subpixel_bits) + glyph.columns > @tiles_across * tile_width { break }
+    pen = Inset(inset)
+    count += 1
+
+    for upright in spans.uprights[glyph.uprights.start..glyph.uprights.end] {
+      deposit_upright(edit cells, upright, pen)
+    }
+
+    var at = glyph.spans.start
+    while at < glyph.spans.end {
+      if queued > queue_size - 9 * lanes {
+        queue.drain(edit cells, queued)
+        queued = 0
+      }
+
+      found = unpacked(spans.starts[at..at + lanes], spans.shapes[at..at + lanes], pen)
+      queued = queue.add(queued, found, min(glyph.spans.end - at, lanes))
+      at += lanes
+    }
+
+    // The glyph's tiles allow for a pen that's anywhere in a tile's first pixel.
+    tiles = glyph.tiles << Int(pen >> (subpixel_bits + tile_bits))
+    touched |= if (pen >> subpixel_bits) % tile_width == 0 { tiles } else { tiles | (tiles <<% 1) }
   }
 
-  starts = spans.starts[glyph.spans.start..glyph.spans.end]
-  shapes = spans.shapes[glyph.spans.start..glyph.spans.end]
-  var at: Size = 0
-  while at + lanes <= starts.size {
-    deposit_spans(edit cells, unpacked(starts[at..at + lanes], shapes[at..at + lanes], pen))
-    at += lanes
-  }
-
-  // The glyph's tiles allow for a pen that's anywhere in a tile's first pixel.
-  tiles = glyph.tiles << Int(pen >> (subpixel_bits + tile_bits))
-  @touched |= if (pen >> subpixel_bits) % tile_width == 0 { tiles } else { tiles | (tiles <<% 1) }
+  queue.drain(edit cells, queued)
+  @touched = touched
+  count
 }
 
 inline fn deposit_upright(edit cells: [i32], upright: Upright, pen: Inset) {
@@ -70,13 +93,14 @@ inline fn deposit_upright(edit cells: [i32], upright: Upright, pen: Inset) {
   }
 }
 
+type Cell = i32 where 0 <= it < 1 << 20
 type Fraction = i32 where 0 <= it < subpixels
 type Rise = i32 where 0 <= it <= subpixels
 type Weight = i32 where -full_ink <= it <= full_ink
 
 // Sixteen spans. Each begins at `left` in the pixel of its `cell`.
 data Lanes {
-  cell: [Start; lanes] = [0; lanes],
+  cell: [Cell; lanes] = [0; lanes],
   left: [Fraction; lanes] = [0; lanes],
   width: [Width; lanes] = [0; lanes],
   height: [Rise; lanes] = [0; lanes],
@@ -88,7 +112,8 @@ inline fn unpacked(starts: [Start], shapes: [Shape], pen: Inset) -> Lanes {
   for k in 0..lanes {
     start = starts[k] + (pen << row_bits)
     signed_height = shapes[k] >> width_bits
-    spans.cell[k] = (start >> (subpixel_bits + row_bits)) * band_rows + (start & (band_rows - 1))
+    spans.cell[k] =
+      max(start >> (subpixel_bits + row_bits), 0) * band_rows + (start & (band_rows - 1))
     spans.left[k] = (start >> row_bits) & (subpixels - 1)
     spans.width[k] = shapes[k] & max_width
     spans.height[k] = max(signed_height, -signed_height)
@@ -98,54 +123,79 @@ inline fn unpacked(starts: [Start], shapes: [Shape], pen: Inset) -> Lanes {
   spans
 }
 
-// Every lane deposits in as many cells as the widest needs, so that there's no branch for each.
-inline fn deposit_spans(edit cells: [i32], spans: Lanes) {
-  if spans.all_within(2) {
-    deposit_in<3>(edit cells, spans)
-  } else if spans.all_within(3) {
-    deposit_in<4>(edit cells, spans)
-  } else if spans.all_within(5) {
-    deposit_in<6>(edit cells, spans)
-  } else if spans.all_within(8) {
-    deposit_in<9>(edit cells, spans)
-  } else {
-    deposit_in<18>(edit cells, spans)
-  }
+const queue_size = 384
+
+// Areas that are waiting to be added to a cell, and to those in the next two columns.
+data Queue {
+  cells: [u32; queue_size] = [0; queue_size],
+  areas: [[i32; queue_size]; 3] = [[0; queue_size]; 3],
 }
 
-inline fn Lanes.all_within(self, columns: i32) -> Bool {
-  masks.bitmask_x16(k => @left[k] + @width[k] > columns * subpixels) == 0
-}
+data Entries { cells: [u32; lanes] = [0; lanes], areas: [[i32; lanes]; 3] = [[0; lanes]; 3] }
 
-type Area = i32 where -(1 << 29) <= it <= 1 << 29
+inline fn Queue.add(edit self, first: Size, spans: Lanes, count: Size) -> Size {
+  var done = [Rise(0); lanes], rest = spans.past(2 * subpixels)
+  entries = spans.pair(0, edit done, rest != 0)
+  @cells[first..first + lanes].copy_from(entries.cells)
+  for i in 0..3 { @areas[i][first..first + lanes].copy_from(entries.areas[i]) }
 
-// Deposits spans that cross at most n - 1 pixels. Each pixel gains the trapezoid to the right of
-// the span's piece in it, and the next cell makes that up to the piece's whole height.
-inline fn deposit_in<n>(edit cells: [i32], spans: Lanes) {
-  var areas = [[i32(0); lanes]; n], done = [Rise(0); lanes], spill = [Area(0); lanes]
-  for column in 0..n - 1 {
-    border = i32((column + 1) * subpixels)
-    for k in 0..lanes {
-      (left, width, height) = (spans.left[k], spans.width[k], spans.height[k])
-      reached = if column == n - 2 {
-        height
-      } else {
-        min(height * (border - left) / max(width, 1), height)
-      }
-
-      weighted = (reached - done[k]) * spans.weight[k]
-      from = if column == 0 { left } else { 0 }
-      beyond = weighted * (from + (left + width - border + subpixels).clamp(0, subpixels))
-      areas[column][k] = spill[k] + weighted * (2 * subpixels) - beyond
-      (spill[k], done[k]) = (beyond, reached)
+  var queued = first + count
+  for column in 2..=16 by 2 {
+    if rest == 0 { break }
+    later = spans.past(i32((column + 2) * subpixels))
+    more = spans.pair(i32(column), edit done, later != 0)
+    keep(edit @cells[queued..queued + lanes], more.cells, rest)
+    for i in 0..3 {
+      keep(edit @areas[i][queued..queued + lanes], more.areas[i], rest)
     }
+
+    (queued, rest) = (queued + rest.count_ones(), later)
   }
 
-  for k in 0..lanes { areas[n - 1][k] = spill[k] }
+  queued
+}
+
+inline fn Lanes.past(self, x: i32) -> u16 { masks.bitmask_x16(k => @left[k] + @width[k] > x) }
+
+// How much of a span's height is to the left of `border`.
+inline fn Lanes.reached(self, k: Int, border: i32) -> Rise {
+  share = F32(@height[k]) * F32(border - @left[k]) / F32(max(@width[k], 1))
+  min(i32(share.to_int_clamped(0, subpixels)), @height[k])
+}
+
+// Each pixel gains the trapezoid to the right of the span's piece in it, and the next cell makes
+// that up to the piece's whole height.
+inline fn Lanes.pair(self, column: i32, edit done: [Rise; lanes], has_more: Bool) -> Entries {
+  side = column * subpixels
+  var entries = Entries {}, end = [Rise(0); lanes]
+  for k in 0..lanes { end[k] = @height[k] }
+  if has_more {
+    for k in 0..lanes { end[k] = @reached(k, side + 2 * subpixels) }
+  }
+
   for k in 0..lanes {
-    edit own = cells[spans.cell[k]..][..(n - 1) * band_rows + 1]
-    for column in 0..n {
-      own[column * band_rows] = own[column * band_rows] +% areas[column][k]
+    middle = @reached(k, side + subpixels)
+    right = @left[k] + @width[k] - side
+    (first, second) = ((middle - done[k]) * @weight[k], (end[k] - middle) * @weight[k])
+    beyond_first = first * (max(@left[k] - side, 0) + right.clamp(0, subpixels))
+    beyond_second = second * (right - subpixels).clamp(0, subpixels)
+    entries.cells[k] = u32(@cell[k] + column * band_rows)
+    entries.areas[0][k] = first * (2 * subpixels) - beyond_first
+    entries.areas[1][k] = second * (2 * subpixels) - beyond_second + beyond_first
+    entries.areas[2][k] = beyond_second
+    done[k] = end[k]
+  }
+
+  entries
+}
+
+inline fn Queue.drain(self, edit cells: [i32], count: Size) {
+  require count <= queue_size
+
+  for i in 0..count {
+    cell = Int(@cells[i])
+    for column in reverse 0..3 {
+      cells[cell + column * band_rows] = cells[cell + column * band_rows] +% @areas[column][i]
     }
   }
 }

@@ -1,0 +1,29 @@
+// Helpers for vectors of sixteen 32-bit numbers.
+
+pub const lanes = 16
+
+type Lane = u8 where it < 8
+
+// For each mask of eight lanes, the lanes whose bits are set.
+const set_lanes: [[Lane; 8]; 256] = all_set_lanes()
+
+fn all_set_lanes() -> [[Lane; 8]; 256] {
+  var table = [[Lane(0); 8]; 256]
+  for mask in 0..256 {
+    for i, lane in List.filled_by(8, lane => lane).filter(lane => (mask >> lane) & 1 == 1) {
+      table[mask][i] = u8(lane)
+    }
+  }
+
+  table
+}
+
+// Stores the lanes whose bits are set, next to each other, and anything after those.
+pub inline fn keep<T: Plain>(edit to: [T], row: [T; lanes], mask: u16) {
+  (low_bits, high_bits) = (u8(mask & 255), u8(mask >> 8))
+  var low = [row[0]; 8], high = [row[0]; 8]
+  for k in 0..8 { (low[k], high[k]) = (row[k], row[8 + k]) }
+  for k in 0..8 { to[k] = low[set_lanes[low_bits][k]] }
+  edit after = to[low_bits.count_ones()..][..8]
+  for k in 0..8 { after[k] = high[set_lanes[high_bits][k]] }
+}
