@@ -13,11 +13,14 @@ pub data Curves {
   starts: Spots,
   controls: Spots,
   ends: Spots,
+  roots: [F64; curve_lanes],  // the square root of how far each one bends
   count: Int where 0 <= it <= curve_lanes,
 }
 
 // `ends` has the x and y of a line's top, and then those of its bottom.
 pub data Straight { ends: [F64; 4], direction: Direction }
+
+pub fn Straight.is_slanted(self) -> Bool { @ends[0] != @ends[2] }
 
 // An edge runs down (1) or up (-1).
 pub type Direction = i32 where -1 <= it <= 1
@@ -25,8 +28,10 @@ pub type Direction = i32 where -1 <= it <= 1
 pub data Parts {
   advance: u8,
   curves: List<Curves>,
-  uprights: List<Straight>,
-  slants: List<Straight>,
+  lines: List<Straight>,  // the upright ones, and then the slanted ones
+  upright_count: Size,
+  curve_count: Size,
+  root_sum: F64,
   top: F64,     // nothing is above this, or the baseline
   bottom: F64,  // nothing is below this, or the baseline
 }
@@ -52,8 +57,10 @@ fn parts_of(glyph: Glyph) -> Parts {
   Parts {
     advance: glyph.advance,
     curves: curves.chunks(curve_lanes).map(side_by_side),
-    uprights: lines.filter(line => line.ends[0] == line.ends[2]),
-    slants: lines.filter(line => line.ends[0] != line.ends[2]),
+    lines: lines.sorted_by(line => line.is_slanted()),
+    upright_count: lines.count(line => not line.is_slanted()),
+    curve_count: curves.size,
+    root_sum: curves.sum(bend_root),
     top: heights.max() else 0.0,
     bottom: heights.min() else 0.0,
   }
@@ -63,11 +70,18 @@ fn straight(top: Spot, bottom: Spot, direction: Direction) -> Straight {
   Straight { ends: [top.x, top.y, bottom.x, bottom.y], direction }
 }
 
+fn bend_root(curve: [Spot; 3]) -> F64 {
+  (curve[0].x - 2.0 * curve[1].x + curve[2].x).hypot(curve[0].y - 2.0 * curve[1].y + curve[2].y)
+    .sqrt()
+}
+
 fn side_by_side(curves: [[Spot; 3]]) -> Curves {
   var points = [Spots { x: [0.0; curve_lanes], y: [0.0; curve_lanes] }; 3]
+  var roots = [0.0; curve_lanes]
   for lane, curve in curves {
+    roots[lane] = bend_root(curve)
     for i, spot in curve { (points[i].x[lane], points[i].y[lane]) = (spot.x, spot.y) }
   }
 
-  Curves { starts: points[0], controls: points[1], ends: points[2], count: curves.size }
+  Curves { starts: points[0], controls: points[1], ends: points[2], roots, count: curves.size }
 }

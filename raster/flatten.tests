@@ -1,6 +1,5 @@
 import random
 import /font/font
-import /font/parts
 import ./canvas { Canvas }
 import ./grid { Point, nearest }
 
@@ -8,7 +7,7 @@ import ./grid { Point, nearest }
 fn check_glyph(id: Int, scale: F64) {
   baseline = nearest(100.0 * scale)
   height = 2 * baseline / 1024 + 1
-  var expected = Canvas(1, height), found = Canvas(1, height), points = Points {}
+  var expected = Canvas(1, height), found = Canvas(1, height)
   for segment in font.by_id[id].segments {
     :curve(a, b, c) = segment else continue
     placed = [a, b, c].map(spot => {
@@ -18,18 +17,15 @@ fn check_glyph(id: Int, scale: F64) {
     expected.add_curve(placed[0], placed[1], placed[2])
   }
 
-  for curves in parts.by_id[id].curves {
-    points.add_curves(curves, Sizing { scale, baseline: i32(baseline) })
-  }
-
-  for i in 1..points.count {
-    if points.xs[i] & 1 == 0 { found.add_line(points.at(i - 1), points.at(i)) }
+  outlines = flatten([u8(id)], Sizing { scale, baseline: i32(baseline) })
+  for i in 1..outlines.shapes[0].points.end {
+    if outlines.xs[i] & 1 == 0 { found.add_line(outlines.at(i - 1), outlines.at(i)) }
   }
 
   expect found.bands == expected.bands
 }
 
-fn Points.at(self, i: Int) -> Point { Point { x: @xs[i] >> 1, y: @ys[i] } }
+fn Outlines.at(self, i: Int) -> Point { Point { x: @xs[i] >> 1, y: @ys[i] } }
 
 test "every glyph's curves flatten to the same edges as on a canvas" {
   size = each(0.001, 9.0, 57.3, 999.9)
@@ -39,4 +35,16 @@ test "every glyph's curves flatten to the same edges as on a canvas" {
 test "so do any glyph's, at any size" (seed: u64) {
   var rng = random.new(seed)
   check_glyph(rng.below(font.by_id.size), 2.0.pow(rng.float() * 20.0 - 7.0))
+}
+
+test "a curve has as many steps as on a canvas, on both sides of every change" {
+  for n in 0..300 {
+    exact = (4.0 * flatness * F64(n * n)).powi(2)
+    for bend_squared in [max(exact - 1.0, 0.0), exact, exact + 1.0] {
+      root = (bend_squared.sqrt() / (4.0 * flatness)).sqrt()
+      for error in [-0.4, 0.0, 0.4] {
+        expect steps_for(bend_squared, root + error) == root.floor() + 1.0
+      }
+    }
+  }
 }

@@ -5,9 +5,9 @@ import /font/outlines { Spot }
 import /font/parts
 import ./band { band_height, band_rows }
 import ./canvas { Canvas }
-import ./flatten { Points, Sizing, max_scale }
+import ./flatten { Sizing, flatten, max_scale }
 import ./grid { Coordinate, Length, Point, nearest, subpixel_bits, subpixels }
-import ./spans { Cut, Range, Slab, Spans, columns_for, max_bands, max_columns, tile_width }
+import ./spans { Slab, Spans, max_bands, max_columns, tile_width }
 import ./window { Stamp, Window }
 
 // The stamps run from left to right, and `shapes` has each of their different glyphs once. `scale`
@@ -24,11 +24,10 @@ pub fn Line.draw(self, width: Length, height: Length) -> List<u8> {
 }
 
 fn Line.draw_into(self, edit pixels: [u8], width: Length, height: Length) {
-  var highest = 0.0, lowest = 0.0, widest: u8 = 0
+  var highest = 0.0, lowest = 0.0
   for id in @shapes {
     glyph = parts.by_id[id]
     (highest, lowest) = (max(highest, glyph.top), min(lowest, glyph.bottom))
-    widest = max(widest, glyph.advance)
   }
 
   top_row = (@baseline - nearest(highest * @scale)) >> subpixel_bits
@@ -37,38 +36,36 @@ fn Line.draw_into(self, edit pixels: [u8], width: Length, height: Length) {
   if first_row >= end_row { return }
 
   sizing = Sizing { scale: @scale, baseline: i32(@baseline - top_row * subpixels) }
-  var points = Points {}
-  outlines = @shapes.map(id => {
-    start = points.count
-    for curves in parts.by_id[id].curves { points.add_curves(curves, sizing) }
-    Range { start, end: points.count }
-  })
+  outlines = flatten(@shapes, sizing)
+  var widest = 0
+  for shape in outlines.shapes { widest = max(widest, shape.columns) }
 
   all_bands = (end_row - first_row).ceil_div(band_rows)
-  tiles_across = max(columns_for(widest, sizing).ceil_div(tile_width), 8)
+  tiles_across = max(widest.ceil_div(tile_width), 8)
   bands = min(min(all_bands, max_bands), max_columns / tile_width / tiles_across)
 
-  var window = Window(tiles_across, bands)
-  var spans = Spans {}
-  var cuts = List.filled(@shapes.size, Cut {})
+  var window = Window(tiles_across, bands), spans = Spans {}
+  spans.starts.reserve_exact(3 * outlines.xs.size / 2 + 1024)
+  spans.extents.reserve_exact(3 * outlines.xs.size / 2 + 1024)
+  spans.uprights.reserve_exact(outlines.strokes.size * min(bands, 3))
+  spans.cuts.reserve_exact(outlines.shapes.size)
   for row in first_row..end_row by bands * band_rows {
     rows = min(bands * band_rows, end_row - row)
+    var first_tiles: u64 = 0
+    for band in 0..rows.ceil_div(band_rows) { first_tiles |= u64(1) << (band * tiles_across) }
     slab = Slab {
+      first_tiles,
       top: i32((row - top_row) * subpixels),
       height: i32(rows * subpixels),
       columns: i32(tiles_across * tile_width),
     }
 
-    spans.clear()
-    for i, id in @shapes {
-      cuts[i] = spans.add_glyph(parts.by_id[id], points, outlines[i], sizing, slab)
-    }
-
+    spans.cut(outlines, slab)
     edit strip = pixels[row * width..(row + rows) * width]
     var done = 0
     while done < @stamps.size {
       left = @stamps[done].x >> subpixel_bits
-      done += window.deposit(@stamps[done..], cuts, spans, left)
+      done += window.deposit(@stamps[done..], spans, left)
       for band in 0..rows.ceil_div(band_rows) {
         count = min(band_rows, rows - band * band_rows)
         edit own = strip[band * band_rows * width..][..count * width]

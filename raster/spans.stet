@@ -5,11 +5,11 @@
 // order as it is there.
 
 import masks
-import /font/parts { Direction, Parts, Straight }
+import /font/parts { Direction }
 import ./band { band_height, band_rows }
-import ./flatten { Offset, Points, Position, Sizing, offset }
+import ./flatten { Offset, Outlines, Position, Shape, Stroke, offset }
 import ./grid { subpixel_bits, subpixels }
-import ./vectors { keep, lanes }
+import ./vectors { Range, keep, lanes }
 
 // Cells are swept in square tiles, and a slab has few enough that a u64 has a bit for each.
 pub const tile_bits = 4
@@ -22,15 +22,20 @@ type Depth = i32 where 0 <= it <= max_bands * band_height
 
 // The bands that are drawn together, whose `top` is measured from the line's. Their cells are laid
 // end to end, with `columns` for each.
-pub data Slab { top: Offset, height: Depth, columns: i32 where 0 <= it <= max_columns }
+pub data Slab {
+  top: Offset,
+  height: Depth,
+  columns: i32 where 0 <= it <= max_columns,
+  first_tiles: u64,
+}
 
 inline fn Slab.depth(self, y: Position) -> Depth { min(max(y - @top, 0), @height) }
 
 // A span is the piece of an edge that's in one scanline. It's packed into two numbers:
 // - Its start is where its left end is, along the bands' cells, times 16, plus its row in its band.
-// - Its shape is its height, which is negative if its edge runs up, times 2^14, plus its width.
+// - Its extent is its height, which is negative if its edge runs up, times 2^14, plus its width.
 pub type Start = i32 where -(1 << 29) <= it <= 1 << 29
-pub type Shape = i32 where -(subpixels << width_bits) <= it < (subpixels + 1) << width_bits
+pub type Extent = i32 where -(subpixels << width_bits) <= it < (subpixels + 1) << width_bits
 
 pub const row_bits = 4
 pub const width_bits = 14
@@ -42,16 +47,14 @@ pub type Height = i16 where -subpixels <= it <= subpixels
 // The part of an upright edge that's in one band. It stays in one column, so it needn't be cut.
 pub data Upright { heights: [Height; band_rows], x: Start }
 
-// The spans of a line's glyphs in one slab. `starts` and `shapes` are longer than `count`, so that
+// The spans of a line's glyphs in one slab. `starts` and `extents` are longer than `count`, so that
 // a whole vector can be written at any span.
 pub data Spans {
   starts: List<Start> = [],
-  shapes: List<Shape> = [],
-  count: Size = 0,
+  extents: List<Extent> = [],
   uprights: List<Upright> = [],
+  cuts: List<Cut> = [],
 }
-
-pub data Range { start: Size = 0, end: Size = 0 }
 
 // One glyph's part of the Spans, which is a whole number of vectors. `tiles` has a bit for each
 // tile that it can touch when its pen is in the first pixel.
@@ -62,57 +65,54 @@ pub data Cut {
   columns: Size = 0,
 }
 
-// A glyph can begin anywhere in a pixel, and spills into the columns after its last.
-pub inline fn columns_for(advance: u8, sizing: Sizing) -> Size {
-  (Int(max(offset(F64(advance) * sizing.scale), 0)) >> subpixel_bits) + 5
-}
-
-pub fn Spans.clear(edit self) {
-  @count = 0
+// Replaces the spans with those of every glyph in another slab.
+pub simd fn Spans.cut(edit self, outlines: Outlines, slab: Slab) {
   @uprights.clear()
-}
+  @cuts.clear()
+  var count: Size = 0
+  for shape in outlines.shapes {
+    // A curve crosses each scanline at most twice, and a line once.
+    crossings = Int(slab.height >> subpixel_bits) * (2 * shape.curves + shape.slants.size())
+    needed = count + 2 * shape.points.size() + crossings + 2 * lanes
+    if needed > @starts.size {
+      @starts.grow_to(needed + 256, 0)
+      @extents.grow_to(needed + 256, 0)
+    }
 
-// Cuts a glyph, whose curves were flattened to the points in `own`.
-pub simd fn Spans.add_glyph(
-  edit self,
-  glyph: Parts,
-  points: Points,
-  own: Range,
-  sizing: Sizing,
-  slab: Slab,
-) -> Cut {
-  // A curve crosses each scanline at most twice, and a line once.
-  rows = Int(slab.height >> subpixel_bits)
-  curves = glyph.curves.sum(curves => curves.count)
-  needed = @count + 2 * (own.end - own.start) + rows * (2 * curves + glyph.slants.size) + 2 * lanes
-  if needed > @starts.size {
-    @starts.grow_to(needed + 256, 0)
-    @shapes.grow_to(needed + 256, 0)
-  }
+    (first, first_upright) = (count, @uprights.size)
+    edit starts = @starts[..]
+    edit extents = @extents[..starts.size]
+    for line in outlines.strokes[shape.slants.start..shape.slants.end] {
+      count = cut_slant(edit starts, edit extents, count, line, slab)
+    }
 
-  (first, first_upright) = (@count, @uprights.size)
-  edit starts = @starts[..]
-  edit shapes = @shapes[..starts.size]
-  var count = cut_edges(edit starts, edit shapes, first, points, own, slab)
-  for line in glyph.slants {
-    count = cut_slant(edit starts, edit shapes, count, line, sizing, slab)
-  }
+    count = cut_edges(edit starts, edit extents, count, outlines, shape.points, slab)
 
-  // The last vector is filled with spans that have no height. Each has its own row, so that none
-  // has to wait for another's cell.
-  edit spare_starts = starts[count..count + lanes]
-  edit spare_shapes = shapes[count..count + lanes]
-  for k in 0..lanes { (spare_starts[k], spare_shapes[k]) = (i32(k), 0) }
+    // The last vector is filled with spans that have no height or width.
+    starts[count..count + lanes].copy_from([Start(0); lanes])
+    extents[count..count + lanes].copy_from([Extent(0); lanes])
 
-  var tiles: u64 = 0
-  for line in glyph.uprights { tiles |= cut_upright(edit @uprights, line, sizing, slab) }
-  tiles |= tiles_under(@starts[first..count + lanes - 1], @shapes[first..count + lanes - 1])
-  @count = count.round_up(lanes)
-  Cut {
-    spans: Range { start: first, end: count },
-    uprights: Range { start: first_upright, end: @uprights.size },
-    tiles,
-    columns: columns_for(glyph.advance, sizing),
+    var tiles: u64 = 0
+    for line in outlines.strokes[shape.uprights.start..shape.uprights.end] {
+      tiles |= cut_upright(edit @uprights, line, slab)
+    }
+
+    // It isn't worth finding which of a narrow glyph's few tiles are empty.
+    padded = count.round_up(lanes)
+    tiles |= if shape.columns <= 2 * tile_width {
+      slab.first_tiles * (if shape.columns <= tile_width { 1 } else { 3 })
+    } else {
+      tiles_under(@starts[first..padded], @extents[first..padded])
+    }
+
+    @cuts.push(Cut {
+      spans: Range { start: first, end: count },
+      uprights: Range { start: first_upright, end: @uprights.size },
+      tiles,
+      columns: shape.columns,
+    })
+
+    count = padded
   }
 }
 
@@ -123,7 +123,7 @@ inline fn Slab.start(self, left: i32, depth: i32) -> Start {
 }
 
 // Only a lane that's outside the slab, and is about to be dropped, can be too wide here.
-inline fn shape(x: i32, next_x: i32, height: i32, direction: Direction) -> Shape {
+inline fn extent(x: i32, next_x: i32, height: i32, direction: Direction) -> Extent {
   ((height * direction) << width_bits) + min(max(x - next_x, next_x - x), max_width)
 }
 
@@ -135,16 +135,16 @@ const no_positions = [Position(0); lanes]
 // Cuts the edges between some points, with one edge in each lane. Returns the new count.
 inline fn cut_edges(
   edit starts: [Start],
-  edit shapes: [Shape],
+  edit extents: [Extent],
   first: Size,
-  points: Points,
+  outlines: Outlines,
   own: Range,
   slab: Slab,
 ) -> Size {
   var count = first, at = own.start
   while at + 1 < own.end {
-    xs = points.xs[at..at + lanes + 1]
-    ys = points.ys[at..at + lanes + 1]
+    xs = outlines.xs[at..at + lanes + 1]
+    ys = outlines.ys[at..at + lanes + 1]
     edges = i32(min(own.end - 1 - at, lanes))
     at += lanes
 
@@ -195,15 +195,15 @@ inline fn cut_edges(
         }
       }
 
-      var new_starts = [Start(0); lanes], new_shapes = [Shape(0); lanes]
+      var new_starts = [Start(0); lanes], new_extents = [Extent(0); lanes]
       for k in 0..lanes {
         new_starts[k] = slab.start(min(x[k], next_x[k]), (stop[k] - rest[k]) - height[k])
-        new_shapes[k] = shape(x[k], next_x[k], height[k], direction[k])
+        new_extents[k] = extent(x[k], next_x[k], height[k], direction[k])
         x[k] = next_x[k]
       }
 
       keep(edit starts[count..count + lanes], new_starts, active)
-      keep(edit shapes[count..count + lanes], new_shapes, active)
+      keep(edit extents[count..count + lanes], new_extents, active)
       count += active.count_ones()
       active = masks.bitmask_x16(k => rest[k] > 0)
     }
@@ -215,54 +215,40 @@ inline fn cut_edges(
 type Rise = i32 where 0 <= it <= subpixels
 type Reach = i32 where -(3 << 22) <= it <= 3 << 22
 
-data Ends { top_x: Offset, top_y: Position, bottom_x: Offset, bottom_y: Position }
-
-inline fn ends_of(line: Straight, sizing: Sizing) -> Ends {
-  var steps = [Offset(0); 4]
-  for k in 0..4 { steps[k] = offset(sizing.steps(line.ends[k])) }
-  Ends {
-    top_x: steps[0],
-    top_y: sizing.baseline - steps[1],
-    bottom_x: steps[2],
-    bottom_y: sizing.baseline - steps[3],
-  }
-}
-
 // Cuts a long edge, with one scanline in each lane. Returns the new count.
 inline fn cut_slant(
   edit starts: [Start],
-  edit shapes: [Shape],
+  edit extents: [Extent],
   first: Size,
-  line: Straight,
-  sizing: Sizing,
+  line: Stroke,
   slab: Slab,
 ) -> Size {
-  edge = ends_of(line, sizing)
-  (top, bottom) = (slab.depth(edge.top_y), slab.depth(edge.bottom_y))
+  (top_x, top_y, bottom_x, bottom_y) = (line.ends[0], line.ends[1], line.ends[2], line.ends[3])
+  (top, bottom) = (slab.depth(top_y), slab.depth(bottom_y))
   if top >= bottom { return first }
 
-  (run, rise) = (edge.bottom_x - edge.top_x, edge.bottom_y - edge.top_y)
+  (run, rise) = (bottom_x - top_x, bottom_y - top_y)
   if run.abs() > max_width and Int(run.abs()) > 15 * Int(rise) { panic(too_wide) }
 
   slope = F64(run) / F64(rise)
   var count = first, row_top: Depth = top - top % subpixels
   loop {
     edit new_starts = starts[count..count + lanes]
-    edit new_shapes = shapes[count..count + lanes]
-    var found_starts = [Start(0); lanes], found_shapes = [Shape(0); lanes]
+    edit new_extents = extents[count..count + lanes]
+    var found_starts = [Start(0); lanes], found_extents = [Extent(0); lanes]
     for k in 0..lanes {
       border = row_top + i32(k * subpixels)
       depth = min(max(border, top), bottom)
       next_depth = min(border + subpixels, bottom)
-      x = edge.top_x + offset(F64(slab.top + depth - edge.top_y) * slope)
-      cut = edge.top_x + offset(F64(slab.top + next_depth - edge.top_y) * slope)
-      next_x = if slab.top + next_depth == edge.bottom_y { edge.bottom_x } else { cut }
+      x = top_x + offset(F64(slab.top + depth - top_y) * slope)
+      cut = top_x + offset(F64(slab.top + next_depth - top_y) * slope)
+      next_x = if slab.top + next_depth == bottom_y { bottom_x } else { cut }
       found_starts[k] = slab.start(min(x, next_x), depth)
-      found_shapes[k] = shape(x, next_x, next_depth - depth, line.direction)
+      found_extents[k] = extent(x, next_x, next_depth - depth, line.direction)
     }
 
     new_starts.copy_from(found_starts)
-    new_shapes.copy_from(found_shapes)
+    new_extents.copy_from(found_extents)
     if bottom - row_top <= band_height {
       return count + ((bottom - row_top + subpixels - 1) >> subpixel_bits)
     }
@@ -272,27 +258,23 @@ inline fn cut_slant(
 }
 
 // Returns the tiles that it can touch.
-inline fn cut_upright(
-  edit uprights: List<Upright>,
-  line: Straight,
-  sizing: Sizing,
-  slab: Slab,
-) -> u64 {
-  edge = ends_of(line, sizing)
-  (top, bottom) = (slab.depth(edge.top_y), slab.depth(edge.bottom_y))
+inline fn cut_upright(edit uprights: List<Upright>, line: Stroke, slab: Slab) -> u64 {
+  (top_x, top_y, bottom_y) = (line.ends[0], line.ends[1], line.ends[3])
+  (top, bottom) = (slab.depth(top_y), slab.depth(bottom_y))
   if top >= bottom { return 0 }
 
   var tiles: u64 = 0
   for band in top / band_height..=(bottom - 1) / band_height {
     var heights = [Height(0); band_rows]
-    (upper, lower) = (top - band * band_height, bottom - band * band_height)
+    upper = i16((top - band * band_height).clamp(0, band_height))
+    lower = i16((bottom - band * band_height).clamp(0, band_height))
     for row in 0..band_rows {
-      row_top = i32(row * subpixels)
+      row_top = i16(row * subpixels)
       height = (lower - row_top).clamp(0, subpixels) - (upper - row_top).clamp(0, subpixels)
-      heights[row] = i16(height * line.direction)
+      heights[row] = height * i16(line.direction)
     }
 
-    x = edge.top_x + band * slab.columns * subpixels
+    x = top_x + band * slab.columns * subpixels
     uprights.push(Upright { heights, x })
     tiles |= tiles_between(x, x)
   }
@@ -308,15 +290,15 @@ inline fn tiles_between(left: i32, right: i32) -> u64 {
   (u64(2) <<% Int(last)) -% (u64(1) << Int(first))
 }
 
-inline fn tiles_under(starts: [Start], shapes: [Shape]) -> u64 {
-  require starts.size == shapes.size
+inline fn tiles_under(starts: [Start], extents: [Extent]) -> u64 {
+  require starts.size == extents.size
 
   var tiles = [u64(0); lanes], at: Size = 0
   while at + lanes <= starts.size {
     for k in 0..lanes {
       left = starts[at + k] >> row_bits
-      under = tiles_between(left, left + (shapes[at + k] & max_width))
-      tiles[k] |= if shapes[at + k] == 0 { 0 } else { under }
+      under = tiles_between(left, left + (extents[at + k] & max_width))
+      tiles[k] |= if extents[at + k] == 0 { 0 } else { under }
     }
 
     at += lanes

@@ -3,24 +3,21 @@ import /font/font
 import /font/parts
 import /tests/plain
 import ./canvas { Canvas }
-import ./flatten { max_scale }
+import ./flatten { Sizing, flatten, max_scale }
 import ./grid { Point, nearest }
 
 // A piece of an edge: its scanline in the slab, its left and right ends, and its signed height.
 type Piece = (Int, Int, Int, Int)
 
 fn cut(id: Int, sizing: Sizing, slab: Slab) -> List<Piece> {
-  glyph = parts.by_id[id]
-  var points = Points {}, spans = Spans {}, pieces = List<Piece>()
-  for curves in glyph.curves { points.add_curves(curves, sizing) }
-  _ = spans.add_glyph(glyph, points, Range { start: 0, end: points.count }, sizing, slab)
+  var spans = Spans {}, pieces = List<Piece>()
+  spans.cut(flatten([u8(id)], sizing), slab)
 
   band_length = Int(slab.columns) * subpixels
-  for i in 0..spans.count {
-    (start, shape) = (Int(spans.starts[i]), Int(spans.shapes[i]))
+  for i in 0..spans.cuts[0].spans.end {
+    (start, extent) = (Int(spans.starts[i]), Int(spans.extents[i]))
     (band, left) = (start / 16 / band_length, start / 16 % band_length)
-    if shape >> 14 == 0 { continue }
-    pieces.push((16 * band + start % 16, left, left + (shape & 0x3fff), shape >> 14))
+    pieces.push((16 * band + start % 16, left, left + (extent & 0x3fff), extent >> 14))
   }
 
   for upright in spans.uprights {
@@ -46,6 +43,7 @@ fn check_glyph(id: Int, scale: F64, fraction: Int, first_row: Int, rows: Int) {
   }
 
   slab = Slab {
+    first_tiles: 1,
     top: i32(first_row * subpixels),
     height: i32(rows * subpixels),
     columns: i32(nearest(scale / 10.24) + 2),
@@ -68,21 +66,18 @@ test "so is any slab of any glyph, at any size" (seed: u64) {
 
 test "no line in the font is shallow enough to make a span that's too wide" {
   for glyph in parts.by_id {
-    for line in glyph.slants {
+    for line in glyph.lines {
       expect (line.ends[2] - line.ends[0]).abs() <= 15.0 * (line.ends[3] - line.ends[1]).abs() + 1.0
     }
   }
 }
 
 test "nor is any edge of a curve that wide, even at the largest size" {
-  for glyph in parts.by_id {
-    var points = Points {}
-    for curves in glyph.curves {
-      points.add_curves(curves, Sizing { scale: max_scale, baseline: 0 })
-    }
-
-    for i in 1..points.count {
-      expect points.xs[i] & 1 == 1 or (points.xs[i] - points.xs[i - 1]).abs() / 2 < 15 * subpixels
+  for id in 0..font.by_id.size {
+    outlines = flatten([u8(id)], Sizing { scale: max_scale, baseline: 0 })
+    xs = outlines.xs[..outlines.shapes[0].points.end]
+    for i in 1..xs.size {
+      expect xs[i] & 1 == 1 or (xs[i] - xs[i - 1]).abs() / 2 < 15 * subpixels
     }
   }
 }

@@ -2,6 +2,11 @@
 
 pub const lanes = 16
 
+// Part of a list.
+pub data Range { start: Size = 0, end: Size = 0 }
+
+pub inline fn Range.size(self) -> Int { @end - @start }
+
 type Lane = u8 where it < 8
 
 // For each mask of eight lanes, the lanes whose bits are set.

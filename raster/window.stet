@@ -8,7 +8,7 @@ import masks
 import ./band { band_rows }
 import ./grid { Coordinate, Length, subpixel_bits, subpixels }
 import ./spans {
-  Cut, Shape, Spans, Start, Upright, Width, max_columns, max_width, row_bits, tile_bits, tile_width,
+  Extent, Spans, Start, Upright, Width, max_columns, max_width, row_bits, tile_bits, tile_width,
   width_bits,
 }
 import ./vectors { keep, lanes }
@@ -38,18 +38,12 @@ pub data Stamp { shape: u8, x: Coordinate }
 
 // Deposits as many of the stamps as fit, when the window's first column is `left`, and returns how
 // many that is.
-pub simd fn Window.deposit(
-  edit self,
-  stamps: [Stamp],
-  cuts: [Cut],
-  spans: Spans,
-  left: Int,
-) -> Size {
+pub simd fn Window.deposit(edit self, stamps: [Stamp], spans: Spans, left: Int) -> Size {
   edit cells = @cells[..]
   edit queue = @queue
   var count: Size = 0, queued: Size = 0, touched = @touched
   for stamp in stamps {
-    glyph = cuts[stamp.shape]
+    glyph = spans.cuts[stamp.shape]
     inset = stamp.x - left * subpixels
     if (inset >> subpixel_bits) + glyph.columns > @tiles_across * tile_width { break }
     pen = Inset(inset)
@@ -66,7 +60,7 @@ pub simd fn Window.deposit(
         queued = 0
       }
 
-      found = unpacked(spans.starts[at..at + lanes], spans.shapes[at..at + lanes], pen)
+      found = unpacked(spans.starts[at..at + lanes], spans.extents[at..at + lanes], pen)
       queued = queue.add(queued, found, min(glyph.spans.end - at, lanes))
       at += lanes
     }
@@ -107,15 +101,15 @@ data Lanes {
   weight: [Weight; lanes] = [0; lanes],
 }
 
-inline fn unpacked(starts: [Start], shapes: [Shape], pen: Inset) -> Lanes {
+inline fn unpacked(starts: [Start], extents: [Extent], pen: Inset) -> Lanes {
   var spans = Lanes {}
   for k in 0..lanes {
     start = starts[k] + (pen << row_bits)
-    signed_height = shapes[k] >> width_bits
+    signed_height = extents[k] >> width_bits
     spans.cell[k] =
       max(start >> (subpixel_bits + row_bits), 0) * band_rows + (start & (band_rows - 1))
     spans.left[k] = (start >> row_bits) & (subpixels - 1)
-    spans.width[k] = shapes[k] & max_width
+    spans.width[k] = extents[k] & max_width
     spans.height[k] = max(signed_height, -signed_height)
     spans.weight[k] = if signed_height < 0 { -full_ink } else { full_ink }
   }
