@@ -7,8 +7,14 @@ import ./band { band_height, band_rows }
 import ./canvas { Canvas }
 import ./flatten { Sizing, flatten, max_scale }
 import ./grid { Coordinate, Length, Point, nearest, subpixel_bits, subpixels }
-import ./spans { Slab, Spans, max_bands, max_columns, tile_width }
+import ./spans { Slab, Spans, max_bands, tile_width }
 import ./window { Stamp, Window }
+
+// A tile's cells take a kilobyte, and this many fit in the processor's nearest cache.
+const cached_tiles = 44
+
+// A window holds several small glyphs, so that it's swept less often.
+const fewest_tiles_across = 4
 
 // The stamps run from left to right, and `shapes` has each of their different glyphs once. `scale`
 // is the number of grid steps in a font unit.
@@ -41,8 +47,8 @@ fn Line.draw_into(self, edit pixels: [u8], width: Length, height: Length) {
   for shape in outlines.shapes { widest = max(widest, shape.columns) }
 
   all_bands = (end_row - first_row).ceil_div(band_rows)
-  tiles_across = max(widest.ceil_div(tile_width), 8)
-  bands = min(min(all_bands, max_bands), max_columns / tile_width / tiles_across)
+  tiles_across = max(widest.ceil_div(tile_width), fewest_tiles_across)
+  bands = min(min(all_bands, max_bands), max(cached_tiles / tiles_across, 1))
 
   var window = Window(tiles_across, bands), spans = Spans {}
   spans.starts.reserve_exact(3 * outlines.xs.size / 2 + 1024)
@@ -66,17 +72,8 @@ fn Line.draw_into(self, edit pixels: [u8], width: Length, height: Length) {
     while done < @stamps.size {
       left = @stamps[done].x >> subpixel_bits
       done += window.deposit(@stamps[done..], spans, left)
-      for band in 0..rows.ceil_div(band_rows) {
-        count = min(band_rows, rows - band * band_rows)
-        edit own = strip[band * band_rows * width..][..count * width]
-        if done < @stamps.size {
-          carried = window.carry_from(band, (@stamps[done].x >> subpixel_bits) - left)
-          window.sweep(band, edit own, width, count, left)
-          window.put_first(band, carried)
-        } else {
-          window.sweep(band, edit own, width, count, left)
-        }
-      }
+      step = @stamps.get(done).map(next => Size((next.x >> subpixel_bits) - left))
+      window.sweep(edit strip, width, rows, left, step)
     }
   }
 }
