@@ -8,21 +8,15 @@ import hint
 import masks
 import ./band { band_rows }
 import ./grid { Coordinate, Length, subpixel_bits, subpixels }
-import ./spans {
-  Extent, Spans, Start, Upright, Width, max_columns, max_width, row_bits, tile_bits, tile_width,
-  width_bits,
-}
-import ./vectors { keep, lanes }
+import ./queue { Inset, Queue, drain, drain_at, enqueue, full_ink }
+import ./spans { Spans, Upright, max_columns, tile_bits, tile_width }
+import ./vectors { lanes }
 
 const tile_cells = tile_width * band_rows
 const area_bits = 2 * subpixel_bits + 1
-const full_ink = 255
 
 // A running sum starts at half a level of ink, so that it rounds to the nearest.
 const half_level = 1 << (area_bits - 1)
-
-// A distance from the window's left side, in grid steps.
-pub type Inset = i32 where 0 <= it < max_columns * subpixels
 
 // The bands' cells are end to end, and each band's are in columns. `touched` has a bit for each
 // tile that anything was deposited in.
@@ -41,7 +35,6 @@ pub data Stamp { shape: u8, x: Coordinate }
 // many that is.
 pub simd fn Window.deposit(edit self, stamps: [Stamp], spans: Spans, left: Int) -> Size {
   edit cells = @cells[..]
-  edit queue = @queue
   var count: Size = 0, queued: Size = 0, touched = @touched
   for stamp in stamps {
     glyph = spans.cuts[stamp.shape]
@@ -59,13 +52,13 @@ pub simd fn Window.deposit(edit self, stamps: [Stamp], spans: Spans, left: Int) 
 
     var at = glyph.spans.start
     while at < glyph.spans.end {
-      if queued > queue_size - 9 * lanes {
-        queue.drain(edit cells, queued)
+      if queued > drain_at {
+        drain(@queue, queued, edit cells)
         queued = 0
       }
 
-      found = unpacked(spans.starts[at..at + lanes], spans.extents[at..at + lanes], pen)
-      queued = queue.add(queued, found, min(glyph.spans.end - at, lanes))
+      (starts, extents) = (spans.starts[at..at + lanes], spans.extents[at..at + lanes])
+      queued = enqueue(edit @queue, queued, starts, extents, min(glyph.spans.end - at, lanes), pen)
       at += lanes
     }
 
@@ -74,7 +67,7 @@ pub simd fn Window.deposit(edit self, stamps: [Stamp], spans: Spans, left: Int) 
     touched |= if (pen >> subpixel_bits) % tile_width == 0 { tiles } else { tiles | (tiles <<% 1) }
   }
 
-  queue.drain(edit cells, queued)
+  drain(@queue, queued, edit cells)
   @touched = touched
   count
 }
@@ -88,113 +81,6 @@ inline fn deposit_upright(edit cells: [i32], upright: Upright, pen: Inset) {
   for row in 0..band_rows { own[row] = own[row] +% i32(upright.heights[row]) * inside }
   for row in 0..band_rows {
     own[band_rows + row] = own[band_rows + row] +% i32(upright.heights[row]) * beyond
-  }
-}
-
-type Cell = i32 where 0 <= it < 1 << 20
-type Fraction = i32 where 0 <= it < subpixels
-type Rise = i32 where 0 <= it <= subpixels
-type Weight = i32 where -full_ink <= it <= full_ink
-
-// Sixteen spans. Each begins at `left` in the pixel of its `cell`.
-data Lanes {
-  cell: [Cell; lanes] = [0; lanes],
-  left: [Fraction; lanes] = [0; lanes],
-  width: [Width; lanes] = [0; lanes],
-  height: [Rise; lanes] = [0; lanes],
-  weight: [Weight; lanes] = [0; lanes],
-}
-
-inline fn unpacked(starts: [Start], extents: [Extent], pen: Inset) -> Lanes {
-  var spans = Lanes {}
-  for k in 0..lanes {
-    start = starts[k] + (pen << row_bits)
-    signed_height = extents[k] >> width_bits
-    spans.cell[k] =
-      max(start >> (subpixel_bits + row_bits), 0) * band_rows + (start & (band_rows - 1))
-    spans.left[k] = (start >> row_bits) & (subpixels - 1)
-    spans.width[k] = extents[k] & max_width
-    spans.height[k] = max(signed_height, -signed_height)
-    spans.weight[k] = if signed_height < 0 { -full_ink } else { full_ink }
-  }
-
-  spans
-}
-
-const queue_size = 384
-
-// Areas that are waiting to be added to a cell, and to those in the next two columns.
-data Queue {
-  cells: [u32; queue_size] = [0; queue_size],
-  areas: [[i32; queue_size]; 3] = [[0; queue_size]; 3],
-}
-
-data Entries { cells: [u32; lanes] = [0; lanes], areas: [[i32; lanes]; 3] = [[0; lanes]; 3] }
-
-inline fn Queue.add(edit self, first: Size, spans: Lanes, count: Size) -> Size {
-  var done = [Rise(0); lanes], rest = spans.past(2 * subpixels)
-  entries = spans.pair(0, edit done, rest != 0)
-  @cells[first..first + lanes].copy_from(entries.cells)
-  for i in 0..3 { @areas[i][first..first + lanes].copy_from(entries.areas[i]) }
-
-  var queued = first + count
-  for column in 2..=16 by 2 {
-    if rest == 0 { break }
-    later = spans.past(i32((column + 2) * subpixels))
-    more = spans.pair(i32(column), edit done, later != 0)
-    keep(edit @cells[queued..queued + lanes], more.cells, rest)
-    for i in 0..3 {
-      keep(edit @areas[i][queued..queued + lanes], more.areas[i], rest)
-    }
-
-    (queued, rest) = (queued + rest.count_ones(), later)
-  }
-
-  queued
-}
-
-inline fn Lanes.past(self, x: i32) -> u16 { masks.bitmask_x16(k => @left[k] + @width[k] > x) }
-
-// How much of a span's height is to the left of `border`.
-inline fn Lanes.reached(self, k: Int, border: i32) -> Rise {
-  share = F32(@height[k]) * F32(border - @left[k]) / F32(max(@width[k], 1))
-  min(i32(share.to_int_clamped(0, subpixels)), @height[k])
-}
-
-// Each pixel gains the trapezoid to the right of the span's piece in it, and the next cell makes
-// that up to the piece's whole height.
-inline fn Lanes.pair(self, column: i32, edit done: [Rise; lanes], has_more: Bool) -> Entries {
-  side = column * subpixels
-  var entries = Entries {}, end = [Rise(0); lanes]
-  for k in 0..lanes { end[k] = @height[k] }
-  if has_more {
-    for k in 0..lanes { end[k] = @reached(k, side + 2 * subpixels) }
-  }
-
-  for k in 0..lanes {
-    middle = @reached(k, side + subpixels)
-    right = @left[k] + @width[k] - side
-    (first, second) = ((middle - done[k]) * @weight[k], (end[k] - middle) * @weight[k])
-    beyond_first = first * (max(@left[k] - side, 0) + right.clamp(0, subpixels))
-    beyond_second = second * (right - subpixels).clamp(0, subpixels)
-    entries.cells[k] = u32(@cell[k] + column * band_rows)
-    entries.areas[0][k] = first * (2 * subpixels) - beyond_first
-    entries.areas[1][k] = second * (2 * subpixels) - beyond_second + beyond_first
-    entries.areas[2][k] = beyond_second
-    done[k] = end[k]
-  }
-
-  entries
-}
-
-inline fn Queue.drain(self, edit cells: [i32], count: Size) {
-  require count <= queue_size
-
-  for i in 0..count {
-    cell = Int(@cells[i])
-    for column in reverse 0..3 {
-      cells[cell + column * band_rows] = cells[cell + column * band_rows] +% @areas[column][i]
-    }
   }
 }
 
