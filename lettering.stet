@@ -95,12 +95,8 @@ pub fn render_on(label: Label, text: Str, size: F64) -> Image fails Problem {
 fn lay_out(text: Str, size: F64, start: Point, width: Length) -> Line fails Problem {
   claim if succeeds { text.char_list().all(char => has_glyph(char)) }
 
-  var shapes = List<GlyphId>(), stamps = List<Stamp>(), pen = 0
-  shapes.reserve(min(text.size, 64))
+  var stamps = List<Stamp>(), pen = 0
   stamps.reserve(min(text.size, width))
-
-  // For each glyph that's been seen, this has one more than its position in `shapes`.
-  var seen = [u8(0); 256]
   scale = size * F64(subpixels) / F64(font.units_per_em)
   for char in text.chars {
     id = glyph_for(char)
@@ -111,18 +107,13 @@ fn lay_out(text: Str, size: F64, start: Point, width: Length) -> Line fails Prob
     left = F64(start.x) + offset
     right = left + F64(advance) * scale
     if right > F64(-subpixels) and left < F64((width + 1) * subpixels) {
-      if seen[id] == 0 {
-        shapes.push(id)
-        seen[id] = u8(shapes.size)
-      }
-
-      stamps.push(Stamp { shape: seen[id] - 1, x: start.x + nearest(offset) })
+      stamps.push(Stamp { shape: id, x: start.x + nearest(offset) })
     }
 
     pen += advance
   }
 
-  Line { shapes, stamps, baseline: start.y, scale }
+  Line(stamps, start.y, scale)
 }
 
 fn check_size(size: F64) fails Problem {

@@ -1,11 +1,15 @@
 // Draws a line of glyphs that have been given their places on a label.
+//
+// Each different glyph is flattened once. The line is then drawn a slab of scanlines at a time:
+// each glyph is cut into spans, and a window of cells moves along the slab to take their copies.
+// That's all in 32-bit lanes, so text that's too large for those is drawn on a Canvas instead.
 
+import masks
 import /font/font { GlyphId }
-import /font/outlines { Spot }
 import /font/parts
-import ./band { band_height, band_rows }
+import ./band { band_rows }
 import ./canvas { Canvas }
-import ./flatten { Sizing, flatten, max_scale }
+import ./flatten { Outlines, Sizing, flatten, max_scale }
 import ./grid { Coordinate, Length, Point, nearest, subpixel_bits, subpixels }
 import ./spans { Slab, Spans, max_bands, tile_width }
 import ./window { Stamp, Window }
@@ -16,57 +20,56 @@ const cached_tiles = 44
 // A window holds several small glyphs, so that it's swept less often.
 const fewest_tiles_across = 4
 
-// The stamps run from left to right, and `shapes` has each of their different glyphs once. `scale`
+// The stamps run from left to right, and `glyphs` has each of their different glyphs once. `scale`
 // is the number of grid steps in a font unit.
-pub data Line { shapes: List<GlyphId>, stamps: List<Stamp>, baseline: Coordinate, scale: F64 }
+pub type Line { glyphs: List<GlyphId>, stamps: List<Stamp>, baseline: Coordinate, scale: F64 }
+
+// Each stamp's `shape` is given as its glyph's id. No glyph may begin before the last one's
+// advance.
+pub simd fn Line.new(take stamps: List<Stamp>, baseline: Coordinate, scale: F64) -> Line {
+  var is_used = [u8(0); 256]
+  for stamp in stamps { is_used[stamp.shape] = 1 }
+
+  // In the font's own order, the branches for each glyph are easier for the processor to predict.
+  var glyphs = List<GlyphId>(), positions = [u8(0); 256]
+  glyphs.reserve(min(stamps.size, 64))
+  for first in 0..256 by 64 {
+    var rest = masks.bitmask_x64(k => is_used[first + k] != 0)
+    while rest != 0 {
+      id = first + masks.first_set_bit(rest)
+      positions[id] = u8(glyphs.size)
+      glyphs.push(u8(id))
+      rest = masks.clear_first_set_bit(rest)
+    }
+  }
+
+  for edit stamp in stamps { stamp.shape = positions[stamp.shape] }
+  Line { glyphs, stamps, baseline, scale }
+}
 
 // Returns each pixel's ink, row by row from the top.
 pub fn Line.draw(self, width: Length, height: Length) -> List<u8> {
-  if @scale > max_scale { return @draw_large(width, height) }
+  if @scale > max_scale { return @draw_on_canvas(width, height) }
 
   var pixels = List.filled(width * height, u8(0))
-  if not pixels.is_empty() and not @stamps.is_empty() { @draw_into(edit pixels, width, height) }
+  if not pixels.is_empty() and not @stamps.is_empty() { @draw_in_slabs(edit pixels, width, height) }
   pixels
 }
 
-fn Line.draw_into(self, edit pixels: [u8], width: Length, height: Length) {
-  var highest = 0.0, lowest = 0.0
-  for id in @shapes {
-    glyph = parts.by_id[id]
-    (highest, lowest) = (max(highest, glyph.top), min(lowest, glyph.bottom))
-  }
-
-  top_row = (@baseline - nearest(highest * @scale)) >> subpixel_bits
-  first_row = max(top_row, 0)
-  end_row = min((@baseline - nearest(lowest * @scale)).ceil_div(subpixels), height)
+fn Line.draw_in_slabs(self, edit pixels: [u8], width: Length, height: Length) {
+  (top_row, bottom_row) = @inked_rows()
+  (first_row, end_row) = (max(top_row, 0), min(bottom_row, height))
   if first_row >= end_row { return }
 
-  sizing = Sizing { scale: @scale, baseline: i32(@baseline - top_row * subpixels) }
-  outlines = flatten(@shapes, sizing)
-  var widest = 0
-  for shape in outlines.shapes { widest = max(widest, shape.columns) }
-
+  outlines =
+    flatten(@glyphs, Sizing { scale: @scale, baseline: i32(@baseline - top_row * subpixels) })
   all_bands = (end_row - first_row).ceil_div(band_rows)
-  tiles_across = max(widest.ceil_div(tile_width), fewest_tiles_across)
-  bands = min(min(all_bands, max_bands), max(cached_tiles / tiles_across, 1))
-
-  var window = Window(tiles_across, bands), spans = Spans {}
-  spans.starts.reserve_exact(3 * outlines.xs.size / 2 + 1024)
-  spans.extents.reserve_exact(3 * outlines.xs.size / 2 + 1024)
-  spans.uprights.reserve_exact(outlines.strokes.size * min(bands, 3))
-  spans.cuts.reserve_exact(outlines.shapes.size)
+  (tiles_across, bands) = window_size(outlines, all_bands)
+  var window = Window(tiles_across, bands), spans = Spans(outlines, bands, all_bands)
   for row in first_row..end_row by bands * band_rows {
     rows = min(bands * band_rows, end_row - row)
-    var first_tiles: u64 = 0
-    for band in 0..rows.ceil_div(band_rows) { first_tiles |= u64(1) << (band * tiles_across) }
-    slab = Slab {
-      first_tiles,
-      top: i32((row - top_row) * subpixels),
-      height: i32(rows * subpixels),
-      columns: i32(tiles_across * tile_width),
-    }
+    spans.cut(outlines, Slab(row - top_row, rows, tiles_across))
 
-    spans.cut(outlines, slab)
     edit strip = pixels[row * width..(row + rows) * width]
     var done = 0
     while done < @stamps.size {
@@ -78,15 +81,41 @@ fn Line.draw_into(self, edit pixels: [u8], width: Length, height: Length) {
   }
 }
 
-fn Line.draw_large(self, width: Length, height: Length) -> List<u8> {
+// The first scanline that can have ink, and the one after the last. They may be off the label.
+fn Line.inked_rows(self) -> (Int, Int) {
+  var highest = 0.0, lowest = 0.0
+  for id in @glyphs {
+    (highest, lowest) = (max(highest, parts.by_id[id].top), min(lowest, parts.by_id[id].bottom))
+  }
+
+  (top, bottom) = (@baseline - nearest(highest * @scale), @baseline - nearest(lowest * @scale))
+  (top.floor_div(subpixels), bottom.ceil_div(subpixels))
+}
+
+// The window's tiles across and bands down. It has room for the widest glyph.
+fn window_size(outlines: Outlines, all_bands: Int) -> (Size, Size) {
+  var across: Size = fewest_tiles_across
+  for shape in outlines.shapes { across = max(across, shape.columns.ceil_div(tile_width)) }
+  (across, min(all_bands, (cached_tiles / across).clamp(1, max_bands)))
+}
+
+fn Line.draw_on_canvas(self, width: Length, height: Length) -> List<u8> {
   var canvas = Canvas(width, height)
   for stamp in @stamps {
-    origin = Point { x: stamp.x, y: @baseline }
-    for segment in font.by_id[@shapes[stamp.shape]].segments {
-      match segment {
-        :line(start, end) => canvas.add_line(@place(start, origin), @place(end, origin))
-        :curve(start, control, end) =>
-          canvas.add_curve(@place(start, origin), @place(control, origin), @place(end, origin))
+    glyph = parts.by_id[@glyphs[stamp.shape]]
+    for line in glyph.lines {
+      top = @place(stamp, line.ends[0], line.ends[1])
+      bottom = @place(stamp, line.ends[2], line.ends[3])
+      if line.direction > 0 { canvas.add_line(top, bottom) } else { canvas.add_line(bottom, top) }
+    }
+
+    for curves in glyph.curves {
+      for k in 0..curves.count {
+        canvas.add_curve(
+          @place(stamp, curves.starts.x[k], curves.starts.y[k]),
+          @place(stamp, curves.controls.x[k], curves.controls.y[k]),
+          @place(stamp, curves.ends.x[k], curves.ends.y[k]),
+        )
       }
     }
   }
@@ -94,6 +123,6 @@ fn Line.draw_large(self, width: Length, height: Length) -> List<u8> {
   canvas.fill()
 }
 
-fn Line.place(self, spot: Spot, origin: Point) -> Point {
-  Point { x: origin.x + nearest(spot.x * @scale), y: origin.y - nearest(spot.y * @scale) }
+fn Line.place(self, stamp: Stamp, x: F64, y: F64) -> Point {
+  Point { x: stamp.x + nearest(x * @scale), y: @baseline - nearest(y * @scale) }
 }

@@ -21,12 +21,24 @@ pub const max_bands = 16
 type Depth = i32 where 0 <= it <= max_bands * band_height
 
 // The bands that are drawn together, whose `top` is measured from the line's. Their cells are laid
-// end to end, with `columns` for each.
-pub data Slab {
+// end to end, with `columns` for each, and `first_tiles` has a bit for the first tile of each.
+pub type Slab {
   top: Offset,
   height: Depth,
   columns: i32 where 0 <= it <= max_columns,
   first_tiles: u64,
+}
+
+pub fn Slab.new(first_row: Int, rows: Int, tiles_across: Int) -> Slab {
+  var first_tiles: u64 = 0
+  for band in 0..rows.ceil_div(band_rows) { first_tiles |= u64(1) << (band * tiles_across) }
+
+  Slab {
+    top: i32(first_row * subpixels),
+    height: i32(rows * subpixels),
+    columns: i32(tiles_across * tile_width),
+    first_tiles,
+  }
 }
 
 inline fn Slab.depth(self, y: Position) -> Depth { min(max(y - @top, 0), @height) }
@@ -47,22 +59,28 @@ pub type Height = i16 where -subpixels <= it <= subpixels
 // The part of an upright edge that's in one band. It stays in one column, so it needn't be cut.
 pub data Upright { heights: [Height; band_rows], x: Start }
 
-// The spans of a line's glyphs in one slab. `starts` and `extents` are longer than `count`, so that
-// a whole vector can be written at any span.
-pub data Spans {
-  starts: List<Start> = [],
-  extents: List<Extent> = [],
-  uprights: List<Upright> = [],
-  cuts: List<Cut> = [],
+// One glyph's part of the Spans. `tiles` has a bit for each tile that it can touch when its pen is
+// in the first pixel, and `columns` is its Shape's.
+pub data Cut { spans: Range, uprights: Range, tiles: u64, columns: Size }
+
+// The spans of a line's glyphs in one slab, with a Cut for each glyph. A glyph's spans begin a
+// vector, and there's room at the end, so that a whole vector can be written at any span.
+pub type Spans {
+  pub readonly starts: List<Start> = [],
+  pub readonly extents: List<Extent> = [],
+  pub readonly uprights: List<Upright> = [],
+  pub readonly cuts: List<Cut> = [],
 }
 
-// One glyph's part of the Spans, which is a whole number of vectors. `tiles` has a bit for each
-// tile that it can touch when its pen is in the first pixel.
-pub data Cut {
-  spans: Range = Range {},
-  uprights: Range = Range {},
-  tiles: u64 = 0,
-  columns: Size = 0,
+// Reserves what's usually enough for a slab that has `bands` of the line's `all_bands`.
+pub fn Spans.new(outlines: Outlines, bands: Int, all_bands: Int) -> Spans {
+  var spans = Spans {}
+  expected = 2 * outlines.xs.size * bands / all_bands + 1536
+  spans.starts.reserve_exact(expected)
+  spans.extents.reserve_exact(expected)
+  spans.uprights.reserve_exact(outlines.strokes.size * min(bands, 3))
+  spans.cuts.reserve_exact(outlines.shapes.size)
+  spans
 }
 
 // Replaces the spans with those of every glyph in another slab.

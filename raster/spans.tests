@@ -42,13 +42,7 @@ fn check_glyph(id: Int, scale: F64, fraction: Int, first_row: Int, rows: Int) {
     }
   }
 
-  slab = Slab {
-    first_tiles: 1,
-    top: i32(first_row * subpixels),
-    height: i32(rows * subpixels),
-    columns: i32(nearest(scale / 10.24) + 2),
-  }
-
+  slab = Slab(first_row, rows, nearest(100.0 * scale) / subpixels / tile_width + 1)
   expect cut(id, Sizing { scale, baseline: i32(baseline) }, slab) == expected.sorted()
 }
 
