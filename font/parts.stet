@@ -25,6 +25,7 @@ pub fn Straight.is_slanted(self) -> Bool { @ends[0] != @ends[2] }
 // An edge runs down (1) or up (-1).
 pub type Direction = i32 where -1 <= it <= 1
 
+// `root_sum` adds up the curves' roots.
 pub data Parts {
   advance: u8,
   curves: List<Curves>,

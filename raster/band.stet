@@ -1,4 +1,5 @@
-// A band is a strip of scanlines that are drawn together.
+// A band is a strip of scanlines that are drawn together. This one is a Canvas's, for text of any
+// size. Most text is drawn by a Window, which gives the same pixels sooner.
 //
 // Each edge deposits its signed area into the cells that it crosses. A cell then holds how much
 // more of its pixel is covered than of the pixel to its left, so a running sum along the scanline

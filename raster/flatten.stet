@@ -18,8 +18,8 @@ pub type Offset = i32 where -max_offset <= it <= max_offset
 // A few of those added together.
 pub type Position = i32 where -4 * max_offset <= it <= 4 * max_offset
 
-// Drops a fraction. This is the only conversion that becomes a vector instruction, and it never has
-// to clamp, since a Sizing keeps a whole glyph within the range.
+// Drops a fraction. This is the only conversion that becomes a plain vector instruction. A Sizing
+// keeps a whole glyph within the range, so it only clamps in lanes that are about to be dropped.
 pub inline fn offset(steps: F64) -> Offset { i32(steps.to_int_clamped(-max_offset, max_offset)) }
 
 // That's text of 1,000 pixels.
@@ -48,6 +48,7 @@ pub data Outlines {
   strokes: List<Stroke>,
 }
 
+// The shapes are in the order of the glyphs.
 pub simd fn flatten(glyphs: [GlyphId], sizing: Sizing) -> Outlines {
   // A curve takes about this many steps for each unit of its root, and at most one and a half more.
   pace = (sizing.scale / (4.0 * flatness)).sqrt()

@@ -15,7 +15,8 @@ pub type Inset = i32 where 0 <= it < max_columns * subpixels
 
 const queue_size = 384
 
-// The widest spans need an entry for each of nine pairs of pixels.
+// The queue is drained once it has more entries than this, since sixteen of the widest spans need
+// nine each.
 pub const drain_at = queue_size - 9 * lanes
 
 // An entry has a cell's position, and the areas for it and for those in the next two columns.
@@ -44,7 +45,7 @@ pub inline fn enqueue(
   count: Size,
   pen: Inset,
 ) -> Size {
-  require starts.size == lanes, extents.size == lanes
+  require starts.size == lanes, extents.size == lanes, first <= drain_at, count <= lanes
 
   var spans = Lanes {}
   for k in 0..lanes {
@@ -63,6 +64,8 @@ pub inline fn enqueue(
   reached = spans.heights_to(2)
   put(edit queue, first, spans.pair(0, done, reached))
   done = reached
+
+  // Only the spans that go on are queued again.
   for column in 2..=16 by 2 {
     wider = spans.past(i32(column + 2))
     next = if wider == 0 { spans.height } else { spans.heights_to(i32(column + 2)) }
@@ -119,6 +122,8 @@ inline fn Lanes.pair(
     first =
       (middle[k] - before[k]) * (full_ink * (2 * subpixels - left - right.clamp(0, subpixels)))
     third = (after[k] - middle[k]) * (full_ink * (right - subpixels).clamp(0, subpixels))
+
+    // A cell is never negative. If one were, it would wrap to an index that's refused in `drain`.
     entries.cells[k] = u32.wrap(@cell[k] + column * band_rows)
     entries.areas[0][k] = first
     entries.areas[1][k] = (after[k] - before[k]) * (full_ink * 2 * subpixels) - first - third
@@ -128,6 +133,7 @@ inline fn Lanes.pair(
   entries
 }
 
+// Adds the first `count` entries to the cells.
 pub inline fn drain(queue: Queue, count: Size, edit cells: [i32]) {
   require count <= queue_size
 

@@ -145,8 +145,13 @@ inline fn extent(x: i32, next_x: i32, height: i32, direction: Direction) -> Exte
   ((height * direction) << width_bits) + min(max(x - next_x, next_x - x), max_width)
 }
 
-// The font's tests look for these, at every size.
+// This could only happen after a change to the font, and spans.tests looks for it.
 const too_wide = "no edge of the font crosses more than 15 pixels of a scanline"
+
+type Rise = i32 where 0 <= it <= subpixels
+
+// A Position plus an Offset.
+type Reach = i32 where -(3 << 22) <= it <= 3 << 22
 
 const no_positions = [Position(0); lanes]
 
@@ -189,14 +194,18 @@ inline fn cut_edges(
     }
 
     if masks.bitmask_x16(k => run[k].abs() > max_width) & active != 0 { panic(too_wide) }
+
+    // With its subtractions in it, this loop isn't vectorized.
     for k in 0..lanes { slope[k] = F64(run[k]) / F64(rise[k]) }
 
+    // An edge that begins above the slab is still measured from its own top.
     if masks.bitmask_x16(k => top_y[k] < slab.top) != 0 {
       for k in 0..lanes {
         x[k] = top_x[k] + offset(F64(max(slab.top - top_y[k], 0)) * slope[k])
       }
     }
 
+    // Each pass cuts one span from every edge that has any left.
     while active != 0 {
       var height = [Rise(0); lanes], depth = no_positions, next_x = [Reach(0); lanes]
       for k in 0..lanes {
@@ -229,9 +238,6 @@ inline fn cut_edges(
 
   count
 }
-
-type Rise = i32 where 0 <= it <= subpixels
-type Reach = i32 where -(3 << 22) <= it <= 3 << 22
 
 // Cuts a long edge, with one scanline in each lane. Returns the new count.
 inline fn cut_slant(
@@ -301,13 +307,14 @@ inline fn cut_upright(edit uprights: List<Upright>, line: Stroke, slab: Slab) ->
 }
 
 // The tiles that an edge can touch. The pen can add a column, and so can what spills out of the
-// last.
+// last. The window has room for those, so the masks only tell the compiler a shift's range.
 inline fn tiles_between(left: i32, right: i32) -> u64 {
   first = (left >> (subpixel_bits + tile_bits)) & 63
   last = ((right + 2 * subpixels) >> (subpixel_bits + tile_bits)) & 63
   (u64(2) <<% Int(last)) -% (u64(1) << Int(first))
 }
 
+// The tiles that some whole vectors of spans can touch.
 inline fn tiles_under(starts: [Start], extents: [Extent]) -> u64 {
   require starts.size == extents.size
 

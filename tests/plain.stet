@@ -71,7 +71,7 @@ pub fn span(edge: Edge, row: Int) -> (Int, Int, Int)? {
 }
 
 // This walks across every pixel that the edge crosses in the row, on the canvas or off it.
-fn deposit(edit cells: [Int], edge: Edge, row: Int) {
+pub fn deposit(edit cells: [Int], edge: Edge, row: Int) {
   (left, right, whole_height) = span(edge, row) else return
   for column in left.floor_div(pixel)..=right.floor_div(pixel) {
     from = max(left, column * pixel)

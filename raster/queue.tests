@@ -1,0 +1,34 @@
+import random
+import /tests/plain
+import ./band { Edge }
+import ./grid { Point }
+
+test "any spans deposit just what the plain version does, up to the widest" (seed: u64) {
+  var rng = random.new(seed)
+  var starts = [Start(0); lanes], extents = [Extent(0); lanes]
+  var expected = List.filled(band_rows, List.filled(24, 0))
+  (count, pen) = (rng.between(1, lanes), rng.below(2 * subpixels))
+  widest = rng.choice([1, subpixels, 3 * subpixels, max_width]) else panic("there are widths")
+  for k in 0..count {
+    // Many begin and end on a pixel's border, or are as large as they can be.
+    step = if rng.below(2) == 0 { 1 } else { subpixels / 2 }
+    left = rng.below(2 * subpixels) / step * step
+    width = min(rng.below(2 * widest) / step * step, widest)
+    height = min(rng.between(1, 2 * subpixels), subpixels)
+    (row, direction) = (rng.below(band_rows), 2 * rng.below(2) - 1)
+    starts[k] = i32((left << row_bits) + row)
+    extents[k] = i32(((height * direction) << width_bits) + width)
+
+    top = Point { x: pen + left, y: 0 }
+    bottom = Point { x: pen + left + width, y: height }
+    edge = if direction > 0 { Edge.between(top, bottom) } else { Edge.between(bottom, top) }
+    plain.deposit(edit expected[row], edge else panic("it has a height"), 0)
+  }
+
+  var queue = Queue {}, cells = List.filled(24 * band_rows, i32(0))
+  queued = enqueue(edit queue, 0, starts, extents, count, i32(pen))
+  drain(queue, queued, edit cells)
+  for at, cell in cells {
+    expect cell == i32.wrap(255 * expected[at % band_rows][at / band_rows])
+  }
+}
