@@ -49,6 +49,8 @@ pub simd fn Line.new(take stamps: List<Stamp>, baseline: Coordinate, scale: F64)
 
 // Returns each pixel's ink, row by row from the top.
 pub fn Line.draw(self, width: Length, height: Length) -> List<u8> {
+  claim result.size == width * height
+
   if @scale > max_scale { return @draw_on_canvas(width, height) }
 
   var pixels = List.filled(width * height, u8(0))

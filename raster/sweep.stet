@@ -1,6 +1,5 @@
 // Accumulates a band of a window's cells into ink, a tile of 16 by 16 pixels at a time.
 
-import hint
 import masks
 import ./band { band_rows }
 import ./grid { Length, subpixel_bits }
@@ -113,7 +112,6 @@ inline fn write_rows(tile: Tile, edit pixels: [u8], width: Length, rows: Int, x:
 }
 
 fn write_clipped(tile: [u8; 256], edit pixels: [u8], width: Length, rows: Int, x: Int) {
-  hint.no_inline()
   (from, to) = (max(x, 0), min(x + tile_width, width))
   for row in 0..rows {
     pixels[row * width + from..row * width + to].copy_from(
