@@ -4,8 +4,8 @@
 // pen and from the line's top, and fit in 32 bits. The points are exactly those that
 // Canvas.add_curve finds, so keep the arithmetic on floats in the same order as it is there.
 
-import /font/font { GlyphId }
-import /font/parts { Curves, Direction, Straight, curve_lanes }
+import ../font/font { GlyphId }
+import ../font/parts { Curves, Direction, Straight, curve_lanes }
 import ./canvas { flatness }
 import ./grid { subpixel_bits, truncated }
 import ./vectors { Range, lanes }

@@ -5,8 +5,8 @@
 // That's all in 32-bit lanes, so text that's too large for those is drawn on a Canvas instead.
 
 import masks
-import /font/font { GlyphId }
-import /font/parts
+import ../font/font { GlyphId }
+import ../font/parts
 import ./band { band_rows }
 import ./canvas { Canvas }
 import ./flatten { Outlines, Sizing, flatten, max_scale }

@@ -5,7 +5,7 @@
 // order as it is there.
 
 import masks
-import /font/parts { Direction }
+import ../font/parts { Direction }
 import ./band { band_height, band_rows }
 import ./flatten { Offset, Outlines, Position, Shape, Stroke, offset }
 import ./grid { subpixel_bits, subpixels }
