@@ -52,14 +52,64 @@ Problem is Shown {
 
 // Says whether the font can draw a character. Text with any other is refused, since a label with a
 // character missing could be misread.
-pub fn has_glyph(char: Char) -> Bool { font.find(char) is not none }
+pub fn has_glyph(char: Char) -> Bool {
+  claim result == font.has(char)
+
+  font.find(char) is not none
+}
+
+// What the claims mean by valid input. These share no table or limit with the code.
+spec fn is_in_font(text: Str) -> Bool { text.char_list().all(char => font.has(char)) }
+spec fn is_size(size: F64) -> Bool { 0.0 < size <= 1e9 }
+
+spec fn is_position(label: Label) -> Bool {
+  label.left.abs() <= 1e9 and label.baseline.abs() <= 1e9
+}
+
+spec fn can_exist(label: Label) -> Bool {
+  0 <= label.width <= 1_000_000_000
+    and 0 <= label.height <= 1_000_000_000
+    and label.width * label.height <= 1 << 48
+}
+
+spec fn is_missing(char: Char, text: Str) -> Bool {
+  text.char_list().has(char) and not font.has(char)
+}
+
+// How far some characters move the pen, in font units.
+spec fn advance_of(chars: [Char]) -> Int { chars.sum(char => font.advance_of(char)) }
 
 pub fn measure(text: Str, size: F64) -> Extent fails Problem {
+  // Just the valid calls succeed, and a refusal gives a true reason.
+  claim succeeds == (is_size(size) and is_in_font(text))
+  claim if fails :no_glyph(char) { is_missing(char, text) }
+  claim if fails :bad_size { not is_size(size) }
+  claim never fails :bad_position | :bad_label
+
+  // Every character counts toward the width.
+  claim if succeeds { result.width >= 0.0 }
+  claim if succeeds {
+    result.width == F64(advance_of(text.char_list())) * size / 100.0
+  }
+
+  claim if succeeds {
+    result.ascent == 92.0 * size / 100.0 and result.descent == 22.0 * size / 100.0
+  }
+
+  claim never panics
+  claim terminates
+
   check_size(size)
 
   var units = 0
-  for char in text.chars { units += font.advances[glyph_for(char)] }
+  for char in text.chars {
+    invariant units + advance_of(_rest.char_list()) == advance_of(text.char_list())
+    invariant units >= 0
 
+    units += font.advances[glyph_for(char)]
+  }
+
+  prove F64(units) == F64(advance_of(text.char_list()))
   Extent {
     width: in_pixels(units, size),
     ascent: in_pixels(font.ascent, size),
@@ -69,15 +119,34 @@ pub fn measure(text: Str, size: F64) -> Extent fails Problem {
 
 // Draws text on a label that's just large enough for its extent.
 pub fn render(text: Str, size: F64) -> Image fails Problem {
+  claim if succeeds { is_size(size) and is_in_font(text) }
+  claim if fails :no_glyph(char) { is_missing(char, text) }
+  claim if fails :bad_size { not is_size(size) }
+  claim never fails :bad_position
+
+  // Up to a size at which one letter takes gigabytes, valid text is only refused for its width.
+  claim if fails :bad_label {
+    size > 200_000.0 or (measure(text, size) returns room and room.width > 1e9)
+  }
+
   extent = measure(text, size)
   baseline = extent.ascent.ceil()
   width = extent.width.ceil().to_int() else fail :bad_label
   height = (baseline + extent.descent.ceil()).to_int() else fail :bad_label
+  prove 0 <= width and 0 <= height
+  prove if size <= 200_000.0 { height <= 230_000 }
+  prove if extent.width <= 1e9 { width <= 1_000_000_000 }
   render_on(Label { width, height, left: 0.0, baseline }, text, size)
 }
 
 // Draws text on a label of a given size, and clips whatever runs off it.
 pub fn render_on(label: Label, text: Str, size: F64) -> Image fails Problem {
+  // Just the valid calls succeed, and a refusal gives a true reason.
+  claim succeeds == (is_size(size) and can_exist(label) and is_position(label) and is_in_font(text))
+  claim if fails :no_glyph(char) { is_missing(char, text) }
+  claim if fails :bad_size { not is_size(size) }
+  claim if fails :bad_position { not is_position(label) }
+  claim if fails :bad_label { not can_exist(label) }
   claim if succeeds {
     result.width == label.width and result.height == label.height
   }
@@ -93,7 +162,8 @@ pub fn render_on(label: Label, text: Str, size: F64) -> Image fails Problem {
 
 // Places the glyphs that can be seen on a label of this width.
 fn lay_out(text: Str, size: F64, start: Point, width: Length) -> Line fails Problem {
-  claim if succeeds { text.char_list().all(char => has_glyph(char)) }
+  claim succeeds == is_in_font(text)
+  claim if fails problem { problem is :no_glyph(char) and is_missing(char, text) }
 
   var stamps = List<Stamp>(), pen = 0
   stamps.reserve(min(text.size, width))

@@ -17,13 +17,34 @@ const glyph_count = glyphs.size
 // A glyph's position in the font, and in the tables that are made from it.
 pub type GlyphId = u8 where it < glyph_count
 
+pub const characters: List<Char> = glyphs.keys()
 pub const by_id: List<Glyph> = glyphs.values()
 pub const advances: List<u8> = by_id.map(glyph => glyph.advance)
 
-// Has an entry for each code point up to the font's last, which is quicker to read than a Map.
-const ids: List<u8> = ids_by_code(glyphs.keys())
+// The lists have what glyphs.txt gives for each character, at the same position, and nothing else.
+const are_lists_in_step: Bool = characters.size == glyphs.size
+  and every id, char in characters { glyphs.get(char) == by_id[id] }
 
-fn ids_by_code(characters: [Char]) -> List<u8> {
+claim are_lists_in_step
+
+// Claims describe the font by these, which don't read the tables that the code looks things up in.
+pub spec fn has(char: Char) -> Bool {
+  opaque
+  characters.has(char)
+}
+
+pub spec fn advance_of(char: Char) -> Int {
+  opaque
+
+  claim 0 <= result <= 255
+
+  if characters.find(char) is some(id) { by_id[id].advance } else { 0 }
+}
+
+// Has an entry for each code point up to the font's last, which is quicker to read than a Map.
+const ids: List<u8> = ids_by_code()
+
+fn ids_by_code() -> List<u8> {
   missing = u8(characters.size)
   var found = List<u8>()
   for id, char in characters {
@@ -34,4 +55,13 @@ fn ids_by_code(characters: [Char]) -> List<u8> {
   found
 }
 
-pub fn find(char: Char) -> GlyphId? { GlyphId.of(try ids.get(Int(char))) }
+pub fn find(char: Char) -> GlyphId? {
+  // It finds just the characters that the font has, and gives each its own glyph and advance.
+  claim (result is not none) == has(char)
+  claim if result is some(id) { characters[id] == char and advances[id] == advance_of(char) }
+
+  prove every id, each in characters { Int(each) < ids.size and ids[Int(each)] == id }
+  prove every code, id in ids { id >= glyph_count or Int(characters[id]) == code }
+  prove every id, glyph in by_id { advances[id] == glyph.advance }
+  GlyphId.of(try ids.get(Int(char)))
+}
