@@ -8,9 +8,12 @@
 pub module
 
 import ./font/font { GlyphId }
-import ./raster/grid { Length, Point, max_length, nearest, subpixels }
+import ./raster/grid {
+  Length, Origin, max_length, nearest, on_grid, rounding_keeps_order, scaling_keeps_order,
+  subpixels,
+}
 import ./raster/line { Line }
-import ./raster/window { Stamp }
+import ./raster/window { Stamp, are_in_order }
 
 // The most items that a List can hold.
 const max_pixels = 1 << 48
@@ -77,7 +80,11 @@ spec fn is_missing(char: Char, text: Str) -> Bool {
 }
 
 // How far some characters move the pen, in font units.
-spec fn advance_of(chars: [Char]) -> Int { chars.sum(char => font.advance_of(char)) }
+spec fn advance_of(chars: [Char]) -> Int {
+  claim 0 <= result <= 255 * chars.size
+
+  chars.sum(char => font.advance_of(char))
+}
 
 pub fn measure(text: Str, size: F64) -> Extent fails Problem {
   // Just the valid calls succeed, and a refusal gives a true reason.
@@ -129,6 +136,19 @@ pub fn render(text: Str, size: F64) -> Image fails Problem {
     size > 200_000.0 or (measure(text, size) returns room and room.width > 1e9)
   }
 
+  // It draws the text as `render_on` does, on a label that has room for its extent.
+  claim if succeeds {
+    measure(text, size) returns room
+      and last render_on(label, drawn, drawn_size) returned image
+      and identical(image, result)
+      and drawn == text
+      and drawn_size == size
+      and label.left == 0.0
+      and label.baseline == room.ascent.ceil()
+      and room.width.ceil().to_int() == label.width
+      and (label.baseline + room.descent.ceil()).to_int() == label.height
+  }
+
   extent = measure(text, size)
   baseline = extent.ascent.ceil()
   width = extent.width.ceil().to_int() else fail :bad_label
@@ -151,46 +171,111 @@ pub fn render_on(label: Label, text: Str, size: F64) -> Image fails Problem {
     result.width == label.width and result.height == label.height
   }
 
+  // The pixels are those of a line that has each visible character, and nothing else.
+  claim before Line.draw(line, columns, rows) {
+    shows(line, label, text, size) and columns == label.width and rows == label.height
+  }
+
+  claim if succeeds { last Line.draw returned pixels and result.pixels == pixels }
+
   check_size(size)
   width = Length.of(label.width) else fail :bad_label
   height = Length.of(label.height) else fail :bad_label
   if width * height > max_pixels { fail :bad_label }
-  start = Point { x: grid_position(label.left), y: grid_position(label.baseline) }
-
-  Image { width, height, pixels: lay_out(text, size, start, width).draw(width, height) }
+  Image { width, height, pixels: lay_out(label, text, size).draw(width, height) }
 }
 
-// Places the glyphs that can be seen on a label of this width.
-fn lay_out(text: Str, size: F64, start: Point, width: Length) -> Line fails Problem {
-  claim succeeds == is_in_font(text)
-  claim if fails problem { problem is :no_glyph(char) and is_missing(char, text) }
+// The line has a stamp for each character that comes within a pixel of the label's columns. They're
+// in the text's order, and each is that character's own glyph, where the ones before it leave the
+// pen.
+spec fn shows(line: Line, label: Label, text: Str, size: F64) -> Bool {
+  chars = text.char_list()
+  scale = size * 1024.0 / 100.0
+  start = on_grid(label.left * 1024.0)
+  shown = visible(chars, start, scale, label.width)
+  line.scale == scale
+    and line.baseline == on_grid(label.baseline * 1024.0)
+    and line.stamps.size == shown.size
+    and every i, stamp in line.stamps {
+      font.characters[line.glyphs[stamp.shape]] == shown[i].0 and stamp.x == shown[i].1
+    }
+}
 
+// The characters that come within a pixel of a label's columns, each with its pen's x on the grid.
+spec fn visible(chars: [Char], start: Origin, scale: F64, width: Length) -> [(Char, Int)] {
+  require chars.size <= 1 << 48
+
+  char = chars.last() else return []
+  earlier = chars[..chars.size - 1]
+  offset = F64(advance_of(earlier)) * scale
+  left = F64(start) + offset
+  is_near = left + F64(font.advance_of(char)) * scale > -1024.0 and left < F64((width + 1) * 1024)
+  visible(earlier, start, scale, width)
+    + if is_near { [(char, start + on_grid(offset))] } else { [] }
+}
+
+// Places the glyphs that can be seen on a label.
+fn lay_out(label: Label, text: Str, size: F64) -> Line fails Problem {
+  proved require is_size(size), can_exist(label)
+  claim succeeds == (is_position(label) and is_in_font(text))
+  claim if fails :no_glyph(char) { is_missing(char, text) }
+  claim if fails :bad_position { not is_position(label) }
+  claim never fails :bad_size | :bad_label
+  claim if succeeds { shows(result, label, text, size) }
+  claim never panics
+  claim terminates
+
+  (start, baseline) = (grid_position(label.left), grid_position(label.baseline))
   var stamps = List<Stamp>(), pen = 0
-  stamps.reserve(min(text.size, width))
+  stamps.reserve(min(text.size, label.width))
   scale = size * F64(subpixels) / F64(font.units_per_em)
+  spec chars = text.char_list()
+  spec var done = 0
+  spec var last_offset = 0.0
   for char in text.chars {
+    spec shown = visible(chars[..done], start, scale, label.width)
+
+    invariant 0 <= done <= chars.size and _rest.char_list() == chars[done..]
+    invariant 0 <= pen <= 255 * done and pen == advance_of(chars[..done])
+    invariant every each in chars[..done] { font.has(each) }
+    invariant stamps.size == shown.size
+    invariant every i, stamp in stamps {
+      stamp.shape < font.by_id.size
+        and font.characters[stamp.shape] == shown[i].0
+        and stamp.x == shown[i].1
+    }
+
+    invariant are_in_order(stamps)
+    invariant 0.0 <= last_offset <= 1e13 and last_offset <= F64(pen) * scale
+    invariant every stamp in stamps { stamp.x <= start + on_grid(last_offset) }
+
     id = glyph_for(char)
     advance = font.advances[id]
 
     // Glyphs that miss the label by over a pixel are skipped. Their edges would only cancel out.
     offset = F64(pen) * scale
-    left = F64(start.x) + offset
+    left = F64(start) + offset
     right = left + F64(advance) * scale
-    if right > F64(-subpixels) and left < F64((width + 1) * subpixels) {
-      stamps.push(Stamp { shape: id, x: start.x + nearest(offset) })
+    if right > F64(-subpixels) and left < F64((label.width + 1) * subpixels) {
+      prove 0.0 <= offset <= 1e13
+      proof rounding_keeps_order(last_offset, offset)
+      stamps.push(Stamp { shape: id, x: start + nearest(offset) })
+      spec last_offset = offset
     }
 
+    proof scaling_keeps_order(pen, pen + advance, scale)
     pen += advance
+    spec done += 1
   }
 
-  Line(stamps, start.y, scale)
+  Line(stamps, baseline, scale)
 }
 
 fn check_size(size: F64) fails Problem {
   if not (0.0 < size <= F64(max_length)) { fail :bad_size }
 }
 
-fn grid_position(pixels: F64) -> Int fails Problem {
+fn grid_position(pixels: F64) -> Origin fails Problem {
   if not (pixels.abs() <= F64(max_length)) { fail :bad_position }
   nearest(pixels * F64(subpixels))
 }

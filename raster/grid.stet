@@ -18,6 +18,12 @@ pub type Length = Int where 0 <= it <= max_length
 // There's room for a shape of the largest size that hangs off any side of the largest image.
 pub type Coordinate = Int where -(1 << 44) <= it <= 1 << 44
 
+// Where a glyph's pen can be, if any of the glyph is near the label.
+pub type Origin = Int where -(1 << 42) <= it <= 1 << 42
+
+// The number of grid steps in a font unit.
+pub type Scale = F64 where 0.0 <= it <= 1.1e10
+
 pub data Point { x: Coordinate, y: Coordinate }
 
 // Drops the fraction of a number that was worked out from positions on the grid.
@@ -27,3 +33,20 @@ pub inline fn truncated(number: F64) -> Int {
 
 // Halves always round up, so that moving text by whole pixels doesn't change how it's drawn.
 pub inline fn nearest(steps: F64) -> Int { truncated((steps + 0.5).floor()) }
+
+// What `nearest` gives, for claims.
+pub spec fn on_grid(steps: F64) -> Int { (steps + 0.5).floor().to_int() else 0 }
+
+pub proof fn rounding_keeps_order(a: F64, b: F64) {
+  require -1e15 <= a <= b <= 1e15
+  claim on_grid(a) <= on_grid(b)
+
+  (low, high) = ((a + 0.5).floor(), (b + 0.5).floor())
+  prove -2e15 <= low <= high <= 2e15
+  prove low.to_int() is not none and high.to_int() is not none
+}
+
+pub proof fn scaling_keeps_order(a: Size, b: Size, scale: Scale) {
+  require a <= b
+  claim 0.0 <= F64(a) * scale <= F64(b) * scale
+}

@@ -7,7 +7,7 @@
 
 import masks
 import ./band { band_rows }
-import ./grid { Coordinate, Length, subpixel_bits, subpixels }
+import ./grid { Length, Origin, subpixel_bits, subpixels }
 import ./queue { Inset, Queue, drain, drain_at, enqueue, full_ink }
 import ./spans { Spans, Upright, max_columns, tile_bits, tile_width }
 import ./sweep { sweep_band, tile_cells }
@@ -25,7 +25,13 @@ pub fn Window.new(tiles_across: Size, bands: Size) -> Window {
 }
 
 // A copy of one of the line's shapes, and where the pen is as it begins.
-pub data Stamp { shape: u8, x: Coordinate }
+pub data Stamp { shape: u8, x: Origin }
+
+pub spec fn are_in_order(stamps: [Stamp]) -> Bool {
+  every j in 0..stamps.size {
+    every i in 0..j { stamps[i].x <= stamps[j].x }
+  }
+}
 
 // Deposits as many of the stamps as fit, when the window's first column is `left`, and returns how
 // many that is. The first always fits, if its pen is in that column.
