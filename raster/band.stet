@@ -182,14 +182,34 @@ pub fn Band.accumulate(edit self, edit pixels: [u8], rows: Int) {
   sweep(edit @columns, edit pixels, @width, rows)
 }
 
+// The sum of a scanline's first cells, from left to right.
+spec fn running_sum(columns: [Column], row: Row, count: Int) -> i32 {
+  if count <= 0 or count > columns.size { return 0 }
+  running_sum(columns, row, count - 1) +% columns[count - 1][row]
+}
+
+// A scanline's first pixels have the ink of their running sums.
+spec fn is_inked(pixels: [u8], width: Length, columns: [Column], row: Row, count: Int) -> Bool {
+  every x in 0..min(count, width) {
+    pixels.get(row * width + x) == ink(running_sum(columns, row, x + 1))
+  }
+}
+
 // Accumulates one scanline at a time. This is only here for `sweep`'s claim.
 fn plain_sweep(edit columns: [Column], edit pixels: [u8], width: Length, rows: Int) {
   require 0 <= rows <= band_rows, pixels.size == rows * width
   require columns.size == column_count(width)
+  claim every row in 0..rows { is_inked(pixels, width, old columns, row, width) }
+  claim every column in columns { column == empty_column }
 
   for row in 0..rows {
+    invariant every done in 0..row { is_inked(pixels, width, columns, done, width) }
+
     var area: i32 = 0
     for x in 0..width {
+      invariant every done in 0..row { is_inked(pixels, width, columns, done, width) }
+      invariant area == running_sum(columns, row, x) and is_inked(pixels, width, columns, row, x)
+
       area += columns[x][row]
       pixels[row * width + x] = ink(area)
     }
@@ -203,38 +223,112 @@ fn plain_sweep(edit columns: [Column], edit pixels: [u8], width: Length, rows: I
 simd fn sweep(edit columns: [Column], edit pixels: [u8], width: Length, rows: Int) {
   require 0 <= rows <= band_rows, pixels.size == rows * width
   require columns.size == column_count(width)
-  tested claim same as plain_sweep
+  claim every row in 0..rows { is_inked(pixels, width, old columns, row, width) }
+  claim every column in columns { column == empty_column }
+  claim same as plain_sweep
+  claim never panics
+  claim terminates
 
   var areas = empty_column
   for left in 0..columns.size by tile_width {
-    edit cells = columns[left..left + tile_width]
-    var inks = [[u8(0); band_rows]; tile_width]
-    for x in 0..tile_width {
-      // An overflow guard would slow every lane. The sums can't wrap, since an i32 has room for a
-      // pixel that's covered a thousand times over, and glyphs don't overlap.
-      for row in 0..band_rows { areas[row] = areas[row] +% cells[x][row] }
-      for row in 0..band_rows { inks[x][row] = ink(areas[row]) }
-      for row in 0..band_rows { cells[x][row] = 0 }
+    invariant every row in 0..band_rows { areas[row] == running_sum(old columns, row, left) }
+    invariant every row in 0..rows { is_inked(pixels, width, old columns, row, left) }
+    invariant every x, column in columns {
+      column == if x < left { empty_column } else { (old columns)[x] }
     }
 
-    tile = transposed(inks)
-    if left + tile_width <= width {
-      for row in 0..rows {
-        pixels[row * width + left..][..tile_width].copy_from(tile[row])
+    inks =
+      accumulated(edit columns[left..left + tile_width], edit areas, proof_only(old columns), left)
+    write(transposed(inks), edit pixels, width, rows, left)
+  }
+}
+
+// Returns the ink of the tile that begins at `left` in `all` the columns, and empties its cells.
+inline fn accumulated(
+  edit cells: [Column],
+  edit areas: Column,
+  all: ProofOnly<[Column]>,
+  left: Size,
+) -> Tile {
+  require cells.size == tile_width
+  proved require left + tile_width <= all.size, every x, column in cells { column == all[left + x] }
+  proved require every row in 0..band_rows { areas[row] == running_sum(all, row, left) }
+  claim every row in 0..band_rows { areas[row] == running_sum(all, row, left + tile_width) }
+  claim every x in 0..tile_width, row in 0..band_rows {
+    result[x][row] == ink(running_sum(all, row, left + x + 1))
+  }
+
+  claim every column in cells { column == empty_column }
+
+  var inks = [[u8(0); band_rows]; tile_width]
+  for x in 0..tile_width {
+    invariant every row in 0..band_rows { areas[row] == running_sum(all, row, left + x) }
+    invariant every done in 0..x, row in 0..band_rows {
+      inks[done][row] == ink(running_sum(all, row, left + done + 1))
+    }
+
+    invariant every i, column in cells {
+      column == if i < x { empty_column } else { all[left + i] }
+    }
+
+    // An overflow guard would slow every lane. The sums can't wrap, since an i32 has room for a
+    // pixel that's covered a thousand times over, and glyphs don't overlap.
+    for row in 0..band_rows { areas[row] = areas[row] +% cells[x][row] }
+    for row in 0..band_rows { inks[x][row] = ink(areas[row]) }
+    for row in 0..band_rows { cells[x][row] = 0 }
+  }
+
+  inks
+}
+
+// Writes the part of a tile that's in the band, given its rows.
+inline fn write(tile: Tile, edit pixels: [u8], width: Length, rows: Int, left: Size) {
+  require 0 <= rows <= band_rows, pixels.size == rows * width, left <= width
+  claim every row in 0..rows, x in 0..width {
+    pixels[row * width + x]
+      == if left <= x < left + tile_width {
+        tile[row][x - left]
+      } else {
+        (old pixels)[row * width + x]
       }
-    } else {
-      for row in 0..rows {
-        pixels[row * width + left..(row + 1) * width].copy_from(tile[row][..width - left])
+  }
+
+  if left + tile_width <= width {
+    for row in 0..rows {
+      invariant every r in 0..rows, x in 0..width {
+        pixels[r * width + x]
+          == if r < row and left <= x < left + tile_width {
+            tile[r][x - left]
+          } else {
+            (old pixels)[r * width + x]
+          }
       }
+
+      pixels[row * width + left..][..tile_width].copy_from(tile[row])
+    }
+  } else {
+    for row in 0..rows {
+      invariant every r in 0..rows, x in 0..width {
+        pixels[r * width + x]
+          == if r < row and left <= x { tile[r][x - left] } else { (old pixels)[r * width + x] }
+      }
+
+      pixels[row * width + left..(row + 1) * width].copy_from(tile[row][..width - left])
     }
   }
 }
 
 // Swaps a tile's rows and columns. Each shuffle rotates the 8 bits of an item's position by one.
-inline fn transposed(tile: Tile) -> Tile { shuffled(shuffled(shuffled(shuffled(tile)))) }
+inline fn transposed(tile: Tile) -> Tile {
+  claim every i in 0..16, k in 0..16 { result[i][k] == tile[k][i] }
+
+  shuffled(shuffled(shuffled(shuffled(tile))))
+}
 
 // Interleaves the first half of a tile with the second, at one instruction for each vector.
 inline fn shuffled(tile: Tile) -> Tile {
+  claim every i in 0..16, k in 0..16 { result[i][k] == tile[i / 2 + k % 2 * 8][i % 2 * 8 + k / 2] }
+
   var out = [[u8(0); 16]; 16]
   for i in 0..16 {
     for k in 0..16 {
