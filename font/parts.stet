@@ -6,19 +6,46 @@ import ./outlines { Glyph, Segment, Spot }
 
 pub const curve_lanes = 8
 
+// The drawing's proofs rely on the limits in these types. A glyph that breaks one stops the build.
+// At 1,000 pixels, an advance any larger than this wouldn't fit in a window.
+pub type Advance = u8 where it <= 101
+
+// A distance above the baseline.
+pub type Altitude = F64 where F64(-font.descent) <= it <= F64(font.ascent)
+
+// A distance to the right of the pen.
+pub type Across = F64 where 0.0 <= it <= 101.0
+
+// The square root of how far a curve bends. No curve within the limits above has a larger one.
+pub type Root = F64 where 0.0 <= it <= 18.0
+
 // The same point of several curves, with one in each lane.
-pub data Spots { x: [F64; curve_lanes], y: [F64; curve_lanes] }
+pub data Spots { x: [Across; curve_lanes], y: [Altitude; curve_lanes] }
 
 pub data Curves {
   starts: Spots,
   controls: Spots,
   ends: Spots,
-  roots: [F64; curve_lanes],  // the square root of how far each one bends
+  roots: [Root; curve_lanes],
   count: Int where 0 <= it <= curve_lanes,
 }
 
 // `ends` has the x and y of a line's top, and then those of its bottom.
 pub data Straight { ends: [F64; 4], direction: Direction }
+  where 0.0 <= ends[0] <= 101.0
+    and F64(-font.descent) <= ends[1] <= F64(font.ascent)
+    and 0.0 <= ends[2] <= 101.0
+    and F64(-font.descent) <= ends[3] <= F64(font.ascent)
+
+pub fn Straight.is_within(self, advance: Advance) -> Bool {
+  @ends[0] <= F64(advance) and @ends[2] <= F64(advance)
+}
+
+pub fn Curves.are_within(self, advance: Advance) -> Bool {
+  every k in 0..curve_lanes {
+    @starts.x[k] <= F64(advance) and @controls.x[k] <= F64(advance) and @ends.x[k] <= F64(advance)
+  }
+}
 
 pub fn Straight.is_slanted(self) -> Bool { @ends[0] != @ends[2] }
 
@@ -27,15 +54,19 @@ pub type Direction = i32 where -1 <= it <= 1
 
 // `root_sum` adds up the curves' roots.
 pub data Parts {
-  advance: u8,
+  advance: Advance,
   curves: List<Curves>,
   lines: List<Straight>,  // the upright ones, and then the slanted ones
   upright_count: Size,
   curve_count: Size,
-  root_sum: F64,
-  top: F64,     // nothing is above this, or the baseline
-  bottom: F64,  // nothing is below this, or the baseline
+  root_sum: F64 where 0.0 <= it <= 1e6,
+  top: Altitude,     // nothing is above this, or the baseline
+  bottom: Altitude,  // nothing is below this, or the baseline
 }
+  where upright_count <= lines.size <= 1 << 16
+    and curve_count <= 1 << 16
+    and lines.all(line => line.is_within(advance))
+    and curves.all(each => each.are_within(advance))
 
 pub const by_id: List<Parts> = font.by_id.map(parts_of)
 
@@ -78,7 +109,7 @@ fn bend_root(curve: [Spot; 3]) -> F64 {
 
 fn side_by_side(curves: [[Spot; 3]]) -> Curves {
   var points = [Spots { x: [0.0; curve_lanes], y: [0.0; curve_lanes] }; 3]
-  var roots = [0.0; curve_lanes]
+  var roots = [Root(0.0); curve_lanes]
   for lane, curve in curves {
     roots[lane] = bend_root(curve)
     for i, spot in curve { (points[i].x[lane], points[i].y[lane]) = (spot.x, spot.y) }

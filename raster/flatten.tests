@@ -48,3 +48,15 @@ test "a curve has as many steps as on a canvas, on both sides of every change" {
     }
   }
 }
+
+test "a glyph's points are the same if the room for them was estimated too low" {
+  id = font.find('@') else panic("the font has it")
+  sizing = Sizing { scale: each(0.0, 100.0, max_scale), baseline: 0 }
+  outlines = flatten([id], sizing)
+
+  var xs = List.filled(lanes, MarkedX(0)), ys = List.filled(lanes, Position(0))
+  pace = (sizing.scale / (4.0 * flatness)).sqrt()
+  end = trace_curves(parts.by_id[id], sizing, pace, edit xs, edit ys, 0)
+  expect end == outlines.shapes[0].points.end
+  expect xs[..end] == outlines.xs[..end] and ys[..end] == outlines.ys[..end]
+}

@@ -7,7 +7,7 @@
 import masks
 import ../font/parts { Direction }
 import ./band { band_height, band_rows }
-import ./flatten { Offset, Outlines, Position, Shape, Stroke, offset }
+import ./flatten { Offset, Outlines, Position, Shape, Stroke, offset_if }
 import ./grid { subpixel_bits, subpixels }
 import ./vectors { Range, keep, lanes }
 
@@ -201,7 +201,7 @@ inline fn cut_edges(
     // An edge that begins above the slab is still measured from its own top.
     if masks.bitmask_x16(k => top_y[k] < slab.top) != 0 {
       for k in 0..lanes {
-        x[k] = top_x[k] + offset(F64(max(slab.top - top_y[k], 0)) * slope[k])
+        x[k] = top_x[k] + offset_if(proof_only(false), F64(max(slab.top - top_y[k], 0)) * slope[k])
       }
     }
 
@@ -217,7 +217,7 @@ inline fn cut_edges(
       if masks.bitmask_x16(k => slab.top + stop[k] - rest[k] < bottom_y[k]) != 0 {
         for k in 0..lanes {
           y = slab.top + stop[k] - rest[k]
-          cut = top_x[k] + offset(F64(y - top_y[k]) * slope[k])
+          cut = top_x[k] + offset_if(proof_only(false), F64(y - top_y[k]) * slope[k])
           next_x[k] = if y < bottom_y[k] { cut } else { bottom_x[k] }
         }
       }
@@ -264,8 +264,8 @@ inline fn cut_slant(
       border = row_top + i32(k * subpixels)
       depth = min(max(border, top), bottom)
       next_depth = min(border + subpixels, bottom)
-      x = top_x + offset(F64(slab.top + depth - top_y) * slope)
-      cut = top_x + offset(F64(slab.top + next_depth - top_y) * slope)
+      x = top_x + offset_if(proof_only(false), F64(slab.top + depth - top_y) * slope)
+      cut = top_x + offset_if(proof_only(false), F64(slab.top + next_depth - top_y) * slope)
       next_x = if slab.top + next_depth == bottom_y { bottom_x } else { cut }
       found_starts[k] = slab.start(min(x, next_x), depth)
       found_extents[k] = extent(x, next_x, next_depth - depth, line.direction)
