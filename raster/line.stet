@@ -2,7 +2,7 @@
 //
 // Each different glyph is flattened once. The line is then drawn a slab of scanlines at a time:
 // each glyph is cut into spans, and a window of cells moves along the slab to take their copies.
-// That's all in 32-bit lanes, so text that's too large for those is drawn on a Canvas instead.
+// That's all in 32-bit lanes, so text that doesn't fit in those is drawn on a Canvas instead.
 
 import masks
 import ../font/font { GlyphId }
@@ -11,7 +11,7 @@ import ./band { band_rows }
 import ./canvas { Canvas }
 import ./flatten { Outlines, Sizing, flatten, max_scale }
 import ./grid { Length, Origin, Point, Scale, nearest, subpixel_bits, subpixels }
-import ./spans { Slab, Spans, max_bands, tile_width }
+import ./spans { Misfit, Slab, Spans, max_bands, tile_width }
 import ./window { Stamp, Window, are_in_order }
 
 // A tile's cells take a kilobyte, and this many fit in the processor's nearest cache.
@@ -89,14 +89,19 @@ spec fn are_listed(is_used: [u8; 256], end: Int, glyphs: [GlyphId], positions: [
 pub fn Line.draw(self, width: Length, height: Length) -> List<u8> {
   claim result.size == width * height
 
-  if @scale > max_scale { return @draw_on_canvas(width, height) }
+  // A canvas is slower, but it gives the same pixels, and has room for any line.
+  @draw_in_spans(width, height) catch _ { @draw_on_canvas(width, height) }
+}
+
+fn Line.draw_in_spans(self, width: Length, height: Length) -> List<u8> fails Misfit {
+  if @scale > max_scale { fail :too_large }
 
   var pixels = List.filled(width * height, u8(0))
   if not pixels.is_empty() and not @stamps.is_empty() { @draw_in_slabs(edit pixels, width, height) }
   pixels
 }
 
-fn Line.draw_in_slabs(self, edit pixels: [u8], width: Length, height: Length) {
+fn Line.draw_in_slabs(self, edit pixels: [u8], width: Length, height: Length) fails Misfit {
   (top_row, bottom_row) = @inked_rows()
   (first_row, end_row) = (max(top_row, 0), min(bottom_row, height))
   if first_row >= end_row { return }
@@ -134,8 +139,20 @@ fn Line.inked_rows(self) -> (Int, Int) {
 
 // The window's tiles across and bands down. It has room for the widest glyph.
 fn window_size(outlines: Outlines, all_bands: Int) -> (Size, Size) {
+  require all_bands > 0
+  claim 0 < result.0 <= 64
+    and 0 < result.1 <= min(all_bands, max_bands)
+    and result.0 * result.1 <= 64
+  claim every shape in outlines.shapes { shape.columns <= result.0 * tile_width }
+
   var across: Size = fewest_tiles_across
-  for shape in outlines.shapes { across = max(across, shape.columns.ceil_div(tile_width)) }
+  for i, shape in outlines.shapes {
+    invariant 0 < across <= 64
+    invariant every earlier in outlines.shapes[..i] { earlier.columns <= across * tile_width }
+
+    across = max(across, shape.columns.ceil_div(tile_width))
+  }
+
   (across, min(all_bands, (cached_tiles / across).clamp(1, max_bands)))
 }
 

@@ -75,3 +75,13 @@ test "nor is any edge of a curve that wide, even at the largest size" {
     }
   }
 }
+
+test "an edge that's too wide for a span, or has no room, is refused" {
+  var starts = [Start(0); 2 * lanes], extents = [Extent(0); 2 * lanes]
+  slab = Slab(0, band_rows, 4)
+  shallow = Stroke { ends: [0, 0, 40 * subpixels, 2 * subpixels], direction: 1 }
+  steep = Stroke { ends: [0, 0, 30 * subpixels, 2 * subpixels], direction: 1 }
+  expect cut_slant(edit starts, edit extents, 0, shallow, slab, proof_only(64)) fails :too_wide
+  expect cut_slant(edit starts, edit extents, lanes, steep, slab, proof_only(64)) == lanes + 2
+  expect cut_slant(edit starts, edit extents, lanes + 1, steep, slab, proof_only(64)) fails :no_room
+}

@@ -1,0 +1,32 @@
+import random
+
+// A line of some glyphs, which begins at the left of its label, on a baseline a `size` down.
+fn line_of(ids: [Int], size: F64) -> Line {
+  scale = size * 10.24
+  var stamps = List<Stamp>(), pen = 0
+  for id in ids {
+    stamps.push(Stamp { shape: u8(id), x: nearest(F64(pen) * scale) })
+    pen += font.advances[id]
+  }
+
+  Line(stamps, nearest(100.0 * scale), scale)
+}
+
+// The canvas would give the same pixels, so no other test would notice that spans had been refused.
+test "every glyph is drawn in spans, up to the largest size for those" {
+  size = each(0.001, 9.0, 57.3, 1000.0)
+  height = (1.3 * size).to_int_clamped() + 1
+  for id in 0..font.by_id.size { expect line_of([id], size).draw_in_spans(1, height) succeeds }
+}
+
+test "so is any line, and a canvas gives it the same pixels" (seed: u64) {
+  var rng = random.new(seed)
+  size = 1000.0 * 2.0.pow(-12.0 * rng.float())
+  line = line_of(List.filled_by(rng.below(12), _ => rng.below(font.by_id.size)), size)
+  (width, height) = (rng.below(200), (1.3 * size * rng.float()).to_int_clamped() + 1)
+  expect line.draw_in_spans(width, height) == line.draw_on_canvas(width, height)
+}
+
+test "larger text is left to the canvas" {
+  expect line_of([1], 1000.001).draw_in_spans(9, 9) fails :too_large
+}

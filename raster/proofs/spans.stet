@@ -1,0 +1,186 @@
+// Why a glyph's spans are inside its columns, and its mask has every tile that they can touch.
+
+part of spans
+
+// Says that the spans before `first` were left alone.
+spec fn are_kept(
+  starts: [Start],
+  extents: [Extent],
+  old_starts: [Start],
+  old_extents: [Extent],
+  first: Int,
+) -> Bool {
+  starts.size == old_starts.size
+    and extents.size == old_extents.size
+    and 0 <= first <= starts.size
+    and starts.size == extents.size
+    and (every i in 0..first { starts[i] == old_starts[i] })
+    and (every i in 0..first { extents[i] == old_extents[i] })
+}
+
+spec fn are_held(
+  starts: [Start],
+  extents: [Extent],
+  first: Int,
+  end: Int,
+  slab: Slab,
+  columns: Int,
+) -> Bool {
+  0 <= first <= end <= starts.size
+    and starts.size == extents.size
+    and every i in first..end { slab.holds_span(starts[i], extents[i], columns) }
+}
+
+spec fn are_covered(uprights: [Upright], first: Int, tiles: u64, slab: Slab, columns: Int) -> Bool {
+  0 <= first <= uprights.size and every i in first..uprights.size {
+    slab.holds(uprights[i].x, uprights[i].x, columns)
+      and covers(tiles, uprights[i].x, uprights[i].x)
+  }
+}
+
+// Says that a mask covers a span, if that has any size and is in a window.
+spec fn is_marked(tiles: u64, start: Start, extent: Extent) -> Bool {
+  if extent != 0
+      and 0 <= left_of(start)
+      and right_of(start, extent) < (max_columns - 2) * subpixels {
+    covers(tiles, left_of(start), right_of(start, extent))
+  } else {
+    true
+  }
+}
+
+spec fn is_between(x: Int, a: Int, b: Int) -> Bool { min(a, b) <= x <= max(a, b) }
+
+// Says that what's left to cut of an edge is part of the edge, and is in the slab.
+spec fn Slab.has_rest(self, top_y: Int, bottom_y: Int, stop: Int, rest: Int) -> Bool {
+  rest <= stop <= @height and top_y <= @top + stop - rest and @top + stop <= bottom_y
+}
+
+// An edge is cut between its ends, however its slope was rounded.
+proof fn cut_is_between(run: i32, rise: i32, fall: i32) {
+  spec slope = F64(run) / F64(rise)
+
+  require run.abs() <= 1 << 20, 0 <= fall <= rise, rise >= 1
+
+  claim (F64(fall) * slope).abs() <= F64(1 << 21)
+  claim (F64(fall) * slope).to_int() is some(steps) and is_between(steps, 0, run)
+
+  prove (F64(rise) * slope - F64(run)).abs() <= 0.001
+  if run >= 0 {
+    prove 0.0 <= slope
+    prove 0.0 <= F64(fall) * slope <= F64(rise) * slope
+    prove 0.0 <= F64(fall) * slope <= F64(run) + 0.01
+  } else {
+    prove slope <= 0.0
+    prove 0.0 >= F64(fall) * slope >= F64(rise) * slope
+    prove 0.0 >= F64(fall) * slope >= F64(run) - 0.01
+  }
+}
+
+// The piece of an edge that's in one scanline isn't too wide for a span, if the edge is steep
+// enough.
+proof fn cuts_are_close(run: i32, rise: i32, fall: i32, next_fall: i32) {
+  spec slope = F64(run) / F64(rise)
+
+  require run.abs() <= 1 << 20,
+    1 <= rise <= 1 << 24,
+    0 <= fall <= next_fall <= min(rise, fall + subpixels)
+
+  claim if run.abs() <= 15 * rise {
+    (F64(fall) * slope).to_int() is some(x)
+      and (F64(next_fall) * slope).to_int() is some(next_x)
+      and (x - next_x).abs() <= max_width
+      and (next_fall < rise or (x - run).abs() <= max_width)
+  }
+
+  cut_is_between(run, rise, fall)
+  cut_is_between(run, rise, next_fall)
+  if run.abs() <= 15 * rise {
+    prove slope.abs() <= 15.1
+    prove (F64(fall) * slope - F64(next_fall) * slope).abs() <= 16_000.0
+    prove (F64(rise) * slope - F64(run)).abs() <= 0.001
+    stay_close(F64(fall) * slope, F64(next_fall) * slope)
+    if next_fall == rise {
+      prove (F64(fall) * slope - F64(Int(run))).abs() <= 16_100.0
+      prove F64(Int(run)).to_int() == Int(run)
+      stay_close(F64(fall) * slope, F64(Int(run)))
+    }
+  }
+}
+
+proof fn stay_close(a: F64, b: F64) {
+  require a.abs() <= F64(1 << 21), b.abs() <= F64(1 << 21), (a - b).abs() <= 16_100.0
+  claim a.to_int() is some(x) and b.to_int() is some(y) and (x - y).abs() <= max_width
+}
+
+proof fn band_holds(slab: Slab, band: Int, left: Int, right: Int, columns: Int) {
+  spec along = band * slab.columns * subpixels
+
+  require 0 <= band < slab.bands(), is_inside(left, columns), is_inside(right, columns)
+
+  claim slab.holds(left + along, right + along, columns)
+
+  unfold slab.holds(left + along, right + along, columns)
+}
+
+// Packing a span loses nothing about where it is.
+proof fn span_is_held(
+  slab: Slab,
+  x: i32,
+  next_x: i32,
+  depth: i32,
+  height: i32,
+  direction: Direction,
+  columns: Columns,
+) {
+  spec start = slab.start(min(x, next_x), depth)
+  spec packed = extent(proof_only(true), x, next_x, height, direction)
+
+  require is_inside(x, columns), is_inside(next_x, columns), (x - next_x).abs() <= max_width
+  require 0 <= depth < slab.height, 0 <= height <= subpixels
+
+  claim slab.holds_span(start, packed, columns)
+
+  band = depth / band_height
+  prove left_of(start) == min(x, next_x) + band * slab.columns * subpixels
+  prove packed & max_width == (x - next_x).abs()
+  band_holds(slab, band, min(x, next_x), max(x, next_x), columns)
+}
+
+proof fn union_covers(a: u64, b: u64) {
+  claim every left: Int, right: Int {
+    if covers(a, left, right) or covers(b, left, right) { covers(a | b, left, right) }
+  }
+
+  prove every tile in 0..64 {
+    has_bit(a | b, tile) == (has_bit(a, tile) or has_bit(b, tile))
+  }
+}
+
+proof fn run_has_bits(first: Int, last: Int) {
+  require 0 <= first < 64, 0 <= last < 64
+  claim every tile in 0..64 {
+    if first <= tile <= last { has_bit((u64(2) <<% last) -% (u64(1) << first), tile) }
+  } by bits
+}
+
+// A narrow glyph can only touch the first tile or two of each band.
+proof fn first_tiles_cover(slab: Slab, columns: Columns, tiles: u64) {
+  require columns <= min(2 * tile_width, slab.columns)
+  require tiles == slab.first_tiles | if columns > tile_width { slab.first_tiles <<% 1 } else { 0 }
+  claim every left: Int, right: Int {
+    if slab.holds(left, right, columns) { covers(tiles, left, right) }
+  }
+
+  prove every tile in 0..64 {
+    if has_bit(slab.first_tiles, tile) { has_bit(tiles, tile) }
+  }
+
+  prove every tile in 0..63 {
+    if columns > tile_width and has_bit(slab.first_tiles, tile) { has_bit(tiles, tile + 1) }
+  }
+
+  prove every band in 0..slab.bands() {
+    band * slab.columns == tile_width * (band * (slab.columns / tile_width))
+  }
+}
