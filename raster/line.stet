@@ -12,6 +12,7 @@ import ./canvas { Canvas }
 import ./flatten { Outlines, Sizing, flatten, max_scale }
 import ./grid { Length, Origin, Point, Scale, nearest, subpixel_bits, subpixels }
 import ./spans { Misfit, Slab, Spans, max_bands, tile_width }
+import ./sweep { tile_cells }
 import ./window { Stamp, Window, are_in_order }
 
 // A tile's cells take a kilobyte, and this many fit in the processor's nearest cache.
@@ -87,6 +88,7 @@ spec fn are_listed(is_used: [u8; 256], end: Int, glyphs: [GlyphId], positions: [
 
 // Returns each pixel's ink, row by row from the top.
 pub fn Line.draw(self, width: Length, height: Length) -> List<u8> {
+  proved require width * height <= 1 << 48
   claim result.size == width * height
 
   // A canvas is slower, but it gives the same pixels, and has room for any line.
@@ -94,6 +96,11 @@ pub fn Line.draw(self, width: Length, height: Length) -> List<u8> {
 }
 
 fn Line.draw_in_spans(self, width: Length, height: Length) -> List<u8> fails Misfit {
+  proved require width * height <= 1 << 48
+  claim if succeeds { result.size == width * height }
+  claim never panics
+  claim terminates
+
   if @scale > max_scale { fail :too_large }
 
   var pixels = List.filled(width * height, u8(0))
@@ -102,6 +109,10 @@ fn Line.draw_in_spans(self, width: Length, height: Length) -> List<u8> fails Mis
 }
 
 fn Line.draw_in_slabs(self, edit pixels: [u8], width: Length, height: Length) fails Misfit {
+  require @scale <= max_scale, pixels.size == width * height
+  claim never panics
+  claim terminates
+
   (top_row, bottom_row) = @inked_rows()
   (first_row, end_row) = (max(top_row, 0), min(bottom_row, height))
   if first_row >= end_row { return }
@@ -112,24 +123,71 @@ fn Line.draw_in_slabs(self, edit pixels: [u8], width: Length, height: Length) fa
   (tiles_across, bands) = window_size(outlines, all_bands)
   var window = Window(tiles_across, bands), spans = Spans(outlines, bands, all_bands)
   for row in first_row..end_row by bands * band_rows {
-    rows = min(bands * band_rows, end_row - row)
-    spans.cut(outlines, Slab(row - top_row, rows, tiles_across))
+    invariant window.is_empty() and window.tiles_across == tiles_across
+    invariant window.cells.size == tiles_across * bands * tile_cells
 
-    edit strip = pixels[row * width..(row + rows) * width]
-    var done = 0
-    while done < @stamps.size {
-      left = @stamps[done].x >> subpixel_bits
-      done += window.deposit(@stamps[done..], spans, left)
-      step = @stamps.get(done).map(next => Size((next.x >> subpixel_bits) - left))
-      window.sweep(edit strip, width, rows, left, step)
-    }
+    rows = min(bands * band_rows, end_row - row)
+    prove rows.ceil_div(band_rows) * tiles_across <= bands * tiles_across
+    slab = Slab(row - top_row, rows, tiles_across)
+    spans.cut(outlines, slab)
+    @draw_slab(
+      edit window,
+      spans,
+      edit pixels[row * width..(row + rows) * width],
+      width,
+      rows,
+      proof_only(slab),
+    )
+  }
+}
+
+// Moves the window along a slab, whose pixels are the `strip`.
+inline fn Line.draw_slab(
+  self,
+  edit window: Window,
+  spans: Spans,
+  edit strip: [u8],
+  width: Length,
+  rows: Size,
+  slab: ProofOnly<Slab>,
+) {
+  proved require strip.size == rows * width, slab.bands() == (rows + band_rows - 1) / band_rows
+  proved require spans.cuts.size == @glyphs.size, spans.are_in(slab)
+  proved require window.is_empty(),
+    window.is_marked(slab.bands()),
+    slab.columns == window.tiles_across * tile_width
+
+  // One slab leaves nothing for the next.
+  claim window.is_empty()
+  claim window.tiles_across == old window.tiles_across
+    and window.cells.size == old window.cells.size
+  claim never panics
+
+  var done = 0
+  while done < @stamps.size {
+    invariant 0 <= done <= @stamps.size and window.is_marked(slab.bands())
+    invariant done < @stamps.size or window.is_empty()
+    invariant window.tiles_across == old window.tiles_across
+      and window.cells.size == old window.cells.size
+    decreases @stamps.size - done
+
+    left = @stamps[done].x >> subpixel_bits
+    done += window.deposit(@stamps[done..], spans, left, slab)
+    step = @stamps.get(done).map(next => Size((next.x >> subpixel_bits) - left))
+    window.sweep(edit strip, width, rows, left, step)
   }
 }
 
 // The first scanline that can have ink, and the one after the last. They may be off the label.
 fn Line.inked_rows(self) -> (Int, Int) {
+  require @scale <= max_scale
+  claim 0 <= @baseline - result.0 * subpixels <= 1 << 20 and result.1 - result.0 <= 2048
+  claim never panics
+
   var highest = 0.0, lowest = 0.0
   for id in @glyphs {
+    invariant 0.0 <= highest <= F64(font.ascent) and F64(-font.descent) <= lowest <= 0.0
+
     (highest, lowest) = (max(highest, parts.by_id[id].top), min(lowest, parts.by_id[id].bottom))
   }
 

@@ -26,8 +26,9 @@ test "any spans deposit just what the plain version does, up to the widest" (see
   }
 
   var queue = Queue {}, cells = List.filled(24 * band_rows, i32(0))
-  queued = enqueue(edit queue, 0, starts, extents, count, i32(pen))
-  drain(queue, queued, edit cells)
+  marks: ProofOnly<Marks> = proof_only(Marks { touched: 3, end: 24 * band_rows })
+  queued = enqueue(edit queue, 0, starts, extents, count, i32(pen), marks)
+  drain(queue, queued, edit cells, marks)
   for at, cell in cells {
     expect cell == i32.wrap(255 * expected[at % band_rows][at / band_rows])
   }

@@ -17,6 +17,13 @@ const half_level = full_area / 2
 // Four scanlines of a tile's pixels are in each vector.
 type Tile = [[u8; 64]; 4]
 
+// Says that the touched tiles are among a band's cells, and that all its other cells are empty.
+pub spec fn is_all_touched(cells: [i32], touched: u64) -> Bool {
+  (every tile in 0..64 {
+    if has_bit(touched, tile) { (tile + 1) * tile_cells <= cells.size }
+  }) and (every at, cell in cells { cell == 0 or has_bit(touched, at / tile_cells) })
+}
+
 // Runs along all the band's scanlines at once, with one in each lane, and empties its cells. Only
 // the tiles whose bits are set in `touched` are read, and the first begins at `left` in `pixels`.
 pub inline fn sweep_band(
@@ -27,10 +34,27 @@ pub inline fn sweep_band(
   rows: Int,
   left: Int,
 ) {
-  require 0 < rows <= band_rows, pixels.size == rows * width
+  require 0 < rows <= band_rows, pixels.size == rows * width, -(1 << 40) <= left <= 1 << 40
+  proved require is_all_touched(cells, touched)
+  claim every cell in cells { cell == 0 }
+  claim never panics
 
   var sums = [i32(half_level); band_rows], rest = touched
+  spec var done = 0
   while rest != 0 {
+    invariant 0 <= done <= 64
+    invariant every tile in 0..64 {
+      has_bit(rest, tile) == (tile >= done and has_bit(touched, tile))
+    }
+
+    invariant every at, cell in cells {
+      cell == if at < done * tile_cells { 0 } else { (old cells)[at] }
+    }
+
+    decreases 64 - done
+
+    proof lowest_bit(rest)
+    spec done = rest.trailing_zeros() + 1
     tile = rest.trailing_zeros()
     rest &= rest - 1
     x = left + tile * tile_width
@@ -49,11 +73,16 @@ pub inline fn sweep_band(
 // A sum has room for a pixel that's covered four times over, and glyphs don't overlap.
 inline fn accumulated(edit cells: [i32], edit sums: [i32; band_rows]) -> Tile {
   require cells.size == tile_cells
+  claim every cell in cells { cell == 0 }
 
   var quarters = [[u8(0); 64]; 4]
   for quarter in 0..4 {
+    invariant every at in 0..64 * quarter { cells[at] == 0 }
+
     var levels = [i32(0); 64], inks = [u8(0); 64]
     for x in 0..4 {
+      invariant every at in 0..64 * quarter + 16 * x { cells[at] == 0 }
+
       for row in 0..band_rows { sums[row] = sums[row] +% cells[64 * quarter + 16 * x + row] }
       for row in 0..band_rows { levels[16 * x + row] = sums[row] }
       for row in 0..band_rows { cells[64 * quarter + 16 * x + row] = 0 }
@@ -112,6 +141,8 @@ inline fn write_rows(tile: Tile, edit pixels: [u8], width: Length, rows: Int, x:
 }
 
 fn write_clipped(tile: [u8; 256], edit pixels: [u8], width: Length, rows: Int, x: Int) {
+  require 0 < rows <= band_rows, pixels.size == rows * width, -tile_width < x < width
+
   (from, to) = (max(x, 0), min(x + tile_width, width))
   for row in 0..rows {
     pixels[row * width + from..row * width + to].copy_from(
@@ -145,4 +176,15 @@ inline fn ink(sum: i32) -> u8 {
   }
 
   u8((sum >> area_bits).clamp(0, full_ink))
+}
+
+proof fn lowest_bit(mask: u64) {
+  spec first = mask.trailing_zeros()
+
+  require mask != 0
+
+  claim has_bit(mask, first) and every k in 0..first { not has_bit(mask, k) }
+  claim every k in 0..64 {
+    has_bit(mask & (mask - 1), k) == (has_bit(mask, k) and k != first)
+  }
 }

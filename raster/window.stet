@@ -5,23 +5,44 @@
 // Here that area is multiplied by 255, so that a running sum only has to be shifted to give ink.
 // Cells are meant to wrap: one can overflow before the edges that cancel it have been deposited.
 
+part proofs/window
+
 import masks
 import ./band { band_rows }
 import ./grid { Length, Origin, subpixel_bits, subpixels }
-import ./queue { Inset, Queue, drain, drain_at, enqueue, full_ink }
-import ./spans { Spans, Upright, max_columns, tile_bits, tile_width }
-import ./sweep { sweep_band, tile_cells }
-import ./vectors { lanes }
+import ./queue { Inset, Marks, Queue, drain, drain_at, enqueue, full_ink }
+import ./spans {
+  Cut, Slab, Spans, Upright, covers, left_of, max_columns, padded, right_of, tile_bits, tile_width,
+}
+import ./sweep { is_all_touched, sweep_band, tile_cells }
+import ./vectors { Range, lanes }
 
 // The bands' cells are end to end, and each band's are in columns. `touched` has a bit for each
 // tile that anything was deposited in.
-pub type Window { tiles_across: Size, cells: List<i32>, touched: u64 = 0, queue: Queue = Queue {} }
+pub type Window {
+  pub readonly tiles_across: Int where 0 < it <= 64,
+  pub readonly cells: List<i32>,
+  touched: u64 = 0,
+  queue: Queue = Queue {},
+}
+
+// Says that the window has this many bands, and that any area in it is in a touched tile of those.
+pub spec fn Window.is_marked(self, bands: Int) -> Bool {
+  0 < bands
+    and bands * @tiles_across <= 64
+    and Marks { touched: @touched, end: bands * @tiles_across * tile_cells }.cover(@cells)
+}
+
+pub spec fn Window.is_empty(self) -> Bool {
+  every cell in @cells { cell == 0 }
+}
 
 pub fn Window.new(tiles_across: Size, bands: Size) -> Window {
-  require tiles_across * bands * tile_width <= max_columns
+  require 0 < tiles_across <= 64, tiles_across * bands * tile_width <= max_columns
+  claim result.tiles_across == tiles_across and result.is_empty()
+  claim result.cells.size == tiles_across * bands * tile_cells
 
-  // An entry in the queue always has three columns, even if the last is past the window.
-  Window { tiles_across, cells: List.filled(tiles_across * bands * tile_cells + 2 * band_rows, 0) }
+  Window { tiles_across, cells: List.filled(tiles_across * bands * tile_cells, 0) }
 }
 
 // A copy of one of the line's shapes, and where the pen is as it begins.
@@ -35,10 +56,33 @@ pub spec fn are_in_order(stamps: [Stamp]) -> Bool {
 
 // Deposits as many of the stamps as fit, when the window's first column is `left`, and returns how
 // many that is. The first always fits, if its pen is in that column.
-pub simd fn Window.deposit(edit self, stamps: [Stamp], spans: Spans, left: Int) -> Size {
+pub simd fn Window.deposit(
+  edit self,
+  stamps: [Stamp],
+  spans: Spans,
+  left: Int,
+  slab: ProofOnly<Slab>,
+) -> Size {
+  proved require stamps.size > 0, left == stamps[0].x >> subpixel_bits, are_in_order(stamps)
+  proved require every stamp in stamps { stamp.shape < spans.cuts.size }
+  proved require spans.are_in(slab),
+    slab.columns == @tiles_across * tile_width,
+    @is_marked(slab.bands())
+  claim 0 < result <= stamps.size
+
+  // No area is left where a sweep would miss it.
+  claim @is_marked(slab.bands())
+  claim @tiles_across == old @tiles_across and @cells.size == old @cells.size
+  claim never panics
+  claim terminates
+
+  spec end = slab.bands() * @tiles_across * tile_cells
   edit cells = @cells[..]
   var count: Size = 0, queued: Size = 0, touched = @touched
-  for stamp in stamps {
+  for i, stamp in stamps {
+    invariant count == i and Marks { touched, end }.cover(cells)
+    invariant @queue.are_allowed(queued, Marks { touched, end })
+
     glyph = spans.cuts[stamp.shape]
     inset = stamp.x - left * subpixels
     if (inset >> subpixel_bits) + glyph.columns > @tiles_across * tile_width { break }
@@ -48,33 +92,80 @@ pub simd fn Window.deposit(edit self, stamps: [Stamp], spans: Spans, left: Int) 
     pen = Inset(inset)
     count += 1
 
-    for upright in spans.uprights[glyph.uprights.start..glyph.uprights.end] {
-      deposit_upright(edit cells, upright, pen)
+    tiles = tiles_at(glyph.tiles, pen)
+    proof marks_grow(touched, tiles, end)
+    touched |= tiles
+    spec marks = Marks { touched, end }
+    prove marks.cover(cells) and @queue.are_allowed(queued, marks)
+    proof glyph_is_allowed(spans, slab, glyph, pen, marks)
+
+    for at in glyph.uprights.start..glyph.uprights.end {
+      invariant marks.cover(cells)
+
+      deposit_upright(edit cells, spans.uprights[at], pen, proof_only(marks))
     }
 
-    var at = glyph.spans.start
-    while at < glyph.spans.end {
-      if queued > drain_at {
-        drain(@queue, queued, edit cells)
-        queued = 0
-      }
-
-      (starts, extents) = (spans.starts[at..at + lanes], spans.extents[at..at + lanes])
-      queued = enqueue(edit @queue, queued, starts, extents, min(glyph.spans.end - at, lanes), pen)
-      at += lanes
-    }
-
-    // The glyph's tiles allow for a pen that's anywhere in a tile's first pixel.
-    tiles = glyph.tiles << Int(pen >> (subpixel_bits + tile_bits))
-    touched |= if (pen >> subpixel_bits) % tile_width == 0 { tiles } else { tiles | (tiles <<% 1) }
+    queued =
+      queue_spans(edit @queue, queued, edit cells, spans, glyph.spans, pen, proof_only(marks))
   }
 
-  drain(@queue, queued, edit cells)
+  drain(@queue, queued, edit cells, proof_only(Marks { touched, end }))
   @touched = touched
   count
 }
 
-inline fn deposit_upright(edit cells: [i32], upright: Upright, pen: Inset) {
+// Queues a glyph's spans after the `first` entries, and returns the new number of those.
+inline fn queue_spans(
+  edit queue: Queue,
+  first: Size,
+  edit cells: [i32],
+  spans: Spans,
+  own: Range,
+  pen: Inset,
+  marks: ProofOnly<Marks>,
+) -> Size {
+  proved require marks.cover(cells),
+    queue.are_allowed(first, marks),
+    are_allowed(spans, own, pen, marks)
+  claim marks.cover(cells) and queue.are_allowed(result, marks)
+  claim never panics
+
+  var at = own.start, queued = first
+  while at < own.end {
+    invariant at >= own.start and at % lanes == 0
+    invariant marks.cover(cells) and queue.are_allowed(queued, marks)
+
+    if queued > drain_at {
+      drain(queue, queued, edit cells, marks)
+      queued = 0
+    }
+
+    (starts, extents) = (spans.starts[at..at + lanes], spans.extents[at..at + lanes])
+    queued = enqueue(edit queue, queued, starts, extents, min(own.end - at, lanes), pen, marks)
+    at += lanes
+  }
+
+  queued
+}
+
+// The tiles that a glyph can touch from `pen`. Its own allow for a pen that's anywhere in a tile's
+// first pixel.
+inline fn tiles_at(own: u64, pen: Inset) -> u64 {
+  tiles = own <<% Int(pen >> (subpixel_bits + tile_bits))
+  if (pen >> subpixel_bits) % tile_width == 0 { tiles } else { tiles | (tiles <<% 1) }
+}
+
+inline fn deposit_upright(
+  edit cells: [i32],
+  upright: Upright,
+  pen: Inset,
+  marks: ProofOnly<Marks>,
+) {
+  proved require marks.cover(cells), marks.allow(pen + upright.x, pen + upright.x, false)
+  claim marks.cover(cells)
+  claim never panics
+
+  proof upright_is_marked(marks, pen + upright.x)
   x = upright.x + pen
   beyond = 2 * full_ink * (x & (subpixels - 1))
   inside = 2 * full_ink * subpixels - beyond
@@ -96,29 +187,82 @@ pub simd fn Window.sweep(
   left: Int,
   step: Size?,
 ) {
+  spec bands = (rows + band_rows - 1) / band_rows
+
+  require pixels.size == rows * width, -(1 << 40) <= left <= 1 << 40
+  proved require @is_marked(bands)
+
+  // Nothing is left behind to show up in a later window or slab, apart from what's carried.
+  claim @is_marked(bands) and (step is not none or @is_empty())
+  claim @tiles_across == old @tiles_across and @cells.size == old @cells.size
+  claim never panics
+  claim terminates
+
   all_touched = replace(edit @touched, 0)
+  band_cells = @tiles_across * tile_cells
   for band in 0..rows.ceil_div(band_rows) {
-    first_tile = band * @tiles_across
-    edit cells = @cells[first_tile * tile_cells..]
-    carried = if step is some(column) {
-      carried_from(cells[column * band_rows..])
-    } else {
-      [[i32(0); band_rows]; 3]
+    invariant @tiles_across == old @tiles_across and @cells.size == old @cells.size
+    invariant every at, cell in @cells {
+      if at < band * band_cells {
+        cell == 0 or (step is not none and has_bit(@touched, at / tile_cells))
+      } else {
+        cell == (old @cells)[at]
+      }
     }
 
+    first_tile = band * @tiles_across
+    prove first_tile + @tiles_across <= bands * @tiles_across
+    edit cells = @cells[first_tile * tile_cells..][..band_cells]
     count = min(rows - band * band_rows, band_rows)
-    touched = (all_touched >> first_tile) & (u64.max_value() >> (64 - @tiles_across))
+    touched = band_tiles(all_touched, first_tile, @tiles_across)
     edit band_pixels = pixels[band * band_rows * width..][..count * width]
-    sweep_band(edit cells, touched, edit band_pixels, width, count, left)
-
-    if masks.bitmask_x16(row => carried[1][row] | carried[2][row] != 0) != 0 {
-      for column in 0..3 {
-        cells[column * band_rows..][..band_rows].copy_from(carried[column])
-      }
-
+    if sweep_and_carry(edit cells, touched, edit band_pixels, width, count, left, step) {
+      proof set_bit_if(@touched, first_tile, true)
       @touched |= u64(1) << first_tile
     }
   }
+}
+
+inline fn band_tiles(all: u64, first: Int, count: Int) -> u64 {
+  require first >= 0, count > 0, first + count <= 64
+  claim every tile in 0..64 {
+    has_bit(result, tile) == (tile < count and has_bit(all, first + tile))
+  }
+
+  (all >> first) & (u64.max_value() >> (64 - count))
+}
+
+// Sweeps one band, and says whether it carried anything to the next window's first columns.
+inline fn sweep_and_carry(
+  edit cells: [i32],
+  touched: u64,
+  edit pixels: [u8],
+  width: Length,
+  rows: Int,
+  left: Int,
+  step: Size?,
+) -> Bool {
+  require 0 < rows <= band_rows, pixels.size == rows * width, -(1 << 40) <= left <= 1 << 40
+  proved require cells.size >= tile_cells, is_all_touched(cells, touched)
+  claim every at, cell in cells { cell == 0 or (result and at < 3 * band_rows) }
+  claim if result { step is not none }
+  claim never panics
+
+  // A glyph that begins past the window would have nothing to take over.
+  carried = if step is some(column) and column <= cells.size / band_rows - 3 {
+    carried_from(cells[column * band_rows..])
+  } else {
+    [[i32(0); band_rows]; 3]
+  }
+
+  sweep_band(edit cells, touched, edit pixels, width, rows, left)
+  if masks.bitmask_x16(row => carried[1][row] | carried[2][row] != 0) == 0 { return false }
+
+  for column in 0..3 {
+    cells[column * band_rows..][..band_rows].copy_from(carried[column])
+  }
+
+  true
 }
 
 // The glyphs so far can reach the next one's first two pixels. This returns the three columns that

@@ -1,0 +1,121 @@
+// Why a glyph's mask, moved to its pen, has every tile that the glyph deposits in.
+
+part of window
+
+proof fn marks_grow(touched: u64, more: u64, end: Int) {
+  claim every tile in 0..64 {
+    has_bit(touched | more, tile) == (has_bit(touched, tile) or has_bit(more, tile))
+  }
+
+  claim every cell: Int {
+    if Marks { touched, end }.has(cell) { Marks { touched: touched | more, end }.has(cell) }
+  }
+}
+
+proof fn tile_moves(own: u64, pen: Inset, column: Int) {
+  spec moved = column + pen / subpixels
+
+  require 0 <= column, moved < max_columns, has_bit(own, column / tile_width)
+
+  claim has_bit(tiles_at(own, pen), moved / tile_width)
+
+  shift = pen / (subpixels * tile_width)
+  tile = column / tile_width + shift
+  prove has_bit(own <<% shift, tile)
+  prove tile == 63 or has_bit((own <<% shift) <<% 1, tile + 1)
+  prove moved / tile_width == tile
+    or (moved / tile_width == tile + 1 and pen / subpixels % tile_width != 0)
+}
+
+// Says that a glyph fits in the window from `pen`, and that its tiles have been marked.
+spec fn is_stamped(slab: Slab, glyph: Cut, pen: Inset, marks: Marks) -> Bool {
+  pen / subpixels + glyph.columns <= slab.columns
+    and marks.end == slab.bands() * slab.columns * band_rows
+    and every tile in 0..64 {
+      if has_bit(tiles_at(glyph.tiles, pen), tile) { has_bit(marks.touched, tile) }
+    }
+}
+
+proof fn stretch_is_allowed(
+  slab: Slab,
+  glyph: Cut,
+  pen: Inset,
+  marks: Marks,
+  left: Int,
+  right: Int,
+  is_empty: Bool,
+) {
+  require is_stamped(slab, glyph, pen, marks), left <= right, slab.holds(left, right, glyph.columns)
+  require is_empty or covers(glyph.tiles, left, right)
+  claim marks.allow(pen + left, pen + right, is_empty)
+
+  prove ((pen + right) / subpixels + 3) * band_rows <= marks.end
+
+  if not is_empty {
+    unfold covers(glyph.tiles, left, right)
+    prove every column in (pen + left) / subpixels..(pen + right) / subpixels + 2 {
+      has_bit(marks.touched, column / tile_width)
+    } by {
+      tile_moves(glyph.tiles, pen, column - pen / subpixels)
+    }
+  }
+}
+
+// Says that some whole vectors of spans exist, and that the real ones only reach marked cells.
+spec fn are_allowed(spans: Spans, own: Range, pen: Inset, marks: Marks) -> Bool {
+  own.start <= own.end
+    and own.start % lanes == 0
+    and padded(own.end) <= spans.starts.size
+    and (every i in own.end..padded(own.end) { spans.extents[i] == 0 })
+    and every i in own.start..own.end {
+      marks.allow(
+        pen + left_of(spans.starts[i]),
+        pen + right_of(spans.starts[i], spans.extents[i]),
+        spans.extents[i] == 0,
+      )
+    }
+}
+
+proof fn glyph_is_allowed(spans: Spans, slab: Slab, glyph: Cut, pen: Inset, marks: Marks) {
+  require is_stamped(slab, glyph, pen, marks)
+  require glyph.has_spans(spans.starts, spans.extents, slab),
+    glyph.has_uprights(spans.uprights, slab)
+  claim are_allowed(spans, glyph.spans, pen, marks)
+  claim every i in glyph.uprights.start..glyph.uprights.end {
+    marks.allow(pen + spans.uprights[i].x, pen + spans.uprights[i].x, false)
+  } by {
+    stretch_is_allowed(slab, glyph, pen, marks, spans.uprights[i].x, spans.uprights[i].x, false)
+  }
+
+  prove every i in glyph.spans.start..glyph.spans.end {
+    marks.allow(
+      pen + left_of(spans.starts[i]),
+      pen + right_of(spans.starts[i], spans.extents[i]),
+      spans.extents[i] == 0,
+    )
+  } by {
+    (start, extent) = (spans.starts[i], spans.extents[i])
+    stretch_is_allowed(
+      slab,
+      glyph,
+      pen,
+      marks,
+      left_of(start),
+      right_of(start, extent),
+      extent == 0,
+    )
+  }
+}
+
+proof fn upright_is_marked(marks: Marks, x: Int) {
+  spec first = x / subpixels * band_rows
+
+  require marks.allow(x, x, false)
+
+  claim 0 <= x < max_columns * subpixels and first + 2 * band_rows <= marks.end
+  claim every cell in first..first + 2 * band_rows { marks.has(cell) }
+
+  unfold marks.allow(x, x, false)
+  prove has_bit(marks.touched, x / subpixels / 16)
+    and has_bit(marks.touched, (x / subpixels + 1) / 16)
+}
