@@ -14,7 +14,7 @@ import ./queue { Inset, Marks, Queue, drain, drain_at, enqueue, full_ink }
 import ./spans {
   Cut, Slab, Spans, Upright, covers, left_of, max_columns, padded, right_of, tile_bits, tile_width,
 }
-import ./sweep { is_all_touched, sweep_band, tile_cells }
+import ./sweep { is_all_touched, is_closed, is_swept, running_sum, sweep_band, tile_cells }
 import ./vectors { Range, lanes }
 
 // The bands' cells are end to end, and each band's are in columns. `touched` has a bit for each
@@ -177,6 +177,49 @@ inline fn deposit_upright(
   }
 }
 
+// One band's part of a window's cells or a slab's pixels, given how many items a whole band has.
+spec fn band_of<T: Exact>(items: [T], band: Size, size: Size) -> [T] {
+  items[min(band * size, items.size)..min(band * size + size, items.size)]
+}
+
+// Says that the next window's first three columns have the running sums that the last one had from
+// `step` on, in each scanline whose outlines had closed by then.
+spec fn is_carried(cells: [i32], before: [i32], step: Size?) -> Bool {
+  opaque
+  column = step else return true
+  every row in 0..band_rows, count in 1..4 {
+    if (column + 3) * band_rows <= before.size and is_closed(before, row, column + 3) {
+      running_sum(cells, row, count) == running_sum(before, row, column + count)
+    }
+  }
+}
+
+// Says that one band's pixels have the ink of the cells that it had `before`, and its carry is
+// right.
+spec fn Window.has_drawn(
+  self,
+  band: Size,
+  before: [i32],
+  pixels: [u8],
+  old_pixels: [u8],
+  width: Length,
+  rows: Size,
+  left: Int,
+  step: Size?,
+) -> Bool {
+  (cell_count, pixel_count) = (@tiles_across * tile_cells, band_rows * width)
+  cells = band_of(before, band, cell_count)
+  count = min(rows - band * band_rows, band_rows)
+  is_swept(
+    band_of(pixels, band, pixel_count),
+    band_of(old_pixels, band, pixel_count),
+    cells,
+    width,
+    count,
+    left,
+  ) and is_carried(band_of(@cells, band, cell_count), cells, step)
+}
+
 // Writes the window's ink to a slab's `pixels`, in which its first column is `left`. That empties
 // it, unless there's a next glyph, whose pen is `step` columns on and begins the next window.
 pub simd fn Window.sweep(
@@ -191,6 +234,10 @@ pub simd fn Window.sweep(
 
   require pixels.size == rows * width, -(1 << 40) <= left <= 1 << 40
   proved require @is_marked(bands)
+
+  claim every band in 0..bands {
+    @has_drawn(band, old @cells, pixels, old pixels, width, rows, left, step)
+  }
 
   // Nothing is left behind to show up in a later window or slab, apart from what's carried.
   claim @is_marked(bands) and (step is not none or @is_empty())
@@ -210,6 +257,12 @@ pub simd fn Window.sweep(
       }
     }
 
+    invariant every at in band * band_rows * width..pixels.size { pixels[at] == (old pixels)[at] }
+    invariant every done in 0..band {
+      @has_drawn(done, old @cells, pixels, old pixels, width, rows, left, step)
+    }
+
+    spec (last_cells, last_pixels) = (@cells, pixels)
     first_tile = band * @tiles_across
     prove first_tile + @tiles_across <= bands * @tiles_across
     edit cells = @cells[first_tile * tile_cells..][..band_cells]
@@ -220,6 +273,17 @@ pub simd fn Window.sweep(
       proof set_bit_if(@touched, first_tile, true)
       @touched |= u64(1) << first_tile
     }
+
+    proof earlier_bands_stay(@cells, last_cells, band, band_cells)
+    proof earlier_bands_stay(pixels, last_pixels, band, band_rows * width)
+    prove band_of(old @cells, band, band_cells)
+      == last_cells[first_tile * tile_cells..][..band_cells]
+    prove band_of(@cells, band, band_cells) == @cells[first_tile * tile_cells..][..band_cells]
+    prove band_of(old pixels, band, band_rows * width)
+      == last_pixels[band * band_rows * width..][..count * width]
+    prove band_of(pixels, band, band_rows * width)
+      == pixels[band * band_rows * width..][..count * width]
+    prove @has_drawn(band, old @cells, pixels, old pixels, width, rows, left, step)
   }
 }
 
@@ -246,6 +310,8 @@ inline fn sweep_and_carry(
   proved require cells.size >= tile_cells, is_all_touched(cells, touched)
   claim every at, cell in cells { cell == 0 or (result and at < 3 * band_rows) }
   claim if result { step is not none }
+  claim is_swept(pixels, old pixels, old cells, width, rows, left)
+    and is_carried(cells, old cells, step)
   claim never panics
 
   // A glyph that begins past the window would have nothing to take over.
@@ -256,19 +322,33 @@ inline fn sweep_and_carry(
   }
 
   sweep_band(edit cells, touched, edit pixels, width, rows, left)
-  if masks.bitmask_x16(row => carried[1][row] | carried[2][row] != 0) == 0 { return false }
-
-  for column in 0..3 {
-    cells[column * band_rows..][..band_rows].copy_from(carried[column])
+  has_carry = masks.bitmask_x16(row => carried[1][row] | carried[2][row] != 0) != 0
+  if has_carry {
+    for column in 0..3 {
+      cells[column * band_rows..][..band_rows].copy_from(carried[column])
+    }
   }
 
-  true
+  prove has_carry or every row in 0..band_rows { carried[1][row] == 0 and carried[2][row] == 0 }
+  prove every column in 0..3, row in 0..band_rows {
+    cells[column * band_rows + row] == carried[column][row]
+  }
+
+  proof carry_goes_on(cells, old cells, step)
+  has_carry
 }
 
 // The glyphs so far can reach the next one's first two pixels. This returns the three columns that
 // begin there, with all that's to their left summed into the first. A closed outline's cells add up
 // to zero, so that sum doesn't have to be read.
 inline fn carried_from(cells: [i32]) -> [[i32; band_rows]; 3] {
+  require cells.size >= 3 * band_rows
+  claim every row in 0..band_rows {
+    result[1][row] == cells[band_rows + row]
+      and result[2][row] == cells[2 * band_rows + row]
+      and result[0][row] == 0 -% result[1][row] -% result[2][row]
+  }
+
   own = cells[..3 * band_rows]
   var carried = [[i32(0); band_rows]; 3]
   for row in 0..band_rows {

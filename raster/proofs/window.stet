@@ -119,3 +119,41 @@ proof fn upright_is_marked(marks: Marks, x: Int) {
   prove has_bit(marks.touched, x / subpixels / 16)
     and has_bit(marks.touched, (x / subpixels + 1) / 16)
 }
+
+proof fn earlier_bands_stay<T: Exact>(items: [T], before: [T], band: Size, size: Size) {
+  require items.size == before.size, band * size <= items.size
+  require every at in 0..band * size { identical(items[at], before[at]) }
+  claim every done in 0..band {
+    identical(band_of(items, done, size), band_of(before, done, size))
+  }
+
+  prove every done in 0..band { done * size + size <= band * size }
+}
+
+// Three cells that add up to zero lead to the same sums as any others that close there.
+proof fn carry_goes_on(cells: [i32], before: [i32], step: Size?) {
+  require cells.size == before.size
+  require if step is some(column) and (column + 3) * band_rows <= before.size {
+    every row in 0..band_rows {
+      cells[band_rows + row] == before[(column + 1) * band_rows + row]
+        and cells[2 * band_rows + row] == before[(column + 2) * band_rows + row]
+        and cells[row] == 0 -% cells[band_rows + row] -% cells[2 * band_rows + row]
+    }
+  }
+
+  claim is_carried(cells, before, step)
+
+  unfold is_carried(cells, before, step)
+  if step is some(column) and (column + 3) * band_rows <= before.size {
+    prove every row in 0..band_rows {
+      if is_closed(before, row, column + 3) {
+        running_sum(cells, row, 1) == running_sum(before, row, column + 1)
+          and running_sum(cells, row, 2) == running_sum(before, row, column + 2)
+          and running_sum(cells, row, 3) == running_sum(before, row, column + 3)
+      }
+    } by {
+      unfold running_sum(cells, row, 3) 4
+      unfold running_sum(before, row, column + 3) 2
+    }
+  }
+}
