@@ -8,6 +8,7 @@
 pub module
 
 import ./font/font { GlyphId }
+import ./raster/band { add_area }
 import ./raster/grid {
   Length, Origin, max_length, nearest, on_grid, rounding_keeps_order, scaling_keeps_order,
   subpixels,
@@ -28,6 +29,8 @@ pub type Image {
 
 // Encodes the image as a binary PGM file, with black ink on white.
 pub fn Image.to_pgm(self) -> List<u8> {
+  claim never panics
+
   concat(["P5\n{@width} {@height}\n255\n", @pixels.map(ink => 255 - ink)])
 }
 
@@ -149,6 +152,9 @@ pub fn render(text: Str, size: F64) -> Image fails Problem {
       and (label.baseline + room.descent.ceil()).to_int() == label.height
   }
 
+  claim never panics except [add_area]
+  claim terminates
+
   extent = measure(text, size)
   baseline = extent.ascent.ceil()
   width = extent.width.ceil().to_int() else fail :bad_label
@@ -177,6 +183,9 @@ pub fn render_on(label: Label, text: Str, size: F64) -> Image fails Problem {
   }
 
   claim if succeeds { last Line.draw returned pixels and result.pixels == pixels }
+
+  claim never panics except [add_area]
+  claim terminates
 
   check_size(size)
   width = Length.of(label.width) else fail :bad_label

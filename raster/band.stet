@@ -5,7 +5,7 @@
 // more of its pixel is covered than of the pixel to its left, so a running sum along the scanline
 // gives each pixel's coverage.
 
-import ./grid { Coordinate, Length, Point, subpixel_bits, subpixels, truncated }
+import ./grid { Coordinate, Length, Point, cut_is_between, subpixel_bits, subpixels, truncated }
 
 pub const band_rows = 16
 pub const band_height = band_rows * subpixels
@@ -59,6 +59,9 @@ pub fn Band.new(width: Length) -> Band {
 
 // Deposits the part of each edge that's in the band, whose first scanline begins at `band_top`.
 pub simd fn Band.deposit(edit self, edges: [Edge], band_top: Coordinate) {
+  claim @width == old @width
+  claim never panics except [add_area]
+
   for edge in edges {
     top = max(edge.top.y - band_top, 0)
     bottom = min(edge.bottom.y - band_top, band_height)
@@ -107,6 +110,9 @@ inline fn Band.deposit_slanted(
   bottom: Depth,
 ) {
   require top < bottom
+  proved require edge.top.y <= band_top + top, band_top + bottom <= edge.bottom.y
+  claim @width == old @width
+  claim never panics except [add_area]
 
   slope = F64(edge.bottom.x - edge.top.x) / F64(edge.bottom.y - edge.top.y)
   var y: Int = top, x = edge.x_at(band_top + top, slope)
@@ -121,6 +127,12 @@ inline fn Band.deposit_slanted(
 // This measures from the edge's own top, and not from where the band or the image cuts it, so
 // clipping never moves an edge.
 inline fn Edge.x_at(self, y: Coordinate, slope: F64) -> Coordinate {
+  proved require @top.y <= y <= @bottom.y
+  proved require identical(slope, F64(@bottom.x - @top.x) / F64(@bottom.y - @top.y))
+  claim min(@top.x, @bottom.x) <= result <= max(@top.x, @bottom.x)
+  claim never panics
+
+  proof cut_is_between(@bottom.x - @top.x, @bottom.y - @top.y, y - @top.y)
   if y == @top.y { return @top.x }
   if y == @bottom.y { return @bottom.x }
   @top.x + truncated(F64(y - @top.y) * slope)
@@ -136,6 +148,8 @@ inline fn Band.deposit_span(
   direction: Direction,
 ) {
   require left <= right, 0 < height <= subpixels
+  claim @width == old @width
+  claim never panics except [add_area]
 
   // Most pieces are within one pixel.
   first = left >> subpixel_bits
@@ -158,9 +172,13 @@ inline fn Band.deposit_span(
   }
 
   for column in (x >> subpixel_bits)..@width {
+    invariant @width == old @width and 0 <= done <= height
+    invariant left <= x <= right and column * subpixels <= x <= (column + 1) * subpixels
+
     start = column * subpixels
     next_x = min(start + subpixels, right)
     reached = if next_x == right { height } else { height * (next_x - left) / (right - left) }
+    prove 0 <= reached <= height
     @deposit_cell(row, column, (x - start) + (next_x - start), (reached - done) * direction)
     if next_x == right { return }
     (x, done) = (next_x, reached)
@@ -171,13 +189,25 @@ inline fn Band.deposit_span(
 // distances from the pixel's left side. The pixel gains the trapezoid to the right of the piece,
 // and the next cell makes that up to the piece's whole height.
 inline fn Band.deposit_cell(edit self, row: Row, column: Int, offsets: Int, signed_height: Int) {
-  @columns[column][row] += i32(signed_height * (2 * subpixels - offsets))
-  @columns[column + 1][row] += i32(signed_height * offsets)
+  proved require 0 <= column < @width,
+    0 <= offsets <= 2 * subpixels,
+    signed_height.abs() <= subpixels
+  claim @width == old @width
+  claim never panics except [add_area]
+
+  add_area(edit @columns[column][row], i32(signed_height * (2 * subpixels - offsets)))
+  add_area(edit @columns[column + 1][row], i32(signed_height * offsets))
 }
+
+// This is the only check in the package that isn't proved to pass. It would take a thousand edges
+// that run the same way through one pixel.
+pub inline fn add_area(edit cell: i32, area: i32) { cell += area }
 
 // Writes the ink of the band's first `rows` scanlines, and empties the band for its next use.
 pub fn Band.accumulate(edit self, edit pixels: [u8], rows: Int) {
   require 0 <= rows <= band_rows, pixels.size == rows * @width
+  claim @width == old @width
+  claim never panics
 
   sweep(edit @columns, edit pixels, @width, rows)
 }

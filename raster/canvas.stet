@@ -1,7 +1,7 @@
 // A canvas collects the edges of closed outlines, and then fills them one band at a time. Only one
 // band's cells exist at once, so they stay in the processor's cache.
 
-import ./band { Band, Edge, band_height, band_rows }
+import ./band { Band, Edge, add_area, band_height, band_rows }
 import ./grid { Length, Point, subpixels, truncated }
 
 // How far a flattened curve may stray from the true one. Rounding to the grid can add up to five
@@ -24,6 +24,9 @@ pub fn Canvas.new(width: Length, height: Length) -> Canvas {
 // Adds a straight piece of an outline, which may be anywhere on or off the canvas. An outline runs
 // counterclockwise around ink and clockwise around a hole, and has to be closed before `fill`.
 pub fn Canvas.add_line(edit self, start: Point, end: Point) {
+  claim @width == old @width and @height == old @height
+  claim never panics
+
   edge = Edge.between(start, end) else return
   top = max(edge.top.y, 0)
   bottom = min(edge.bottom.y, @height * subpixels)
@@ -32,22 +35,44 @@ pub fn Canvas.add_line(edit self, start: Point, end: Point) {
   for index in top / band_height..=(bottom - 1) / band_height { @bands[index].push(edge) }
 }
 
+// Says that two points could be in one glyph of the largest size.
+fn is_near(a: Point, b: Point) -> Bool {
+  (a.x - b.x).abs() <= 1_400_000_000_000 and (a.y - b.y).abs() <= 1_400_000_000_000
+}
+
 // Adds a quadratic Bézier curve of an outline, as short lines.
 pub fn Canvas.add_curve(edit self, start: Point, control: Point, end: Point) {
+  require start.x.abs() <= 1 << 43,
+    start.y.abs() <= 1 << 43,
+    is_near(control, start),
+    is_near(end, start)
+  claim @width == old @width and @height == old @height
+  claim never panics
+
   // Everything is measured from the start, so a curve flattens the same way wherever it is.
   pull_x = F64(2 * (control.x - start.x))
   pull_y = F64(2 * (control.y - start.y))
   bend_x = F64(start.x - 2 * control.x + end.x)
   bend_y = F64(start.y - 2 * control.y + end.y)
 
+  prove pull_x.abs() <= 2.9e12 and pull_y.abs() <= 2.9e12
+  prove bend_x.abs() <= 4.3e12 and bend_y.abs() <= 4.3e12
+  proof has_length(bend_x, bend_y)
+
   // Cut into n equal steps, a curve strays from its chords by at most bend / (4 * n * n).
   bend = (bend_x * bend_x + bend_y * bend_y).sqrt()
+  proof has_steps(bend)
   steps = truncated((bend / (4.0 * flatness)).sqrt()) + 1
   step = 1.0 / F64(steps)
 
   var from = start
   for i in 1..steps {
+    invariant @width == old @width and @height == old @height
+
     t = F64(i) * step
+    prove 0.0 <= t <= 1.001
+    proof stays_near(pull_x, bend_x, t)
+    proof stays_near(pull_y, bend_y, t)
     to = Point {
       x: start.x + truncated(t * (pull_x + t * bend_x)),
       y: start.y + truncated(t * (pull_y + t * bend_y)),
@@ -62,6 +87,9 @@ pub fn Canvas.add_curve(edit self, start: Point, control: Point, end: Point) {
 
 // Returns each pixel's ink, row by row from the top.
 pub fn Canvas.fill(self) -> List<u8> {
+  claim result.size == @width * @height
+  claim never panics except [add_area]
+
   if @width == 0 or @height == 0 { return [] }
 
   var pixels = List.filled(@width * @height, u8(0))
@@ -76,4 +104,26 @@ pub fn Canvas.fill(self) -> List<u8> {
   }
 
   pixels
+}
+
+proof fn has_length(x: F64, y: F64) {
+  require x.abs() <= 4.3e12, y.abs() <= 4.3e12
+  claim 0.0 <= (x * x + y * y).sqrt() <= 1e13
+
+  prove 0.0 <= x * x + y * y <= 4e25
+}
+
+proof fn has_steps(bend: F64) {
+  require 0.0 <= bend <= 1e13
+  claim (bend / (4.0 * flatness)).sqrt().to_int() is some(steps) and 0 <= steps <= 1_000_000
+
+  prove 0.0 <= bend / (4.0 * flatness) <= 4e11
+  prove 0.0 <= (bend / (4.0 * flatness)).sqrt() <= 7e5
+}
+
+proof fn stays_near(pull: F64, bend: F64, t: F64) {
+  require pull.abs() <= 2.9e12, bend.abs() <= 4.3e12, 0.0 <= t <= 1.001
+  claim (t * (pull + t * bend)).to_int() is some(steps) and steps.abs() <= 8_000_000_000_000
+
+  prove (t * (pull + t * bend)).abs() <= 7.9e12
 }

@@ -50,3 +50,24 @@ pub proof fn scaling_keeps_order(a: Size, b: Size, scale: Scale) {
   require a <= b
   claim 0.0 <= F64(a) * scale <= F64(b) * scale
 }
+
+// An edge is cut between its ends, however its slope was rounded.
+pub proof fn cut_is_between(run: Int, rise: Int, fall: Int) {
+  spec slope = F64(run) / F64(rise)
+
+  require run.abs() <= 1 << 45, 0 <= fall <= rise, 1 <= rise <= 1 << 45
+
+  claim (F64(fall) * slope).abs() <= F64(run.abs()) + 0.5
+  claim (F64(fall) * slope).to_int() is some(steps) and min(run, 0) <= steps <= max(run, 0)
+
+  prove (F64(rise) * slope - F64(run)).abs() <= 0.1
+  if run >= 0 {
+    prove 0.0 <= slope
+    prove 0.0 <= F64(fall) * slope <= F64(rise) * slope
+    prove 0.0 <= F64(fall) * slope <= F64(run) + 0.25
+  } else {
+    prove slope <= 0.0
+    prove 0.0 >= F64(fall) * slope >= F64(rise) * slope
+    prove 0.0 >= F64(fall) * slope >= F64(run) - 0.25
+  }
+}

@@ -7,7 +7,7 @@
 import masks
 import ../font/font { GlyphId }
 import ../font/parts
-import ./band { band_rows }
+import ./band { add_area, band_rows }
 import ./canvas { Canvas }
 import ./flatten { Outlines, Sizing, flatten, max_scale }
 import ./grid { Length, Origin, Point, Scale, nearest, subpixel_bits, subpixels }
@@ -88,15 +88,15 @@ spec fn are_listed(is_used: [u8; 256], end: Int, glyphs: [GlyphId], positions: [
 
 // Returns each pixel's ink, row by row from the top.
 pub fn Line.draw(self, width: Length, height: Length) -> List<u8> {
-  proved require width * height <= 1 << 48
   claim result.size == width * height
+  claim never panics except [add_area]
+  claim terminates
 
   // A canvas is slower, but it gives the same pixels, and has room for any line.
   @draw_in_spans(width, height) catch _ { @draw_on_canvas(width, height) }
 }
 
 fn Line.draw_in_spans(self, width: Length, height: Length) -> List<u8> fails Misfit {
-  proved require width * height <= 1 << 48
   claim if succeeds { result.size == width * height }
   claim never panics
   claim terminates
@@ -215,6 +215,9 @@ fn window_size(outlines: Outlines, all_bands: Int) -> (Size, Size) {
 }
 
 fn Line.draw_on_canvas(self, width: Length, height: Length) -> List<u8> {
+  claim result.size == width * height
+  claim never panics except [add_area]
+
   var canvas = Canvas(width, height)
   for stamp in @stamps {
     glyph = parts.by_id[@glyphs[stamp.shape]]
@@ -239,5 +242,10 @@ fn Line.draw_on_canvas(self, width: Length, height: Length) -> List<u8> {
 }
 
 fn Line.place(self, stamp: Stamp, x: F64, y: F64) -> Point {
+  proved require 0.0 <= x <= 101.0, F64(-font.descent) <= y <= F64(font.ascent)
+  claim 0 <= result.x - stamp.x <= 1_200_000_000_000
+  claim -1_100_000_000_000 <= result.y - @baseline <= 300_000_000_000
+  claim never panics
+
   Point { x: stamp.x + nearest(x * @scale), y: @baseline - nearest(y * @scale) }
 }

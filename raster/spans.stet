@@ -12,7 +12,7 @@ import ./band { band_height, band_rows }
 import ./flatten {
   Columns, Offset, Outlines, Position, Shape, Stroke, is_inside, offset, offset_if,
 }
-import ./grid { subpixel_bits, subpixels }
+import ./grid { cut_is_between, subpixel_bits, subpixels }
 import ./vectors { Range, keep, lanes, set_lane }
 
 // Cells are swept in square tiles, and a slab has few enough that a u64 has a bit for each.

@@ -56,27 +56,6 @@ spec fn Slab.has_rest(self, top_y: Int, bottom_y: Int, stop: Int, rest: Int) -> 
   rest <= stop <= @height and top_y <= @top + stop - rest and @top + stop <= bottom_y
 }
 
-// An edge is cut between its ends, however its slope was rounded.
-proof fn cut_is_between(run: i32, rise: i32, fall: i32) {
-  spec slope = F64(run) / F64(rise)
-
-  require run.abs() <= 1 << 20, 0 <= fall <= rise, rise >= 1
-
-  claim (F64(fall) * slope).abs() <= F64(1 << 21)
-  claim (F64(fall) * slope).to_int() is some(steps) and is_between(steps, 0, run)
-
-  prove (F64(rise) * slope - F64(run)).abs() <= 0.001
-  if run >= 0 {
-    prove 0.0 <= slope
-    prove 0.0 <= F64(fall) * slope <= F64(rise) * slope
-    prove 0.0 <= F64(fall) * slope <= F64(run) + 0.01
-  } else {
-    prove slope <= 0.0
-    prove 0.0 >= F64(fall) * slope >= F64(rise) * slope
-    prove 0.0 >= F64(fall) * slope >= F64(run) - 0.01
-  }
-}
-
 // The piece of an edge that's in one scanline isn't too wide for a span, if the edge is steep
 // enough.
 proof fn cuts_are_close(run: i32, rise: i32, fall: i32, next_fall: i32) {
