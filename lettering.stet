@@ -14,6 +14,7 @@ import ./raster/grid {
   subpixels,
 }
 import ./raster/line { Line }
+import ./raster/plain
 import ./raster/window { Stamp, are_in_order }
 
 // The most items that a List can hold.
@@ -183,6 +184,9 @@ pub fn render_on(label: Label, text: Str, size: F64) -> Image fails Problem {
   }
 
   claim if succeeds { last Line.draw returned pixels and result.pixels == pixels }
+
+  // Both ways of drawing give just what one scanline at a time would.
+  tested claim if succeeds { result.pixels == plain.draw(label, text, size) }
 
   claim never panics except [add_area]
   claim terminates

@@ -1,6 +1,6 @@
 import random
 import /tests/exact { covered_share, curve_points }
-import /tests/plain
+import ./plain
 
 // Corners in and around a canvas of 20 by 40 pixels. Many are on a pixel's or a band's border.
 fn any_corners(edit rng: random.Rng, count: Int) -> List<Point> {

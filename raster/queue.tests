@@ -1,5 +1,5 @@
 import random
-import /tests/plain
+import ./plain
 import ./band { Edge }
 import ./grid { Point }
 

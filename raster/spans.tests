@@ -1,7 +1,7 @@
 import random
 import /font/font
 import /font/parts
-import /tests/plain
+import ./plain
 import ./canvas { Canvas }
 import ./flatten { Sizing, flatten, max_scale }
 import ./grid { Point, nearest }

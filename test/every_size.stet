@@ -3,7 +3,7 @@
 import random
 import /font/font
 import /lettering { Label, measure, render_on }
-import /tests/plain
+import /raster/plain
 
 const characters = font.glyphs.keys()
 

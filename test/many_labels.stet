@@ -2,7 +2,7 @@
 // one with the plain version, since ordinary tests don't run the real vector instructions.
 import random
 import /lettering { Label, render_on }
-import /tests/plain
+import /raster/plain
 
 const label_count = 3000
 const time_limit = 10s

@@ -4,7 +4,7 @@ import /font/font
 import /font/outlines { Spot }
 import /lettering { Image, Label, measure, render, render_on }
 import ./exact { Polygon, covered_share, curve_points }
-import ./plain
+import /raster/plain
 
 const characters = font.glyphs.keys()
 
@@ -88,6 +88,7 @@ test "so does any glyph at any size, seen through a small label on its outline" 
 }
 
 test "an O's stroke and hole are exact from when they hold a pixel up to the largest size" {
+  set_max_claim_steps(100_000_000)
   size = each(20.0, 33.3, 1000.0, 123_456.7, 1e9)
 
   // The O is 0.7 of the size each way, with its left stroke from 0.05 to 0.15.
@@ -125,6 +126,7 @@ test "so does a long line of small text, whose glyphs share pixels" (seed: u64) 
 }
 
 test "so does text that's too small to see, or is drawn in several slabs, or on a canvas" {
+  set_max_claim_steps(100_000_000)
   set_time_limit(120s)
   (text, size) = each(
     ("Yy%@".repeat(300), 0.004),
@@ -168,6 +170,8 @@ test "a fitted label holds all of its text's ink" (seed: u64) {
 fn total_ink(image: Image) -> Int { image.pixels.sum(ink => Int(ink)) }
 
 test "the end of a long line is as clean as its start" {
+  set_max_claim_steps(100_000_000)
+
   // At this size, "OO" is exactly 14 pixels wide.
   pair = render("OO", 10.0)
   line = render("OO".repeat(1000), 10.0)

@@ -1,17 +1,23 @@
 // The plain version of drawing a label, which flattens every glyph where it stands, and then works
 // on one scanline at a time. It's kept apart from the real one so that one slip can't change both,
-// and only uses a Canvas to flatten curves and to hold the edges.
-import /font/font
-import /font/outlines { Spot }
-import /lettering { Label }
-import /raster/band { Edge }
-import /raster/canvas { Canvas }
-import /raster/grid { Point }
+// and only uses a Canvas to flatten curves and to hold the edges. Only claims and tests call it.
+import ../font/font
+import ../font/outlines { Spot }
+import ../lettering { Label }
+import ./band { Edge }
+import ./canvas { Canvas }
+import ./grid { Point }
 
 const pixel = 1024
-const full = 2 * pixel * pixel
+pub const full = 2 * pixel * pixel
 
 pub fn draw(label: Label, text: Str, size: F64) -> List<u8> {
+  require text.char_list().all(char => font.glyphs.has(char))
+
+  fill(edges_of(label, text, size))
+}
+
+pub fn edges_of(label: Label, text: Str, size: F64) -> Canvas {
   var canvas = Canvas(label.width, label.height), pen = 0
   scale = size * F64(pixel) / 100.0
   for char in text.chars {
@@ -24,7 +30,7 @@ pub fn draw(label: Label, text: Str, size: F64) -> List<u8> {
     pen += font.glyphs.get(char)?.advance else panic("the font has it")
   }
 
-  fill(canvas)
+  canvas
 }
 
 pub fn add_glyph(edit canvas: Canvas, char: Char, origin: Point, scale: F64) {
@@ -45,7 +51,12 @@ fn place(spot: Spot, origin: Point, scale: F64) -> Point {
 fn rounded(steps: F64) -> Int { (steps + 0.5).floor().to_int() else panic("it's finite") }
 
 pub fn fill(canvas: Canvas) -> List<u8> {
-  var pixels = List<u8>()
+  areas(canvas).map(area => u8((area.clamp(0, full) * 255 + full / 2) / full))
+}
+
+// How much of each pixel is covered, where `full` is all of it, once.
+pub fn areas(canvas: Canvas) -> List<Int> {
+  var found = List<Int>()
   for row in 0..canvas.height {
     var cells = List.filled(canvas.width, 0)
     for edge in canvas.bands[row / 16] { deposit(edit cells, edge, row) }
@@ -53,11 +64,11 @@ pub fn fill(canvas: Canvas) -> List<u8> {
     var area = 0
     for cell in cells {
       area += cell
-      pixels.push(u8((area.clamp(0, full) * 255 + full / 2) / full))
+      found.push(area)
     }
   }
 
-  pixels
+  found
 }
 
 // The left end, right end and height of the piece of an edge that's in one scanline.
