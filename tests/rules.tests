@@ -178,3 +178,21 @@ test "the end of a long line is as clean as its start" {
   expect line.width == 14_000
   for at, ink in line.pixels { expect ink == pair.pixels[at / 14_000 * 14 + at % 14] }
 }
+
+// The outlines don't overlap, but rounding them to the grid could pile them up, most of all when a
+// pixel holds many glyphs.
+test "no pixel is covered much more than once, so a window's sums have room" (seed: u64) {
+  var rng = random.new(seed)
+  size = 2.0.pow(rng.float() * 15.0 - 10.0)
+  count = (8.0 / size).to_int_clamped(2, 1500)
+  text = if rng.below(2) == 0 {
+    any_text(edit rng, count)
+  } else {
+    any_text(edit rng, 1).repeat(count)
+  }
+
+  label = Label { width: 40, height: 34, left: rng.float(), baseline: size + rng.float() }
+  for area in plain.areas(plain.edges_of(label, text, size)) {
+    expect -0.01 < F64(area) / F64(plain.full) < 1.01
+  }
+}
