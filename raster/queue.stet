@@ -29,7 +29,7 @@ pub data Entries<n> { cells: [u32; n] = [0; n], areas: [[i32; n]; 3] = [[0; n]; 
 pub type Queue = Entries<queue_size>
 
 type Fraction = i32 where 0 <= it < subpixels
-type Rise = i32 where -subpixels <= it <= subpixels
+pub type Rise = i32 where -subpixels <= it <= subpixels
 
 // Sixteen spans. Each begins at `left` in the pixel of its `cell`, and has a signed height.
 data Lanes {
@@ -192,10 +192,9 @@ inline fn Lanes.past(self, columns: i32) -> u16 {
   masks.bitmask_x16(k => @left[k] + @width[k] > columns * subpixels)
 }
 
-// How much of each span's height is in its first few pixels, rounded toward zero. An F32 gives the
-// same answer as whole numbers would, since the product is under 2^24.
+// How much of each span's height is in its first few pixels.
 inline fn Lanes.heights_to(self, columns: i32) -> [Rise; lanes] {
-  proved require 1 <= columns <= 18
+  require 1 <= columns <= 18
   claim @bound(result)
 
   var heights = [Rise(0); lanes]
@@ -203,15 +202,25 @@ inline fn Lanes.heights_to(self, columns: i32) -> [Rise; lanes] {
     invariant @bound(heights)
 
     width = max(@width[k], 1)
-    share = F32(@height[k]) * F32(min(columns * subpixels - @left[k], width)) / F32(width)
-
-    // There's nothing to clamp.
-    proof share_is_in_range(@height[k], min(columns * subpixels - @left[k], width), width)
-    prove share.to_int(-subpixels, subpixels) is not none
-    heights[k] = i32(share.to_int_clamped(-subpixels, subpixels))
+    heights[k] = share(@height[k], min(columns * subpixels - @left[k], width), width)
   }
 
   heights
+}
+
+// The share of a span's height that's in `part` of its width, rounded toward zero. An F32 gives the
+// same answer as whole numbers would, since the product is under 2^24. The prover can't see that,
+// so slow/every_share.stet tries every case.
+pub inline fn share(height: Rise, part: i32, width: Width) -> Rise {
+  require 0 <= part <= width, width > 0
+  claim if height == 0 { result == 0 }
+
+  exact = F32(height) * F32(part) / F32(width)
+
+  // There's nothing to clamp.
+  proof share_is_in_range(height, part, width)
+  prove exact.to_int(-subpixels, subpixels) is not none
+  i32(exact.to_int_clamped(-subpixels, subpixels))
 }
 
 // The areas for two pixels of each span, given how much of its height comes before and by the end

@@ -33,3 +33,17 @@ test "any spans deposit just what the plain version does, up to the widest" (see
     expect cell == i32.wrap(255 * expected[at % band_rows][at / band_rows])
   }
 }
+
+test "a share is exact where an F32 is most likely to round it up" {
+  // These are just 1 / width under a whole number, and both are nearly as large as they can be.
+  for height in 1000..=subpixels {
+    for width in max_width - 400..=max_width {
+      for whole in height - 40..=height {
+        if (whole * width - 1) % height != 0 { continue }
+        part = (whole * width - 1) / height
+        expect share(i32(height), i32(part), i32(width)) == whole - 1
+        expect share(i32(-height), i32(part), i32(width)) == 1 - whole
+      }
+    }
+  }
+}

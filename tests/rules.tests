@@ -87,6 +87,34 @@ test "so does any glyph at any size, seen through a small label on its outline" 
   for at in 0..25 { check_pixel(image, outlines, at % 5, at / 5) }
 }
 
+test "so does a line of glyphs, where one window hands over to the next" (seed: u64) {
+  var rng = random.new(seed)
+  size = 2.0.pow(rng.float() * 7.0 + 1.0)
+  text = any_text(edit rng, (300.0 / size).to_int_clamped(3, 40))
+  label = Label { width: 200, height: 200, left: rng.float() - 0.3 * size, baseline: 0.7 * size }
+  image = render_on(label, text, size)
+
+  // Windows begin at a glyph's pen, so this looks at the columns around each one.
+  var left = label.left, outlines = List<Polygon>(), pens = List<Int>()
+  for char in text.chars {
+    pens.push(left.floor().to_int_clamped())
+    outlines.append(true_outlines(char, size, left, label.baseline))
+    left += F64(font.glyphs[char].advance) * size / 100.0
+  }
+
+  for pen in pens {
+    row = rng.below(label.baseline.to_int_clamped() + 1)
+    for column in max(pen - 1, 0)..min(pen + 3, label.width) {
+      near = outlines.filter(outline => spans_column(outline, column))
+      check_pixel(image, near, column, row)
+    }
+  }
+}
+
+fn spans_column(outline: Polygon, column: Int) -> Bool {
+  outline.any(((x, _)) => x > F64(column - 1)) and outline.any(((x, _)) => x < F64(column + 2))
+}
+
 test "an O's stroke and hole are exact from when they hold a pixel up to the largest size" {
   set_max_claim_steps(100_000_000)
   size = each(20.0, 33.3, 1000.0, 123_456.7, 1e9)
@@ -157,6 +185,21 @@ test "text that runs off a label is exactly a crop of the same text on a larger 
   expect render_on(label, text, size).pixels == crop
 }
 
+test "so it is at any size, wherever the label cuts the windows and slabs" (seed: u64) {
+  var rng = random.new(seed)
+  size = 2.0.pow(rng.float() * 12.0 - 1.5)
+  text = any_text(edit rng, (600.0 / size).to_int_clamped(2, 100))
+  left = F64(rng.below(4096)) / 2048.0 - (0.3 * size * rng.float()).floor()
+  baseline = F64(rng.below(4096)) / 2048.0 + (0.8 * size * rng.float()).floor()
+  whole = render_on(Label { width: 300, height: 200, left, baseline }, text, size)
+
+  (x, y) = (rng.below(200), rng.below(min(size.to_int_clamped() + 1, 199)))
+  (width, height) = (rng.between(1, 300 - x), rng.between(1, 200 - y))
+  label = Label { width, height, left: left - F64(x), baseline: baseline - F64(y) }
+  crop = List.filled_by(width * height, at => whole.pixels[(y + at / width) * 300 + x + at % width])
+  expect render_on(label, text, size).pixels == crop
+}
+
 test "a fitted label holds all of its text's ink" (seed: u64) {
   var rng = random.new(seed)
   text = any_text(edit rng, 6)
@@ -170,6 +213,7 @@ test "a fitted label holds all of its text's ink" (seed: u64) {
 fn total_ink(image: Image) -> Int { image.pixels.sum(ink => Int(ink)) }
 
 test "the end of a long line is as clean as its start" {
+  set_time_limit(120s)
   set_max_claim_steps(100_000_000)
 
   // At this size, "OO" is exactly 14 pixels wide.

@@ -36,12 +36,12 @@ proof fn unpacks(packed: Start, extent: Extent, pen: Inset, spans: Lanes, k: Int
 }
 
 proof fn share_is_in_range(height: Rise, part: i32, whole: i32) {
-  spec share = F32(height) * F32(part) / F32(whole)
+  spec exact = F32(height) * F32(part) / F32(whole)
 
   require 0 <= part <= whole, 1 <= whole <= max_width
 
-  claim share.abs() < 1025.0
-  claim if height == 0 { share.abs() < 1.0 }
+  claim exact.abs() < 1025.0
+  claim if height == 0 { exact.abs() < 1.0 }
 }
 
 proof fn entry_is_allowed(
