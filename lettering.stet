@@ -61,6 +61,7 @@ Problem is Shown {
 // character missing could be misread.
 pub fn has_glyph(char: Char) -> Bool {
   claim result == font.has(char)
+  claim never panics
 
   font.find(char) is not none
 }
@@ -115,12 +116,10 @@ pub fn measure(text: Str, size: F64) -> Extent fails Problem {
   var units = 0
   for char in text.chars {
     invariant units + advance_of(_rest.char_list()) == advance_of(text.char_list())
-    invariant units >= 0
 
     units += font.advances[glyph_for(char)]
   }
 
-  prove F64(units) == F64(advance_of(text.char_list()))
   Extent {
     width: in_pixels(units, size),
     ascent: in_pixels(font.ascent, size),

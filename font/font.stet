@@ -61,7 +61,6 @@ pub fn find(char: Char) -> GlyphId? {
   claim if result is some(id) { characters[id] == char and advances[id] == advance_of(char) }
 
   prove every id, each in characters { Int(each) < ids.size and ids[Int(each)] == id }
-  prove every code, id in ids { id >= glyph_count or Int(characters[id]) == code }
   prove every id, glyph in by_id { advances[id] == glyph.advance }
   GlyphId.of(try ids.get(Int(char)))
 }

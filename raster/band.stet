@@ -178,7 +178,6 @@ inline fn Band.deposit_span(
     start = column * subpixels
     next_x = min(start + subpixels, right)
     reached = if next_x == right { height } else { height * (next_x - left) / (right - left) }
-    prove 0 <= reached <= height
     @deposit_cell(row, column, (x - start) + (next_x - start), (reached - done) * direction)
     if next_x == right { return }
     (x, done) = (next_x, reached)
@@ -233,11 +232,8 @@ fn plain_sweep(edit columns: [Column], edit pixels: [u8], width: Length, rows: I
   claim every column in columns { column == empty_column }
 
   for row in 0..rows {
-    invariant every done in 0..row { is_inked(pixels, width, columns, done, width) }
-
     var area: i32 = 0
     for x in 0..width {
-      invariant every done in 0..row { is_inked(pixels, width, columns, done, width) }
       invariant area == running_sum(columns, row, x) and is_inked(pixels, width, columns, row, x)
 
       area += columns[x][row]
@@ -261,11 +257,7 @@ simd fn sweep(edit columns: [Column], edit pixels: [u8], width: Length, rows: In
 
   var areas = empty_column
   for left in 0..columns.size by tile_width {
-    invariant every row in 0..band_rows { areas[row] == running_sum(old columns, row, left) }
     invariant every row in 0..rows { is_inked(pixels, width, old columns, row, left) }
-    invariant every x, column in columns {
-      column == if x < left { empty_column } else { (old columns)[x] }
-    }
 
     inks =
       accumulated(edit columns[left..left + tile_width], edit areas, proof_only(old columns), left)
@@ -293,9 +285,6 @@ inline fn accumulated(
   var inks = [[u8(0); band_rows]; tile_width]
   for x in 0..tile_width {
     invariant every row in 0..band_rows { areas[row] == running_sum(all, row, left + x) }
-    invariant every done in 0..x, row in 0..band_rows {
-      inks[done][row] == ink(running_sum(all, row, left + done + 1))
-    }
 
     invariant every i, column in cells {
       column == if i < x { empty_column } else { all[left + i] }
@@ -325,24 +314,10 @@ inline fn write(tile: Tile, edit pixels: [u8], width: Length, rows: Int, left: S
 
   if left + tile_width <= width {
     for row in 0..rows {
-      invariant every r in 0..rows, x in 0..width {
-        pixels[r * width + x]
-          == if r < row and left <= x < left + tile_width {
-            tile[r][x - left]
-          } else {
-            (old pixels)[r * width + x]
-          }
-      }
-
       pixels[row * width + left..][..tile_width].copy_from(tile[row])
     }
   } else {
     for row in 0..rows {
-      invariant every r in 0..rows, x in 0..width {
-        pixels[r * width + x]
-          == if r < row and left <= x { tile[r][x - left] } else { (old pixels)[r * width + x] }
-      }
-
       pixels[row * width + left..(row + 1) * width].copy_from(tile[row][..width - left])
     }
   }

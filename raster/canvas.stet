@@ -109,21 +109,14 @@ pub fn Canvas.fill(self) -> List<u8> {
 proof fn has_length(x: F64, y: F64) {
   require x.abs() <= 4.3e12, y.abs() <= 4.3e12
   claim 0.0 <= (x * x + y * y).sqrt() <= 1e13
-
-  prove 0.0 <= x * x + y * y <= 4e25
 }
 
 proof fn has_steps(bend: F64) {
   require 0.0 <= bend <= 1e13
   claim (bend / (4.0 * flatness)).sqrt().to_int() is some(steps) and 0 <= steps <= 1_000_000
-
-  prove 0.0 <= bend / (4.0 * flatness) <= 4e11
-  prove 0.0 <= (bend / (4.0 * flatness)).sqrt() <= 7e5
 }
 
 proof fn stays_near(pull: F64, bend: F64, t: F64) {
   require pull.abs() <= 2.9e12, bend.abs() <= 4.3e12, 0.0 <= t <= 1.001
   claim (t * (pull + t * bend)).to_int() is some(steps) and steps.abs() <= 8_000_000_000_000
-
-  prove (t * (pull + t * bend)).abs() <= 7.9e12
 }

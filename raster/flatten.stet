@@ -165,8 +165,6 @@ inline fn trace_curves(
 
   var at = first
   for curves in glyph.curves {
-    invariant xs.size == ys.size and are_added(xs, old xs, first, at, columns)
-
     planned = plan(curves, sizing, pace, proof_only(glyph.advance))
     for curve in 0..curves.count {
       invariant xs.size == ys.size and are_added(xs, old xs, first, at, columns)
@@ -195,13 +193,11 @@ inline fn place_lines(glyph: Parts, sizing: Sizing, edit strokes: List<Stroke>) 
 
   claim never panics
 
-  for done, line in glyph.lines {
-    invariant strokes.size == old strokes.size + done
+  for line in glyph.lines {
     invariant every i, stroke in strokes {
       if i < old strokes.size { stroke == (old strokes)[i] } else { stroke.is_inside(columns) }
     }
 
-    prove line.is_within(glyph.advance)
     proof stays_inside(sizing, line.ends[0], glyph.advance)
     proof stays_inside(sizing, line.ends[2], glyph.advance)
     strokes.push(place(line, sizing))
@@ -261,7 +257,7 @@ inline fn plan(curves: Curves, sizing: Sizing, pace: F64, advance: ProofOnly<Adv
     (found.end_x[k], found.end_y[k]) = (offset(x2), sizing.baseline + offset(y2))
     (found.pull_x[k], found.pull_y[k]) = (2.0 * (x1 - x0), 2.0 * (y1 - y0))
     (found.bend_x[k], found.bend_y[k]) = (bend_x, bend_y)
-    (found.steps[k], found.step[k]) = (i32(steps.to_int_clamped(1, 1 << 10)), 1.0 / steps)
+    (found.steps[k], found.step[k]) = (whole_steps(steps), 1.0 / steps)
     proof step_is_short(steps)
     proof curve_stays_inside(x0, x1, x2, found.start_x[k], sizing.columns(advance))
     proof curve_stays_near(y0, y1, y2)
@@ -271,11 +267,16 @@ inline fn plan(curves: Curves, sizing: Sizing, pace: F64, advance: ProofOnly<Adv
   found
 }
 
+inline fn whole_steps(steps: F64) -> Steps {
+  proved require 1.0 <= steps <= 1024.0  // So there's nothing to clamp.
+
+  i32(steps.to_int_clamped(1, 1 << 10))
+}
+
 // The least n for which a curve's bend is under 4 * flatness * n * n, with no square root to wait
 // for. The estimate is from before the curve was rounded to the grid, which changes it by at most
 // about a quarter, so one exact test settles it.
 inline fn steps_for(bend_squared: F64, estimate: F64) -> F64 {
-  // So the number of steps is never clamped.
   claim if bend_squared >= 0.0 and 0.0 <= estimate <= 1000.0 { 1.0 <= result <= 1024.0 }
 
   near = (estimate + 0.5).floor()

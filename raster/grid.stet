@@ -43,7 +43,6 @@ pub proof fn rounding_keeps_order(a: F64, b: F64) {
 
   (low, high) = ((a + 0.5).floor(), (b + 0.5).floor())
   prove -2e15 <= low <= high <= 2e15
-  prove low.to_int() is not none and high.to_int() is not none
 }
 
 pub proof fn scaling_keeps_order(a: Size, b: Size, scale: Scale) {

@@ -124,7 +124,6 @@ fn Line.draw_in_slabs(self, edit pixels: [u8], width: Length, height: Length) fa
   var window = Window(tiles_across, bands), spans = Spans(outlines, bands, all_bands)
   for row in first_row..end_row by bands * band_rows {
     invariant window.is_empty() and window.tiles_across == tiles_across
-    invariant window.cells.size == tiles_across * bands * tile_cells
 
     rows = min(bands * band_rows, end_row - row)
     prove rows.ceil_div(band_rows) * tiles_across <= bands * tiles_across
@@ -165,10 +164,7 @@ inline fn Line.draw_slab(
 
   var done = 0
   while done < @stamps.size {
-    invariant 0 <= done <= @stamps.size and window.is_marked(slab.bands())
     invariant done < @stamps.size or window.is_empty()
-    invariant window.tiles_across == old window.tiles_across
-      and window.cells.size == old window.cells.size
     decreases @stamps.size - done
 
     left = @stamps[done].x >> subpixel_bits
@@ -204,12 +200,7 @@ fn window_size(outlines: Outlines, all_bands: Int) -> (Size, Size) {
   claim every shape in outlines.shapes { shape.columns <= result.0 * tile_width }
 
   var across: Size = fewest_tiles_across
-  for i, shape in outlines.shapes {
-    invariant 0 < across <= 64
-    invariant every earlier in outlines.shapes[..i] { earlier.columns <= across * tile_width }
-
-    across = max(across, shape.columns.ceil_div(tile_width))
-  }
+  for shape in outlines.shapes { across = max(across, shape.columns.ceil_div(tile_width)) }
 
   (across, min(all_bands, (cached_tiles / across).clamp(1, max_bands)))
 }

@@ -199,8 +199,6 @@ inline fn Lanes.heights_to(self, columns: i32) -> [Rise; lanes] {
 
   var heights = [Rise(0); lanes]
   for k in 0..lanes {
-    invariant @bound(heights)
-
     width = max(@width[k], 1)
     heights[k] = share(@height[k], min(columns * subpixels - @left[k], width), width)
   }
@@ -215,11 +213,12 @@ pub inline fn share(height: Rise, part: i32, width: Width) -> Rise {
   require 0 <= part <= width, width > 0
   claim if height == 0 { result == 0 }
 
+  // There's nothing to clamp.
+  claim (F32(height) * F32(part) / F32(width)).to_int() == Int(result)
+
   exact = F32(height) * F32(part) / F32(width)
 
-  // There's nothing to clamp.
   proof share_is_in_range(height, part, width)
-  prove exact.to_int(-subpixels, subpixels) is not none
   i32(exact.to_int_clamped(-subpixels, subpixels))
 }
 
@@ -243,12 +242,6 @@ inline fn Lanes.pair(
   middle = @heights_to(column + 1)
   var entries = Entries<lanes> {}
   for k in 0..lanes {
-    invariant every j in 0..k {
-      if @is_allowed(j, marks) and @left[j] + @width[j] >= column * subpixels {
-        entries.is_allowed(j, marks)
-      }
-    }
-
     left = if column == 0 { @left[k] } else { 0 }
     right = @left[k] + @width[k] - column * subpixels
     first =
@@ -260,8 +253,6 @@ inline fn Lanes.pair(
     entries.areas[0][k] = first
     entries.areas[1][k] = (after[k] - before[k]) * (full_ink * 2 * subpixels) - first - third
     entries.areas[2][k] = third
-    prove if right <= subpixels { third == 0 }
-    prove if @height[k] == 0 { first == 0 and third == 0 and entries.areas[1][k] == 0 }
     proof if @is_allowed(k, marks) and right >= 0 {
       entry_is_allowed(self, k, column, first, entries.areas[1][k], third, marks)
     }
@@ -279,12 +270,7 @@ pub inline fn drain(queue: Queue, count: Size, edit cells: [i32], marks: ProofOn
 
   // The last column is first, so that one check of an index covers all three.
   for i in 0..count {
-    invariant marks.cover(cells)
-
-    prove queue.is_allowed(i, marks)
     for column in reverse 0..3 {
-      invariant marks.cover(cells)
-
       at = Int(queue.cells[i]) + column * band_rows
       cells[at] = cells[at] +% queue.areas[column][i]
     }

@@ -47,7 +47,6 @@ pub fn Slab.new(first_row: Int, rows: Int, tiles_across: Int) -> Slab {
   for band in 0..rows.ceil_div(band_rows) {
     invariant every done in 0..band { has_bit(first_tiles, done * tiles_across) }
 
-    proof set_bit_if(first_tiles, band * tiles_across, true)
     first_tiles |= u64(1) << (band * tiles_across)
   }
 
@@ -181,12 +180,9 @@ pub simd fn Spans.cut(edit self, outlines: Outlines, slab: Slab) fails Misfit {
   @uprights.clear()
   @cuts.clear()
   var count: Size = 0
-  for done, shape in outlines.shapes {
-    invariant @cuts.size == done and @starts.size == @extents.size
+  for shape in outlines.shapes {
     invariant count % lanes == 0 and count <= @starts.size
     invariant every cut in @cuts { cut.spans.end <= count and cut.columns <= slab.columns }
-    invariant every cut in @cuts { cut.has_spans(@starts, @extents, slab) }
-    invariant every cut in @cuts { cut.has_uprights(@uprights, slab) }
 
     // A curve crosses each scanline at most twice, and a line once.
     crossings = Int(slab.height >> subpixel_bits) * (2 * shape.curves + shape.slants.size())
@@ -240,16 +236,13 @@ inline fn cut_shape(
   check_room(starts, count)
   starts[count..count + lanes].copy_from([Start(0); lanes])
   extents[count..count + lanes].copy_from([Extent(0); lanes])
-  prove are_held(starts, extents, first, count, slab, shape.columns)
 
   first_upright = uprights.size
   var upright_tiles: u64 = 0
   for line in outlines.strokes[shape.uprights.start..shape.uprights.end] {
-    invariant (old uprights).is_prefix_of(uprights)
     invariant are_covered(uprights, first_upright, upright_tiles, slab, shape.columns)
 
     tiles = cut_upright(edit uprights, line, slab, proof_only(shape.columns))
-    proof union_covers(upright_tiles, tiles)
     upright_tiles |= tiles
   }
 
@@ -551,9 +544,6 @@ inline fn cut_upright(
 
   var tiles: u64 = 0
   for band in top / band_height..=(bottom - 1) / band_height {
-    invariant (old uprights).is_prefix_of(uprights)
-    invariant are_covered(uprights, old uprights.size, tiles, slab, columns)
-
     var heights = [Height(0); band_rows]
     upper = i16((top - band * band_height).clamp(0, band_height))
     lower = i16((bottom - band * band_height).clamp(0, band_height))
@@ -580,7 +570,6 @@ inline fn tiles_between(left: i32, right: i32) -> u64 {
 
   first = (left >> (subpixel_bits + tile_bits)) & 63
   last = ((right + 2 * subpixels) >> (subpixel_bits + tile_bits)) & 63
-  proof run_has_bits(first, last)
   (u64(2) <<% Int(last)) -% (u64(1) << Int(first))
 }
 
@@ -615,7 +604,6 @@ inline fn tiles_under(starts: [Start], extents: [Extent]) -> u64 {
   var tiles = [u64(0); lanes], at: Size = 0
   while at + lanes <= starts.size {
     invariant at % lanes == 0 and at <= starts.size
-    invariant every i in 0..at { is_marked(tiles[i % lanes], starts[i], extents[i]) }
 
     for k in 0..lanes {
       invariant every i in 0..at + k { is_marked(tiles[i % lanes], starts[i], extents[i]) }
@@ -635,7 +623,6 @@ inline fn tiles_under(starts: [Start], extents: [Extent]) -> u64 {
       if i % lanes < k { is_marked(all, start, extents[i]) }
     }
 
-    proof union_covers(all, tiles[k])
     all |= tiles[k]
   }
 

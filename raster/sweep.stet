@@ -89,7 +89,6 @@ pub inline fn sweep_band(
 
   var sums = [i32(half_level); band_rows], rest = touched
   spec var done = if touched == 0 { 0 } else { touched.trailing_zeros() }
-  proof if touched != 0 { lowest_bit(touched) }
   proof stays_level(cells, 0, done * tile_width)
   while rest != 0 {
     invariant 0 <= done <= 64
@@ -148,8 +147,6 @@ pub inline fn sweep_band(
           left,
         )
       }
-    } else {
-      proof clear_tiles_are_swept(tile + 1, done, pixels, old pixels, old cells, width, rows, left)
     }
   }
 
@@ -176,11 +173,6 @@ inline fn accumulated(
 
   var quarters = [[u8(0); 64]; 4]
   for quarter in 0..4 {
-    invariant every at, cell in cells {
-      cell == if at < 64 * quarter { 0 } else { band[tile * tile_cells + at] }
-    }
-
-    invariant every row in 0..band_rows { sums[row] == running_sum(band, row, first + 4 * quarter) }
     invariant every q in 0..quarter, k in 0..64 {
       quarters[q][k] == ink(running_sum(band, k / 4, first + 4 * q + k % 4 + 1))
     }
@@ -200,9 +192,6 @@ inline fn accumulated(
       }
 
       for row in 0..band_rows { sums[row] = sums[row] +% cells[64 * quarter + 16 * x + row] }
-      prove every row in 0..band_rows {
-        sums[row] == running_sum(band, row, first + 4 * quarter + x + 1)
-      }
 
       for row in 0..band_rows { levels[16 * x + row] = sums[row] }
       for row in 0..band_rows { cells[64 * quarter + 16 * x + row] = 0 }
@@ -214,7 +203,6 @@ inline fn accumulated(
     for k in 0..64 { quarters[quarter][k] = inks[k % 4 * 16 + k / 4] }
   }
 
-  proof interleaving_makes_rows(quarters)
   interleaved(interleaved(quarters))
 }
 
@@ -250,10 +238,6 @@ inline fn write(tile: Tile, edit pixels: [u8], width: Length, rows: Int, x: Int)
       for k in 0..64 { flat[64 * i + k] = tile[i][k] }
     }
 
-    prove every row in 0..band_rows, k in 0..tile_width {
-      flat[row * tile_width + k] == pixel_of(tile, row, k)
-    }
-
     write_clipped(flat, edit pixels, width, rows, x, proof_only(tile))
   }
 }
@@ -269,14 +253,9 @@ inline fn write_rows(tile: Tile, edit pixels: [u8], width: Length, rows: Int, x:
     for j in 0..4 {
       invariant is_written(tile, 4 * i + j, pixels, old pixels, width, rows, x)
 
-      spec before = pixels
       if 4 * i + j < rows {
         edit to = pixels[(4 * i + j) * width + x..][..tile_width]
         for k in 0..tile_width { to[k] = tile[i][16 * j + k] }
-      }
-
-      proof if 4 * i + j < rows {
-        row_is_written(tile, 4 * i + j, pixels, before, old pixels, width, rows, x)
       }
     }
   }
@@ -300,13 +279,9 @@ fn write_clipped(
 
   (from, to) = (max(x, 0), min(x + tile_width, width))
   for row in 0..rows {
-    invariant is_written(tile, row, pixels, old pixels, width, rows, x)
-
-    spec before = pixels
     pixels[row * width + from..row * width + to].copy_from(
       flat[row * tile_width + from - x..][..to - from]
     )
-    proof row_is_written(tile, row, pixels, before, old pixels, width, rows, x)
   }
 }
 

@@ -79,10 +79,7 @@ pub simd fn Window.deposit(
   spec end = slab.bands() * @tiles_across * tile_cells
   edit cells = @cells[..]
   var count: Size = 0, queued: Size = 0, touched = @touched
-  for i, stamp in stamps {
-    invariant count == i and Marks { touched, end }.cover(cells)
-    invariant @queue.are_allowed(queued, Marks { touched, end })
-
+  for stamp in stamps {
     glyph = spans.cuts[stamp.shape]
     inset = stamp.x - left * subpixels
     if (inset >> subpixel_bits) + glyph.columns > @tiles_across * tile_width { break }
@@ -96,12 +93,9 @@ pub simd fn Window.deposit(
     proof marks_grow(touched, tiles, end)
     touched |= tiles
     spec marks = Marks { touched, end }
-    prove marks.cover(cells) and @queue.are_allowed(queued, marks)
     proof glyph_is_allowed(spans, slab, glyph, pen, marks)
 
     for at in glyph.uprights.start..glyph.uprights.end {
-      invariant marks.cover(cells)
-
       deposit_upright(edit cells, spans.uprights[at], pen, proof_only(marks))
     }
 
@@ -133,7 +127,6 @@ inline fn queue_spans(
   var at = own.start, queued = first
   while at < own.end {
     invariant at >= own.start and at % lanes == 0
-    invariant marks.cover(cells) and queue.are_allowed(queued, marks)
 
     if queued > drain_at {
       drain(queue, queued, edit cells, marks)
@@ -248,7 +241,6 @@ pub simd fn Window.sweep(
   all_touched = replace(edit @touched, 0)
   band_cells = @tiles_across * tile_cells
   for band in 0..rows.ceil_div(band_rows) {
-    invariant @tiles_across == old @tiles_across and @cells.size == old @cells.size
     invariant every at, cell in @cells {
       if at < band * band_cells {
         cell == 0 or (step is not none and has_bit(@touched, at / tile_cells))
@@ -262,28 +254,18 @@ pub simd fn Window.sweep(
       @has_drawn(done, old @cells, pixels, old pixels, width, rows, left, step)
     }
 
-    spec (last_cells, last_pixels) = (@cells, pixels)
+    spec last_pixels = pixels
     first_tile = band * @tiles_across
-    prove first_tile + @tiles_across <= bands * @tiles_across
     edit cells = @cells[first_tile * tile_cells..][..band_cells]
     count = min(rows - band * band_rows, band_rows)
     touched = band_tiles(all_touched, first_tile, @tiles_across)
     edit band_pixels = pixels[band * band_rows * width..][..count * width]
     if sweep_and_carry(edit cells, touched, edit band_pixels, width, count, left, step) {
-      proof set_bit_if(@touched, first_tile, true)
       @touched |= u64(1) << first_tile
     }
 
-    proof earlier_bands_stay(@cells, last_cells, band, band_cells)
-    proof earlier_bands_stay(pixels, last_pixels, band, band_rows * width)
-    prove band_of(old @cells, band, band_cells)
-      == last_cells[first_tile * tile_cells..][..band_cells]
-    prove band_of(@cells, band, band_cells) == @cells[first_tile * tile_cells..][..band_cells]
     prove band_of(old pixels, band, band_rows * width)
       == last_pixels[band * band_rows * width..][..count * width]
-    prove band_of(pixels, band, band_rows * width)
-      == pixels[band * band_rows * width..][..count * width]
-    prove @has_drawn(band, old @cells, pixels, old pixels, width, rows, left, step)
   }
 }
 

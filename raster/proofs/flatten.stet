@@ -61,8 +61,6 @@ proof fn step_is_short(steps: F64) {
   require 1.0 <= steps <= 1024.0
   claim 0.0 <= 1.0 / steps <= 1.0
   claim F64(steps.to_int_clamped(1, 1024) - 1) * (1.0 / steps) <= 1.0
-
-  prove 0.0 <= F64(steps.to_int_clamped(1, 1024) - 1) <= steps - 0.5
 }
 
 // A curve is never outside the range of its three points by more than a rounding error.
@@ -94,10 +92,6 @@ proof fn curve_stays_near(y0: F64, y1: F64, y2: F64) {
   require y0.abs() <= 1e6, y1.abs() <= 1e6, y2.abs() <= 1e6
 
   claim moves_within(pull, bend, -max_offset, max_offset)
-
-  prove every t: F64 {
-    if 0.0 <= t <= 1.0 { (t * (pull + t * bend)).abs() <= 2.05e6 }
-  }
 }
 
 proof fn point_is_inside(plan: Plan, k: Int, t: F64, columns: Columns) {

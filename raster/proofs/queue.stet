@@ -31,8 +31,6 @@ proof fn unpacks(packed: Start, extent: Extent, pen: Inset, spans: Lanes, k: Int
 
   claim spans.cell[k] >= 0 and spans.x(k) == pen + left_of(packed)
   claim (extent == 0) == (extent & max_width == 0 and extent >> width_bits == 0)
-
-  prove spans.cell[k] >> 4 == start >> 14
 }
 
 proof fn share_is_in_range(height: Rise, part: i32, whole: i32) {
@@ -62,9 +60,7 @@ proof fn entry_is_allowed(
   claim marks.end <= max_columns * band_rows
 
   x = spans.x(k)
-  unfold marks.allow(x, x + spans.width[k], spans.height[k] == 0 and spans.width[k] == 0)
   own = x / subpixels + column
   prove spans.height[k] == 0
     or (has_bit(marks.touched, own / 16) and has_bit(marks.touched, (own + 1) / 16))
-  prove third == 0 or has_bit(marks.touched, (own + 2) / 16)
 }

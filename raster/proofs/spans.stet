@@ -98,8 +98,6 @@ proof fn band_holds(slab: Slab, band: Int, left: Int, right: Int, columns: Int) 
   require 0 <= band < slab.bands(), is_inside(left, columns), is_inside(right, columns)
 
   claim slab.holds(left + along, right + along, columns)
-
-  unfold slab.holds(left + along, right + along, columns)
 }
 
 // Packing a span loses nothing about where it is.
@@ -121,8 +119,6 @@ proof fn span_is_held(
   claim slab.holds_span(start, packed, columns)
 
   band = depth / band_height
-  prove left_of(start) == min(x, next_x) + band * slab.columns * subpixels
-  prove packed & max_width == (x - next_x).abs()
   band_holds(slab, band, min(x, next_x), max(x, next_x), columns)
 }
 
@@ -130,17 +126,6 @@ proof fn union_covers(a: u64, b: u64) {
   claim every left: Int, right: Int {
     if covers(a, left, right) or covers(b, left, right) { covers(a | b, left, right) }
   }
-
-  prove every tile in 0..64 {
-    has_bit(a | b, tile) == (has_bit(a, tile) or has_bit(b, tile))
-  }
-}
-
-proof fn run_has_bits(first: Int, last: Int) {
-  require 0 <= first < 64, 0 <= last < 64
-  claim every tile in 0..64 {
-    if first <= tile <= last { has_bit((u64(2) <<% last) -% (u64(1) << first), tile) }
-  } by bits
 }
 
 // A narrow glyph can only touch the first tile or two of each band.
@@ -153,13 +138,5 @@ proof fn first_tiles_cover(slab: Slab, columns: Columns, tiles: u64) {
 
   prove every tile in 0..64 {
     if has_bit(slab.first_tiles, tile) { has_bit(tiles, tile) }
-  }
-
-  prove every tile in 0..63 {
-    if columns > tile_width and has_bit(slab.first_tiles, tile) { has_bit(tiles, tile + 1) }
-  }
-
-  prove every band in 0..slab.bands() {
-    band * slab.columns == tile_width * (band * (slab.columns / tile_width))
   }
 }

@@ -85,47 +85,7 @@ proof fn stays_level(cells: [i32], first: Int, end: Int) {
 
   decreases end - first
 
-  if first < end {
-    stays_level(cells, first, end - 1)
-    prove every row in 0..band_rows {
-      running_sum(cells, row, end) == running_sum(cells, row, end - 1)
-    }
-  }
-}
-
-proof fn interleaving_makes_rows(quarters: Tile) {
-  claim every row in 0..band_rows, x in 0..tile_width {
-    pixel_of(interleaved(interleaved(quarters)), row, x) == quarters[x / 4][4 * row + x % 4]
-  }
-}
-
-proof fn row_is_written(
-  tile: Tile,
-  row: Int,
-  pixels: [u8],
-  last: [u8],
-  before: [u8],
-  width: Length,
-  rows: Int,
-  left: Int,
-) {
-  require 0 <= row < rows <= band_rows,
-    pixels.size == last.size,
-    is_written(tile, row, last, before, width, rows, left)
-  require every at, pixel in pixels {
-    pixel
-      == if max(left, 0) <= at - row * width < min(left + tile_width, width) {
-        pixel_of(tile, row, at - row * width - left)
-      } else {
-        last[at]
-      }
-  }
-
-  claim is_written(tile, row + 1, pixels, before, width, rows, left)
-
-  prove every other in 0..rows {
-    other == row or other * width + width <= row * width or row * width + width <= other * width
-  }
+  if first < end { stays_level(cells, first, end - 1) }
 }
 
 proof fn tile_is_swept(
@@ -145,26 +105,6 @@ proof fn tile_is_swept(
   claim is_swept_to(tile + 1, pixels, before, cells, width, rows, left)
 }
 
-proof fn clear_tiles_are_swept(
-  first: Int,
-  end: Int,
-  pixels: [u8],
-  before: [u8],
-  cells: [i32],
-  width: Length,
-  rows: Int,
-  left: Int,
-) {
-  require 0 <= first <= end,
-    rows <= band_rows,
-    is_swept_to(first, pixels, before, cells, width, rows, left)
-  require every row in 0..band_rows, count in first * tile_width + 1..end * tile_width + 1 {
-    running_sum(cells, row, count) == half_level
-  }
-
-  claim is_swept_to(end, pixels, before, cells, width, rows, left)
-}
-
 // Past the last tile that was touched, a closed scanline has no ink.
 proof fn all_is_swept(
   done: Int,
@@ -182,6 +122,6 @@ proof fn all_is_swept(
   require every at in done * tile_cells..cells.size { cells[at] == 0 }
   claim is_swept(pixels, before, cells, width, rows, left)
 
+  // Its sum there is the one that it ends with.
   stays_level(cells, done * tile_width, cells.size / band_rows)
-  unfold is_swept(pixels, before, cells, width, rows, left)
 }

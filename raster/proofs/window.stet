@@ -12,21 +12,6 @@ proof fn marks_grow(touched: u64, more: u64, end: Int) {
   }
 }
 
-proof fn tile_moves(own: u64, pen: Inset, column: Int) {
-  spec moved = column + pen / subpixels
-
-  require 0 <= column, moved < max_columns, has_bit(own, column / tile_width)
-
-  claim has_bit(tiles_at(own, pen), moved / tile_width)
-
-  shift = pen / (subpixels * tile_width)
-  tile = column / tile_width + shift
-  prove has_bit(own <<% shift, tile)
-  prove tile == 63 or has_bit((own <<% shift) <<% 1, tile + 1)
-  prove moved / tile_width == tile
-    or (moved / tile_width == tile + 1 and pen / subpixels % tile_width != 0)
-}
-
 // Says that a glyph fits in the window from `pen`, and that its tiles have been marked.
 spec fn is_stamped(slab: Slab, glyph: Cut, pen: Inset, marks: Marks) -> Bool {
   pen / subpixels + glyph.columns <= slab.columns
@@ -34,31 +19,6 @@ spec fn is_stamped(slab: Slab, glyph: Cut, pen: Inset, marks: Marks) -> Bool {
     and every tile in 0..64 {
       if has_bit(tiles_at(glyph.tiles, pen), tile) { has_bit(marks.touched, tile) }
     }
-}
-
-proof fn stretch_is_allowed(
-  slab: Slab,
-  glyph: Cut,
-  pen: Inset,
-  marks: Marks,
-  left: Int,
-  right: Int,
-  is_empty: Bool,
-) {
-  require is_stamped(slab, glyph, pen, marks), left <= right, slab.holds(left, right, glyph.columns)
-  require is_empty or covers(glyph.tiles, left, right)
-  claim marks.allow(pen + left, pen + right, is_empty)
-
-  prove ((pen + right) / subpixels + 3) * band_rows <= marks.end
-
-  if not is_empty {
-    unfold covers(glyph.tiles, left, right)
-    prove every column in (pen + left) / subpixels..(pen + right) / subpixels + 2 {
-      has_bit(marks.touched, column / tile_width)
-    } by {
-      tile_moves(glyph.tiles, pen, column - pen / subpixels)
-    }
-  }
 }
 
 // Says that some whole vectors of spans exist, and that the real ones only reach marked cells.
@@ -83,27 +43,6 @@ proof fn glyph_is_allowed(spans: Spans, slab: Slab, glyph: Cut, pen: Inset, mark
   claim are_allowed(spans, glyph.spans, pen, marks)
   claim every i in glyph.uprights.start..glyph.uprights.end {
     marks.allow(pen + spans.uprights[i].x, pen + spans.uprights[i].x, false)
-  } by {
-    stretch_is_allowed(slab, glyph, pen, marks, spans.uprights[i].x, spans.uprights[i].x, false)
-  }
-
-  prove every i in glyph.spans.start..glyph.spans.end {
-    marks.allow(
-      pen + left_of(spans.starts[i]),
-      pen + right_of(spans.starts[i], spans.extents[i]),
-      spans.extents[i] == 0,
-    )
-  } by {
-    (start, extent) = (spans.starts[i], spans.extents[i])
-    stretch_is_allowed(
-      slab,
-      glyph,
-      pen,
-      marks,
-      left_of(start),
-      right_of(start, extent),
-      extent == 0,
-    )
   }
 }
 
@@ -114,20 +53,6 @@ proof fn upright_is_marked(marks: Marks, x: Int) {
 
   claim 0 <= x < max_columns * subpixels and first + 2 * band_rows <= marks.end
   claim every cell in first..first + 2 * band_rows { marks.has(cell) }
-
-  unfold marks.allow(x, x, false)
-  prove has_bit(marks.touched, x / subpixels / 16)
-    and has_bit(marks.touched, (x / subpixels + 1) / 16)
-}
-
-proof fn earlier_bands_stay<T: Exact>(items: [T], before: [T], band: Size, size: Size) {
-  require items.size == before.size, band * size <= items.size
-  require every at in 0..band * size { identical(items[at], before[at]) }
-  claim every done in 0..band {
-    identical(band_of(items, done, size), band_of(before, done, size))
-  }
-
-  prove every done in 0..band { done * size + size <= band * size }
 }
 
 // Three cells that add up to zero lead to the same sums as any others that close there.
@@ -143,7 +68,6 @@ proof fn carry_goes_on(cells: [i32], before: [i32], step: Size?) {
 
   claim is_carried(cells, before, step)
 
-  unfold is_carried(cells, before, step)
   if step is some(column) and (column + 3) * band_rows <= before.size {
     prove every row in 0..band_rows {
       if is_closed(before, row, column + 3) {
@@ -151,9 +75,6 @@ proof fn carry_goes_on(cells: [i32], before: [i32], step: Size?) {
           and running_sum(cells, row, 2) == running_sum(before, row, column + 2)
           and running_sum(cells, row, 3) == running_sum(before, row, column + 3)
       }
-    } by {
-      unfold running_sum(cells, row, 3) 4
-      unfold running_sum(before, row, column + 3) 2
     }
   }
 }
