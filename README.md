@@ -47,14 +47,32 @@ Text of up to 1,000 pixels is drawn in 32-bit vector lanes (raster/line.stet). E
 bench/print_run.stet draws and reads 60,000 made-up labels, or 8 billion pixels, in about 1.5 s and 1.7 MB on one core of a server that has AVX-512. It takes about a third longer with only AVX2. The package uses one core and keeps nothing between calls. Sharing each label among four cores made that run slower.
 
 ## What's proved
-- Text is only drawn if the font has every character in it, even those that are off the label. That the table of characters finds the right glyph is only tested.
+The claims about whole calls are in lettering.stet. The others are beside the code in raster/, with their lemmas in raster/proofs/.
+
+**Calls**
+- `measure` and `render_on` succeed exactly when their numbers are in range and the font has every character, even those that are off the label. A refusal gives a true reason. `render` draws as `render_on` would on a fitted label, and up to a size of 200,000 it only refuses valid text that's over a billion pixels wide.
+- The table of characters finds just those that are in font/glyphs.txt, and gives each its own glyph and width. Reading that file's designs is only tested.
+- The line that's drawn has each character that comes within a pixel of the label's columns, as its own glyph, in order and in its place, and nothing else. That a glyph's edges then have its shape is only tested.
+- `render`, `render_on` and `measure` always finish, and neither they nor `has_glyph` and `to_pgm` can panic, apart from the one check that's listed last below. That doesn't cover running out of memory.
 - An image from `render_on` has the label's width and height, and every image has one byte for each pixel.
-- A pixel's accumulated area becomes the nearest level of ink: 0 for none, and 255 for a whole pixel or more. That the area is right is only tested.
+
+**Accumulating**
+- On a canvas, accumulating 16 scanlines side by side gives exactly the pixels that one at a time does.
+- In a window, each pixel gets the ink of its own scanline's running sum, and no pixel outside the window changes. A pixel with no ink may just be left as it was. This is proved for a scanline whose cells add up to zero, as closed outlines' do. That they do, and that a pixel that's left was already clear, is only tested.
+- The mask of touched tiles has every tile that holds any area, and a sweep empties them all, so nothing but the carry is left for the next window, and nothing for the next slab.
+- The three columns that are carried to the next window continue each scanline's running sums, if its outlines have closed by the last of them. That they have is only tested.
+- A running sum becomes the nearest level of ink: 0 for none, and 255 for a whole pixel or more. That the areas in it are right is only tested.
+
+**Limits**
+- No point, cut, step count or share that's kept is clamped as it's converted from a float, and no span's width is.
+- These proofs hold for any glyph that's within its advance, the font's ascent and descent, and 1.01 em of width. The build refuses any other. A line goes to the canvas if an edge is too shallow for a span, or the room for spans runs out. That this font never needs that is only tested.
 
 ## What's only tested
-- Images exactly match a plain version that accumulates one scanline at a time (tests/plain.stet). test/many_labels.stet and test/every_size.stet check that with the real vector instructions, for both ways of drawing.
-- Solid strokes are fully inked and holes are clear, in every pixel that's 1/64 pixel or more from the outline, and the rest are close to the share that's covered. Every glyph is compared with a separate model of its true outline.
+- Whole images exactly match a plain version that accumulates one scanline at a time (raster/plain.stet). That's a `tested claim` on `render_on`, which is tried at the tests' smaller calls. Other tests compare larger ones, and test/many_labels.stet and test/every_size.stet do so with the real vector instructions, for both ways of drawing. The plain version shares the canvas's flattening of curves.
+- The window's division in 32-bit floats gives what whole numbers would. slow/every_share.stet tries every case.
+- Solid strokes are fully inked and holes are clear, in every pixel that's 1/64 pixel or more from the outline, and the rest are close to the share that's covered. Every glyph is compared with a separate model of its true outline, and so are lines, where one window hands over to the next.
 - Clipped text is exactly a crop of the same text on a larger label, and a fitted label loses no ink.
-- Valid text and numbers are drawn, and invalid ones are refused without a crash.
+- The running sums don't overflow. They wrap, and a window's have room for a pixel that's covered four times over. Tests check that no glyph's outlines cross or overlap, and that no pixel of a random line is covered more than 1.01 times.
 
-Indexes and arithmetic that aren't proved safe are checked at run time, with two exceptions. The cells' sums wrap, and have room for a pixel that's covered four times over, where the font's outlines never overlap. In vector lanes, floats are converted by clamping. The size is checked once so that every value that's kept is in range, and that it is in range is only tested.
+## What's checked at run time
+- On a canvas, adding a slanted edge's area to a cell panics if it overflows. That would take a thousand edges that run the same way through one pixel.

@@ -4,6 +4,8 @@
 // An outline is `ink` or `hole`, and then the corners of a polygon, in either direction. A corner
 // is x,y if it's sharp, or x,y~r if it's rounded by a quadratic curve that begins r before it and
 // ends r after it. Outlines mustn't overlap, or the pixels where they do would come out too dark.
+// The build refuses a glyph that's over 101 wide with its margins, or that reaches outside those,
+// above 92 or below -22.
 //
 // A line such as `É = E ´ 18` makes a glyph from two earlier ones. The accent is centered on the
 // letter, and raised by the number.
