@@ -1,14 +1,23 @@
 // Checks that drawing a label takes little more memory than its image, which only the built code
 // shows.
+import random
 import tasks
-import /lettering { Label, render_on }
+import /font/font
+import /lettering { Label, measure, render_on }
 
-// What drawing may take besides the image.
+const characters = font.glyphs.keys()
+
+// What drawing may take besides the image, whatever the label and the size.
 const spare_bytes = 64 << 20
+
+// What it may take for each character that's on the label.
+const character_bytes = 48
 
 // Draws a label with only that much memory, and checks that its ends are those of smaller labels.
 fn draw_in_its_room(label: Label, text: Str, size: F64) {
-  limits = tasks.Limits { memory: label.width * label.height + spare_bytes }
+  room =
+    label.width * label.height + spare_bytes + character_bytes * most_visible(label, text, size)
+  limits = tasks.Limits { memory: room }
   is_right = tasks.isolated(limits: limits, () => {
     pixels = render_on(label, text, size).pixels
     (width, height) = (min(label.width, 2000), min(label.height, 2000))
@@ -24,6 +33,19 @@ fn draw_in_its_room(label: Label, text: Str, size: F64) {
   if not is_right { fail Differs { label, size } }
 }
 
+// No character is under a fifth of the size wide.
+fn most_visible(label: Label, text: Str, size: F64) -> Int {
+  (5.0 * F64(label.width + 2) / size + 2.0).to_int_clamped(0, text.size)
+}
+
+fn save_in_its_room(label: Label) {
+  image = render_on(label, "Honey", 4000.0)
+  limits = tasks.Limits { memory: image.pixels.size + (1 << 20) }
+  _ = tasks.isolated(limits: limits, () => image.to_pgm().size) catch tasks.StopReport(report) {
+    fail Stopped { label, size: 4000.0, report }
+  }
+}
+
 data Stopped { label: Label, size: F64, report: tasks.StopReport }
 data Differs { label: Label, size: F64 }
 
@@ -31,6 +53,23 @@ fn crop(pixels: [u8], width: Int, start: Int, part: Label) -> List<u8> {
   List.filled_by(part.width * part.height, at => {
     pixels[start + at / part.width * width + at % part.width]
   })
+}
+
+// A label of 2^24 pixels, of any shape, that text of any size runs across.
+fn draw_any_label(edit rng: random.Rng) {
+  width = 1 << (rng.choice([0, 24, rng.below(25), rng.below(25)]) else panic("there are four"))
+  height = (1 << 24) / width
+  size = 2.0.pow(rng.float() * 24.0 + 5.0).floor()
+  word = List.filled_by(8, _ => "{characters[rng.below(characters.size)]}").join("")
+  word_width = measure(word, size).width
+
+  // Some texts go on far past the label.
+  count = (F64(width) / word_width).to_int_clamped()
+    + 2
+    + if rng.below(4) == 0 { 1 << 20 } else { 0 }
+  left = -(min(word_width, 1e9) * rng.float()).floor()
+  baseline = (0.7 * size * rng.float()).floor()
+  draw_in_its_room(Label { width, height, left, baseline }, word.repeat(count), size)
 }
 
 fn main() {
@@ -41,6 +80,12 @@ fn main() {
     1001.0,
   )
   draw_in_its_room(Label { width: 1, height: 20_000_000, left: -2e7, baseline: 2e7 }, "W", 1e8)
+
+  var rng = random.new(1)
+  for _ in 0..60 { draw_any_label(edit rng) }
+
+  // A PGM file takes its own size, and no more.
+  save_in_its_room(Label { width: 10_000, height: 4000, left: 0.0, baseline: 3500.0 })
 
   Console.print("every label was drawn in little more memory than its image")
 }
