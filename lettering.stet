@@ -20,6 +20,9 @@ import ./raster/window { Stamp, are_in_order }
 // The most items that a List can hold.
 const max_pixels = 1 << 48
 
+// Room for this many characters is made at once. Most of a longer text may be off the label.
+const usual_length = 1024
+
 // `pixels` has the rows from the top, with 0 for clear and 255 for fully inked.
 pub type Image {
   pub readonly width: Size,
@@ -32,7 +35,10 @@ pub type Image {
 pub fn Image.to_pgm(self) -> List<u8> {
   claim never panics
 
-  concat(["P5\n{@width} {@height}\n255\n", @pixels.map(ink => 255 - ink)])
+  header = "P5\n{@width} {@height}\n255\n"
+  var file = concat([header, @pixels])
+  for edit ink in file[header.size..] { ink = 255 - ink }
+  file
 }
 
 // The room that a line of text takes. All its ink is within `width` to the right of where it
@@ -239,7 +245,7 @@ fn lay_out(label: Label, text: Str, size: F64) -> Line fails Problem {
 
   (start, baseline) = (grid_position(label.left), grid_position(label.baseline))
   var stamps = List<Stamp>(), pen = 0
-  stamps.reserve(min(text.size, label.width))
+  stamps.reserve(min(text.size, usual_length))
   scale = size * F64(subpixels) / F64(font.units_per_em)
   spec chars = text.char_list()
   spec var done = 0
