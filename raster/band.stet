@@ -202,13 +202,14 @@ inline fn Band.deposit_cell(edit self, row: Row, column: Int, offsets: Int, sign
 // that run the same way through one pixel.
 pub inline fn add_area(edit cell: i32, area: i32) { cell += area }
 
-// Writes the ink of the band's first `rows` scanlines, and empties the band for its next use.
-pub fn Band.accumulate(edit self, edit pixels: [u8], rows: Int) {
-  require 0 <= rows <= band_rows, pixels.size == rows * @width
+// Writes the ink of the band's first `rows` scanlines, and empties the band for its next use. The
+// rows of `pixels` are `width` long, and the band's first column is `left` in those.
+pub fn Band.accumulate(edit self, edit pixels: [u8], width: Length, rows: Int, left: Length) {
+  require 0 <= rows <= band_rows, pixels.size == rows * width, left + @width <= width
   claim @width == old @width
   claim never panics
 
-  sweep(edit @columns, edit pixels, @width, rows)
+  sweep(edit @columns, edit pixels, width, rows, left, left + @width)
 }
 
 // The sum of a scanline's first cells, from left to right.
@@ -217,26 +218,50 @@ spec fn running_sum(columns: [Column], row: Row, count: Int) -> i32 {
   running_sum(columns, row, count - 1) +% columns[count - 1][row]
 }
 
-// A scanline's first pixels have the ink of their running sums.
-spec fn is_inked(pixels: [u8], width: Length, columns: [Column], row: Row, count: Int) -> Bool {
-  every x in 0..min(count, width) {
-    pixels.get(row * width + x) == ink(running_sum(columns, row, x + 1))
+// A scanline's pixels from `left` to `right` have the ink of their running sums, and its others are
+// as they were `before`.
+spec fn is_inked(
+  pixels: [u8],
+  before: [u8],
+  width: Length,
+  columns: [Column],
+  row: Row,
+  left: Int,
+  right: Int,
+) -> Bool {
+  every x in 0..width {
+    if left <= x < right {
+      pixels.get(row * width + x) == ink(running_sum(columns, row, x - left + 1))
+    } else {
+      pixels.get(row * width + x) == before.get(row * width + x)
+    }
   }
 }
 
 // Accumulates one scanline at a time. This is only here for `sweep`'s claim.
-fn plain_sweep(edit columns: [Column], edit pixels: [u8], width: Length, rows: Int) {
-  require 0 <= rows <= band_rows, pixels.size == rows * width
-  require columns.size == column_count(width)
-  claim every row in 0..rows { is_inked(pixels, width, old columns, row, width) }
+fn plain_sweep(
+  edit columns: [Column],
+  edit pixels: [u8],
+  width: Length,
+  rows: Int,
+  left: Length,
+  right: Length,
+) {
+  require 0 <= rows <= band_rows, pixels.size == rows * width, left <= right <= width
+  require columns.size == column_count(right - left)
+  claim every row in 0..rows {
+    is_inked(pixels, old pixels, width, old columns, row, left, right)
+  }
+
   claim every column in columns { column == empty_column }
 
   for row in 0..rows {
     var area: i32 = 0
-    for x in 0..width {
-      invariant area == running_sum(columns, row, x) and is_inked(pixels, width, columns, row, x)
+    for x in left..right {
+      invariant area == running_sum(columns, row, x - left)
+      invariant is_inked(pixels, old pixels, width, columns, row, left, x)
 
-      area += columns[x][row]
+      area += columns[x - left][row]
       pixels[row * width + x] = ink(area)
     }
   }
@@ -246,22 +271,33 @@ fn plain_sweep(edit columns: [Column], edit pixels: [u8], width: Length, rows: I
 
 // Runs along all the band's scanlines at once, with one in each lane. Each lane adds its own cells
 // from left to right, just as it would alone.
-simd fn sweep(edit columns: [Column], edit pixels: [u8], width: Length, rows: Int) {
-  require 0 <= rows <= band_rows, pixels.size == rows * width
-  require columns.size == column_count(width)
-  claim every row in 0..rows { is_inked(pixels, width, old columns, row, width) }
+simd fn sweep(
+  edit columns: [Column],
+  edit pixels: [u8],
+  width: Length,
+  rows: Int,
+  left: Length,
+  right: Length,
+) {
+  require 0 <= rows <= band_rows, pixels.size == rows * width, left <= right <= width
+  require columns.size == column_count(right - left)
+  claim every row in 0..rows {
+    is_inked(pixels, old pixels, width, old columns, row, left, right)
+  }
+
   claim every column in columns { column == empty_column }
   claim same as plain_sweep
   claim never panics
   claim terminates
 
   var areas = empty_column
-  for left in 0..columns.size by tile_width {
-    invariant every row in 0..rows { is_inked(pixels, width, old columns, row, left) }
+  for at in 0..columns.size by tile_width {
+    invariant every row in 0..rows {
+      is_inked(pixels, old pixels, width, old columns, row, left, min(left + at, right))
+    }
 
-    inks =
-      accumulated(edit columns[left..left + tile_width], edit areas, proof_only(old columns), left)
-    write(transposed(inks), edit pixels, width, rows, left)
+    inks = accumulated(edit columns[at..at + tile_width], edit areas, proof_only(old columns), at)
+    write(transposed(inks), edit pixels, width, rows, left + at, right)
   }
 }
 
@@ -300,25 +336,25 @@ inline fn accumulated(
   inks
 }
 
-// Writes the part of a tile that's in the band, given its rows.
-inline fn write(tile: Tile, edit pixels: [u8], width: Length, rows: Int, left: Size) {
-  require 0 <= rows <= band_rows, pixels.size == rows * width, left <= width
+// Writes the part of a tile that's in the band, which ends at `right`, given the tile's rows.
+inline fn write(tile: Tile, edit pixels: [u8], width: Length, rows: Int, left: Size, right: Size) {
+  require 0 <= rows <= band_rows, pixels.size == rows * width, left <= right <= width
   claim every row in 0..rows, x in 0..width {
     pixels[row * width + x]
-      == if left <= x < left + tile_width {
+      == if left <= x < min(left + tile_width, right) {
         tile[row][x - left]
       } else {
         (old pixels)[row * width + x]
       }
   }
 
-  if left + tile_width <= width {
+  if left + tile_width <= right {
     for row in 0..rows {
       pixels[row * width + left..][..tile_width].copy_from(tile[row])
     }
   } else {
     for row in 0..rows {
-      pixels[row * width + left..(row + 1) * width].copy_from(tile[row][..width - left])
+      pixels[row * width + left..row * width + right].copy_from(tile[row][..right - left])
     }
   }
 }

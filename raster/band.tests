@@ -8,7 +8,7 @@ fn filled(edit band: Band, corners: [(Int, Int)], rows: Int) -> List<u8> {
   }
 
   var pixels = List.filled(rows * band.width, u8(0))
-  band.accumulate(edit pixels, rows)
+  band.accumulate(edit pixels, band.width, rows, 0)
   pixels
 }
 
@@ -49,7 +49,7 @@ test "each lane keeps to its own scanline, whatever part of a tile the band ends
     for row in 0..band_rows { band.columns[x][row] = i32((row + 1) * full_area / 1020) }
   }
 
-  band.accumulate(edit pixels, rows)
+  band.accumulate(edit pixels, band.width, rows, 0)
   for at, pixel in pixels {
     expect F64(pixel).is_near(F64((at / width + 1) * (at % width + 1)) / 4.0, 0.51)
   }
@@ -65,9 +65,11 @@ test "the vector sweep matches the plain one on any cells" (seed: u64) {
   }
 
   rows = rng.between(0, band_rows)
-  var expected = List.filled(rows * band.width, u8(0)), columns = copy band.columns
+  left = rng.below(3)
+  width = left + band.width + rng.below(3)
+  var expected = List.filled(rows * width, u8(0)), columns = copy band.columns
   var pixels = copy expected
-  plain_sweep(edit columns, edit expected, band.width, rows)
-  band.accumulate(edit pixels, rows)
+  plain_sweep(edit columns, edit expected, width, rows, left, left + band.width)
+  band.accumulate(edit pixels, width, rows, left)
   expect pixels == expected and band.columns == columns
 }

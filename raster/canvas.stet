@@ -85,14 +85,14 @@ pub fn Canvas.add_curve(edit self, start: Point, control: Point, end: Point) {
   @add_line(from, end)
 }
 
-// Returns each pixel's ink, row by row from the top.
-pub fn Canvas.fill(self) -> List<u8> {
-  claim result.size == @width * @height
+// Inks the canvas's part of some `pixels`, which has to be clear. Those have a row for each of the
+// canvas's, which is `width` long, and the canvas's first column is `left` in that.
+pub fn Canvas.fill(self, edit pixels: [u8], width: Length, left: Length) {
+  require pixels.size == @height * width, left + @width <= width
   claim never panics except [add_area]
 
-  if @width == 0 or @height == 0 { return [] }
+  if @width == 0 or @bands.all(edges => edges.is_empty()) { return }
 
-  var pixels = List.filled(@width * @height, u8(0))
   var band = Band(@width)
   for index, edges in @bands {
     if edges.is_empty() { continue }
@@ -100,10 +100,8 @@ pub fn Canvas.fill(self) -> List<u8> {
 
     first_row = index * band_rows
     rows = min(band_rows, @height - first_row)
-    band.accumulate(edit pixels[first_row * @width..(first_row + rows) * @width], rows)
+    band.accumulate(edit pixels[first_row * width..(first_row + rows) * width], width, rows, left)
   }
-
-  pixels
 }
 
 proof fn has_length(x: F64, y: F64) {

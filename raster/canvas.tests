@@ -12,10 +12,16 @@ fn any_corners(edit rng: random.Rng, count: Int) -> List<Point> {
   })
 }
 
+fn Canvas.pixels(self) -> List<u8> {
+  var pixels = List.filled(@width * @height, u8(0))
+  @fill(edit pixels, @width, 0)
+  pixels
+}
+
 fn filled(corners: [Point], width: Length, height: Length) -> List<u8> {
   var canvas = Canvas(width, height)
   for i, corner in corners { canvas.add_line(corner, corners[(i + 1) % corners.size]) }
-  canvas.fill()
+  canvas.pixels()
 }
 
 fn in_pixels(point: Point) -> (F64, F64) {
@@ -53,7 +59,26 @@ test "filling matches the plain version exactly, even where outlines cross" (see
   var canvas = Canvas(rng.below(50), rng.below(50))
   corners = any_corners(edit rng, 9)
   for i, corner in corners { canvas.add_line(corner, corners[(i + 1) % corners.size]) }
-  expect canvas.fill() == plain.fill(canvas)
+  expect canvas.pixels() == plain.fill(canvas)
+}
+
+test "a canvas that's part of a wider image leaves the rest of it alone" (seed: u64) {
+  var rng = random.new(seed)
+  var canvas = Canvas(rng.choice([1, 15, 16, 17, 32]) else panic("there are widths"), 40)
+  corners = any_corners(edit rng, 5)
+  for i, corner in corners { canvas.add_line(corner, corners[(i + 1) % corners.size]) }
+
+  // The image is gray on both sides of the canvas.
+  left = rng.below(20)
+  width = left + canvas.width + rng.below(20)
+  var pixels = List.filled(40 * width, u8(99)), expected = copy pixels
+  for at, ink in plain.fill(canvas) {
+    place = at / canvas.width * width + left + at % canvas.width
+    (pixels[place], expected[place]) = (0, ink)
+  }
+
+  canvas.fill(edit pixels, width, left)
+  expect pixels == expected
 }
 
 test "a line and its reverse cancel exactly" (seed: u64) {
@@ -81,7 +106,7 @@ test "each pixel is as dark as the share of it that a curved shape covers" (seed
   canvas.add_line(end, start)
 
   polygon = curve_points(in_pixels(start), in_pixels(control), in_pixels(end), 200)
-  pixels = canvas.fill()
+  pixels = canvas.pixels()
   for at, ink in pixels {
     if at % 7 != Int(seed % 7) { continue }  // The model is slow.
 
@@ -100,7 +125,7 @@ test "a curve a billion pixels wide is flattened as closely as a small one" {
   canvas.add_curve(start, Point { x: start.x + reach, y: start.y + 2 * reach }, end)
   canvas.add_line(end, start)
 
-  pixels = canvas.fill()
+  pixels = canvas.pixels()
   expect pixels[..4].all(ink => ink == 255) and pixels[8..].all(ink => ink == 0)
   expect pixels[4..8].all(ink => F64(ink).is_near(127.5, 255.0 / 64.0))
 }

@@ -229,7 +229,9 @@ fn Line.draw_on_canvas(self, width: Length, height: Length) -> List<u8> {
     }
   }
 
-  canvas.fill()
+  var pixels = List.filled(width * height, u8(0))
+  canvas.fill(edit pixels, width, 0)
+  pixels
 }
 
 fn Line.place(self, stamp: Stamp, x: F64, y: F64) -> Point {
