@@ -2,7 +2,7 @@
 
 ## Open questions
 - **How exactly does a pixel have to fit in a stroke or a hole?** Curves are flattened, so an edge can be up to 1/64 of a pixel from the true outline. We take rules 2 and 3 to be about the pixels that clear the outline by that much. One that's closer can be a few levels of gray off.
-- **Does "the label fits in memory" in rule 6 include the memory for drawing it?** We take it that it does. Text over 1,000 pixels takes 64 bytes for each column, so a label that's one pixel tall and a billion wide is 1 GB, but takes 64 GB to draw.
+- **Does rule 6 cover text that has hundreds of millions of characters on the label?** Each visible character takes 16 to 48 bytes to draw, so that many can run out of memory even on a small label, if the size is a tiny fraction of a pixel. We take it that no real label has them. Drawing a line in batches would close that.
 
 ## Rules that must always hold
 1. The image is exactly the one that I'd get by accumulating one scanline at a time.

@@ -31,7 +31,7 @@ fn main() {
 
 Lengths are in pixels, and capitals are 0.7 of the size. The font has printable ASCII, `àáâãäåçèéêëìíîïñòóôõöùúûü` and their capitals, and `ß € £ ¢ ° µ × – ’`. Its designs and format are in font/glyphs.txt.
 
-A call fails with a `Problem` if the font lacks one of the characters, if the size isn't above 0, or if a length is over a billion pixels, which is the limit of its arithmetic. It sets no limit on memory, so `measure` first if a stranger chooses the size or the text. An image takes a byte for each pixel, and drawing it takes 16 bytes for each visible character, and some kilobytes for each different one. Text over 1,000 pixels takes 64 bytes for each column too, and tens of kilobytes or more for each visible character.
+A call fails with a `Problem` if the font lacks one of the characters, if the size isn't above 0, or if a length is over a billion pixels, which is the limit of its arithmetic. It sets no limit on memory, so `measure` first if a stranger chooses the size or the text. An image takes a byte for each pixel, and so does its PGM file. Drawing takes up to 48 bytes for each visible character, and some kilobytes for each different one. Text over 1,000 pixels can take some tens of megabytes more, whatever the label's shape.
 
 ## Demo
     stet build demo/main.stet -o tmp/demo
@@ -41,7 +41,7 @@ A call fails with a `Problem` if the font lacks one of the characters, if the si
 ## How it works
 Curves are flattened into edges on a grid of 1/1024 pixel, within 1/64 pixel of the true outline. Each edge deposits its signed area into a band of 16 scanlines, which are then accumulated side by side, one in each vector lane. The areas are whole numbers, so a letter's edges cancel exactly and can't leave a streak.
 
-Text of up to 1,000 pixels is drawn in 32-bit vector lanes (raster/line.stet). Each different glyph of a line is flattened and cut into scanlines once, and its copies are deposited in a small window of cells that moves along the line. Only the tiles that have ink are accumulated. Larger text goes on a canvas (raster/canvas.stet), which works an edge at a time in 64 bits. Both give the same pixels.
+Text of up to 1,000 pixels is drawn in 32-bit vector lanes (raster/line.stet). Each different glyph of a line is flattened and cut into scanlines once, and its copies are deposited in a small window of cells that moves along the line. Only the tiles that have ink are accumulated. Larger text goes on a canvas (raster/canvas.stet), which works an edge at a time in 64 bits, on a panel of up to 262,144 pixels each way. Both give the same pixels.
 
 ## Speed
 bench/print_run.stet draws and reads 60,000 made-up labels, or 8 billion pixels, in about 1.5 s and 1.7 MB on one core of a server that has AVX-512. It takes about a third longer with only AVX2. The package uses one core and keeps nothing between calls. Sharing each label among four cores made that run slower.
@@ -72,6 +72,7 @@ The claims about whole calls are in lettering.stet. The others are beside the co
 - The window's division in 32-bit floats gives what whole numbers would. slow/every_share.stet tries every case.
 - Solid strokes are fully inked and holes are clear, in every pixel that's 1/64 pixel or more from the outline, and the rest are close to the share that's covered. Every glyph is compared with a separate model of its true outline, and so are lines, where one window hands over to the next.
 - Clipped text is exactly a crop of the same text on a larger label, and a fitted label loses no ink.
+- Drawing takes little memory besides the image, on labels of any shape (test/memory.stet).
 - The running sums don't overflow. They wrap, and a window's have room for a pixel that's covered four times over. Tests check that no glyph's outlines cross or overlap, and that no pixel of a random line is covered more than 1.01 times.
 
 ## What's checked at run time

@@ -6,7 +6,7 @@
 
 import masks
 import ../font/font { GlyphId }
-import ../font/parts
+import ../font/parts { Curves, curve_lanes }
 import ./band { add_area, band_rows }
 import ./canvas { Canvas }
 import ./flatten { Outlines, Sizing, flatten, max_scale }
@@ -20,6 +20,11 @@ const cached_tiles = 44
 
 // A window holds several small glyphs, so that it's swept less often.
 const fewest_tiles_across = 4
+
+// A canvas this wide has 16 MB of cells. Smaller panels would flatten a huge glyph more often.
+const max_panel_side = 1 << 18
+
+type PanelSide = Int where 0 < it <= max_panel_side
 
 // The stamps run from left to right, and `glyphs` has each of their different glyphs once.
 pub type Line {
@@ -205,40 +210,84 @@ fn window_size(outlines: Outlines, all_bands: Int) -> (Size, Size) {
   (across, min(all_bands, (cached_tiles / across).clamp(1, max_bands)))
 }
 
-fn Line.draw_on_canvas(self, width: Length, height: Length) -> List<u8> {
+// A canvas takes memory for each of its columns and bands, so a long or tall label is drawn in
+// panels, with a canvas for each. Clipping never moves an edge, so they meet without a seam.
+fn Line.draw_on_canvas(
+  self,
+  width: Length,
+  height: Length,
+  side: PanelSide = max_panel_side,
+) -> List<u8> {
   claim result.size == width * height
   claim never panics except [add_area]
 
-  var canvas = Canvas(width, height)
-  for stamp in @stamps {
-    glyph = parts.by_id[@glyphs[stamp.shape]]
-    for line in glyph.lines {
-      top = @place(stamp, line.ends[0], line.ends[1])
-      bottom = @place(stamp, line.ends[2], line.ends[3])
-      if line.direction > 0 { canvas.add_line(top, bottom) } else { canvas.add_line(bottom, top) }
-    }
+  var pixels = List.filled(width * height, u8(0))
+  if pixels.is_empty() { return pixels }
 
-    for curves in glyph.curves {
-      for k in 0..curves.count {
-        canvas.add_curve(
-          @place(stamp, curves.starts.x[k], curves.starts.y[k]),
-          @place(stamp, curves.controls.x[k], curves.controls.y[k]),
-          @place(stamp, curves.ends.x[k], curves.ends.y[k]),
-        )
-      }
+  for left in 0..width by side {
+    columns = min(side, width - left)
+    stamps = @stamps_between(left, left + columns)
+    for top in 0..height by side {
+      rows = min(side, height - top)
+      var canvas = Canvas(columns, rows)
+      for stamp in stamps { @add_glyph(edit canvas, stamp, left, top) }
+      canvas.fill(edit pixels[top * width..(top + rows) * width], width, left)
     }
   }
 
-  var pixels = List.filled(width * height, u8(0))
-  canvas.fill(edit pixels, width, 0)
   pixels
 }
 
-fn Line.place(self, stamp: Stamp, x: F64, y: F64) -> Point {
-  proved require 0.0 <= x <= 101.0, F64(-font.descent) <= y <= F64(font.ascent)
-  claim 0 <= result.x - stamp.x <= 1_200_000_000_000
-  claim -1_100_000_000_000 <= result.y - @baseline <= 300_000_000_000
+// The stamps that can have ink in some columns of the label.
+fn Line.stamps_between(self, left: Length, right: Length) -> [Stamp] {
   claim never panics
 
-  Point { x: stamp.x + nearest(x * @scale), y: @baseline - nearest(y * @scale) }
+  reach = nearest(101.0 * @scale)
+  first = @stamps.partition_point(stamp => stamp.x + reach <= left * subpixels)
+  rest = @stamps[first..]
+  rest[..rest.partition_point(stamp => stamp.x < right * subpixels)]
+}
+
+// Adds a stamp's outlines to a canvas, whose corner is at `left` and `top` on the label.
+fn Line.add_glyph(self, edit canvas: Canvas, stamp: Stamp, left: Length, top: Length) {
+  proved require stamp.shape < @glyphs.size
+  claim canvas.width == old canvas.width and canvas.height == old canvas.height
+  claim never panics
+
+  pen = Pen { x: stamp.x - left * subpixels, y: @baseline - top * subpixels }
+  glyph = parts.by_id[@glyphs[stamp.shape]]
+  for line in glyph.lines {
+    upper = @place(pen, line.ends[0], line.ends[1])
+    lower = @place(pen, line.ends[2], line.ends[3])
+    if line.direction > 0 { canvas.add_line(upper, lower) } else { canvas.add_line(lower, upper) }
+  }
+
+  for curves in glyph.curves {
+    for k in 0..curves.count { @add_curve(edit canvas, pen, curves, k) }
+  }
+}
+
+fn Line.add_curve(self, edit canvas: Canvas, pen: Pen, curves: Curves, k: Int) {
+  require 0 <= k < curve_lanes
+  claim canvas.width == old canvas.width and canvas.height == old canvas.height
+  claim never panics
+
+  start = @place(pen, curves.starts.x[k], curves.starts.y[k])
+  control = @place(pen, curves.controls.x[k], curves.controls.y[k])
+  end = @place(pen, curves.ends.x[k], curves.ends.y[k])
+  canvas.add_curve(start, control, end)
+}
+
+// Where a glyph begins, from a panel's corner.
+data Pen { x: FromCorner, y: FromCorner }
+
+type FromCorner = Int where -(3 << 41) <= it <= 1 << 42
+
+fn Line.place(self, pen: Pen, x: F64, y: F64) -> Point {
+  proved require 0.0 <= x <= 101.0, F64(-font.descent) <= y <= F64(font.ascent)
+  claim 0 <= result.x - pen.x <= 1_200_000_000_000
+  claim -1_100_000_000_000 <= result.y - pen.y <= 300_000_000_000
+  claim never panics
+
+  Point { x: pen.x + nearest(x * @scale), y: pen.y - nearest(y * @scale) }
 }

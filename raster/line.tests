@@ -30,3 +30,13 @@ test "so is any line, and a canvas gives it the same pixels" (seed: u64) {
 test "larger text is left to the canvas" {
   expect line_of([1], 1000.001).draw_in_spans(9, 9) fails :too_large
 }
+
+test "panels of any size meet without a seam" (seed: u64) {
+  var rng = random.new(seed)
+  size = 2.0.pow(9.0 * rng.float() - 1.0)
+  count = (150.0 / size).to_int_clamped(2, 12)
+  line = line_of(List.filled_by(count, _ => rng.below(font.by_id.size)), size)
+  side = rng.choice([3, 15, 16, 17, 32]) else panic("there are sides")
+  (width, height) = (rng.between(1, 6 * side), (1.3 * size * rng.float()).to_int_clamped() + 1)
+  expect line.draw_on_canvas(width, height, side) == line.draw_in_spans(width, height)
+}

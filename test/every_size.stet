@@ -23,6 +23,15 @@ fn main() {
     }
   }
 
+  // A canvas draws 2^18 pixels each way at a time, and these have ink where its panels meet.
+  compare(
+    Label { width: 270_000, height: 40, left: -150.3, baseline: 400.6 },
+    "@%W".repeat(70),
+    1500.0,
+  )
+  compare(Label { width: 530_000, height: 20, left: -0.3, baseline: 460_317.0 }, "<", 1.01e6)
+  compare(Label { width: 40, height: 530_000, left: -1e5, baseline: 6e5 }, "O", 1.01e6)
+
   // Lines from far under a pixel tall to several slabs, which run off any side of their labels.
   var rng = random.new(1)
   for _ in 0..3000 {

@@ -81,6 +81,10 @@ fn main() {
   )
   draw_in_its_room(Label { width: 1, height: 20_000_000, left: -2e7, baseline: 2e7 }, "W", 1e8)
 
+  // A canvas has the most edges when it's full of round glyphs that are just too large for spans.
+  crowded = Label { width: 1 << 18, height: 1200, left: 0.0, baseline: 950.0 }
+  for char in "8%:å".chars { draw_in_its_room(crowded, "{char}".repeat(1200), 1001.0) }
+
   var rng = random.new(1)
   for _ in 0..60 { draw_any_label(edit rng) }
 
