@@ -68,11 +68,11 @@ The claims about whole calls are in lettering.stet. The others are beside the co
 - These proofs hold for any glyph that's within its advance, the font's ascent and descent, and 1.01 em of width. The build refuses any other. A line goes to the canvas if an edge is too shallow for a span, or the room for spans runs out. That this font never needs that is only tested.
 
 ## What's only tested
-- Whole images exactly match a plain version that accumulates one scanline at a time (raster/plain.stet). That's a `tested claim` on `render_on`, which is tried at the tests' smaller calls. Other tests compare larger ones, and test/many_labels.stet and test/every_size.stet do so with the real vector instructions, for both ways of drawing. The plain version shares the canvas's flattening of curves.
+- Whole images exactly match a plain version that accumulates one scanline at a time (raster/plain.stet). That's a `tested claim` on `render_on`, which is tried at the tests' smaller calls. Other tests compare larger ones, and checks/many_labels.stet and checks/every_size.stet do so with the real vector instructions, with and without AVX-512, for both ways of drawing. The plain version shares the canvas's flattening of curves.
 - The window's division in 32-bit floats gives what whole numbers would. slow/every_share.stet tries every case.
 - Solid strokes are fully inked and holes are clear, in every pixel that's 1/64 pixel or more from the outline, and the rest are close to the share that's covered. Every glyph is compared with a separate model of its true outline, and so are lines, where one window hands over to the next.
 - Clipped text is exactly a crop of the same text on a larger label, and a fitted label loses no ink.
-- Drawing takes little memory besides the image, on labels of any shape (test/memory.stet).
+- Drawing takes little memory besides the image, on labels of any shape (checks/memory.stet).
 - The running sums don't overflow. They wrap, and a window's have room for a pixel that's covered four times over. Tests check that no glyph's outlines cross or overlap, and that no pixel of a random line is covered more than 1.01 times.
 
 ## What's checked at run time

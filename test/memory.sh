@@ -1,0 +1,2 @@
+#!/bin/sh
+exec sh checks/run.sh memory
