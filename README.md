@@ -54,7 +54,7 @@ The claims about whole calls are in lettering.stet. The others are beside the co
 - The table of characters finds just those that are in font/glyphs.txt, and gives each its own glyph and width. Reading that file's designs is only tested.
 - The line that's drawn has each character that comes within a pixel of the label's columns, as its own glyph, in order and in its place, and nothing else. That a glyph's edges then have its shape is only tested.
 - `render`, `render_on` and `measure` always finish, and neither they nor `has_glyph` and `to_pgm` can panic, apart from the one check that's listed last below. That doesn't cover running out of memory.
-- An image from `render_on` has the label's width and height, and every image has one byte for each pixel.
+- An image from `render_on` has the label's width and height, and every image has one byte for each pixel. Its PGM file ends with all of those, in order, as black on white. The file's header is only tested.
 
 **Accumulating**
 - On a canvas, accumulating 16 scanlines side by side gives exactly the pixels that one at a time does.

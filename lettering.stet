@@ -33,6 +33,9 @@ pub type Image {
 
 // Encodes the image as a binary PGM file, with black ink on white.
 pub fn Image.to_pgm(self) -> List<u8> {
+  // The file ends with every pixel, in order.
+  claim result.size > @pixels.size
+  claim every at, ink in @pixels { result[result.size - @pixels.size + at] == 255 - ink }
   claim never panics
 
   header = "P5\n{@width} {@height}\n255\n"
