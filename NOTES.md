@@ -1,7 +1,7 @@
 # Notes
 
 ## Open questions
-- **How exactly does a pixel have to fit in a stroke or a hole?** Curves are flattened, so an edge can be up to 1/64 of a pixel from the true outline. We take rules 2 and 3 to be about the pixels that clear the outline by that much. One that's closer can be a few levels of gray off.
+- **How exactly does a pixel have to fit in a stroke or a hole?** Curves are flattened, so an edge can be up to 1/64 of a pixel from the true outline. We take rules 2 and 3 to be about the pixels that clear the outline by that much. One that's closer can be a few levels of gray off: an O of size 400 has 254 in a pixel that's just inside its stroke, if it starts at -134.8808 on a baseline of 279.997. Closing that would take a finer grid, and several times as many edges.
 - **Does rule 6 cover text that has hundreds of millions of characters on the label?** Each visible character takes 16 to 48 bytes to draw, so that many can run out of memory even on a small label, if the size is a tiny fraction of a pixel. We take it that no real label has them. Drawing a line in batches would close that.
 
 ## Rules that must always hold

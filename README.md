@@ -52,12 +52,12 @@ The claims about whole calls are in lettering.stet. The others are beside the co
 **Calls**
 - `measure` and `render_on` succeed exactly when their numbers are in range and the font has every character, even those that are off the label. A refusal gives a true reason. `render` draws as `render_on` would on a fitted label, and up to a size of 200,000 it only refuses valid text that's over a billion pixels wide.
 - The table of characters finds just those that are in font/glyphs.txt, and gives each its own glyph and width. Reading that file's designs is only tested.
-- The line that's drawn has each character that comes within a pixel of the label's columns, as its own glyph, in order and in its place, and nothing else. That a glyph's edges then have its shape is only tested.
+- Each character that comes within a pixel of the label's columns is handed to the drawing, as its own glyph, in order and in its place, and nothing else is. That each one is then drawn, and has its shape, is only tested.
 - `render`, `render_on` and `measure` always finish, and neither they nor `has_glyph` and `to_pgm` can panic, apart from the one check that's listed last below. That doesn't cover running out of memory.
 - An image from `render_on` has the label's width and height, and every image has one byte for each pixel. Its PGM file ends with all of those, in order, as black on white. The file's header is only tested.
 
 **Accumulating**
-- On a canvas, accumulating 16 scanlines side by side gives exactly the pixels that one at a time does.
+- On a canvas, accumulating 16 scanlines side by side gives exactly the pixels that one at a time does, and changes none beside its panel. That the panels meet without a seam is only tested.
 - In a window, each pixel gets the ink of its own scanline's running sum, and no pixel outside the window changes. A pixel with no ink may just be left as it was. This is proved for a scanline whose cells add up to zero, as closed outlines' do. That they do, and that a pixel that's left was already clear, is only tested.
 - The mask of touched tiles has every tile that holds any area, and a sweep empties them all, so nothing but the carry is left for the next window, and nothing for the next slab.
 - The three columns that are carried to the next window continue each scanline's running sums, if its outlines have closed by the last of them. That they have is only tested.
