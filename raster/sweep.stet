@@ -248,8 +248,6 @@ inline fn write_rows(tile: Tile, edit pixels: [u8], width: Length, rows: Int, x:
   claim never panics
 
   for i in 0..4 {
-    invariant is_written(tile, 4 * i, pixels, old pixels, width, rows, x)
-
     for j in 0..4 {
       invariant is_written(tile, 4 * i + j, pixels, old pixels, width, rows, x)
 

@@ -118,6 +118,7 @@ proof fn span_is_held(
 
   claim slab.holds_span(start, packed, columns)
 
+  // It's held by the band that its top is in.
   band = depth / band_height
   band_holds(slab, band, min(x, next_x), max(x, next_x), columns)
 }

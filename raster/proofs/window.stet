@@ -68,6 +68,7 @@ proof fn carry_goes_on(cells: [i32], before: [i32], step: Size?) {
 
   claim is_carried(cells, before, step)
 
+  // Each of the three carried columns continues its own running sum.
   if step is some(column) and (column + 3) * band_rows <= before.size {
     prove every row in 0..band_rows {
       if is_closed(before, row, column + 3) {
