@@ -242,7 +242,7 @@ fn Line.draw_on_canvas(
 fn Line.stamps_between(self, left: Length, right: Length) -> [Stamp] {
   claim never panics
 
-  reach = nearest(101.0 * @scale)
+  reach = nearest(101.0 * @scale)  // The build refuses a glyph that's any wider.
   first = @stamps.partition_point(stamp => stamp.x + reach <= left * subpixels)
   rest = @stamps[first..]
   rest[..rest.partition_point(stamp => stamp.x < right * subpixels)]
