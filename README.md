@@ -29,7 +29,7 @@ fn main() {
 | `image.pixels` | Has `image.height` rows of `image.width` bytes, from the top. 0 is clear and 255 is fully inked. |
 | `image.to_pgm()` | Encodes the image as a PGM file, with black ink on white. |
 
-Lengths are in pixels, and capitals are 0.7 of the size. The font has printable ASCII, `àáâãäåçèéêëìíîïñòóôõöùúûü` and their capitals, and `ß € £ ¢ ° µ × – ’`. Its designs and format are in font/glyphs.txt.
+Lengths are in pixels, and capitals are 0.7 of the size. The font has printable ASCII, `àáâãäåçèéêëìíîïñòóôõöùúûü` and their capitals, `ß € £ ¢ ° µ × – ’` and the no-break space (U+00A0). Its designs and format are in font/glyphs.txt.
 
 A call fails with a `Problem` if the font lacks one of the characters, if the size isn't above 0, or if a length is over a billion pixels, which is the limit of its arithmetic. It sets no limit on memory, so `measure` first if a stranger chooses the size or the text. An image takes a byte for each pixel, and so does its PGM file. Drawing takes up to 48 bytes for each visible character, and some kilobytes for each different one. Text over 1,000 pixels can take some tens of megabytes more, whatever the label's shape.
 

@@ -54,6 +54,14 @@ test "a character that the font lacks is refused, even if it's off the label" {
   expect "{Problem.no_glyph('☃')}" == "the font has no glyph for U+2603"
 }
 
+test "a no-break space is drawn as a space, and a line break is still refused" {
+  expect has_glyph('\u{a0}')
+  expect measure("500\u{a0}g", 100.0) == measure("500 g", 100.0)
+  expect render("500\u{a0}g", 20.0).pixels == render("500 g", 20.0).pixels
+  expect render("a\nb", 100.0) fails :no_glyph('\n')
+  expect measure("a\r\nb", 100.0) fails :no_glyph('\r')
+}
+
 test "a number that's out of range is refused" {
   bad = each(F64.nan(), F64.infinity(), -F64.infinity(), 1_000_000_001.0, -1_000_000_001.0)
   expect render("A", bad) fails :bad_size

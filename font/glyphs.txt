@@ -14,6 +14,7 @@
 // letters 52 and ascenders 74. Stems are 10 thick, and bars 9.
 
 space 13
+no-break-space 13
 
 A 2 | ink 0,0 24,70 36,70 60,0 49.5,0 43.7,17 16.3,17 10.5,0 | hole 19.4,26 40.6,26 30,57
 B 6 | ink 0,0 0,70 47,70~19 47,40~9 38,36 50,33~12 50,0~20 | hole 10,61 37,61~9 37,40~10 10,40 | hole 10,31 40,31~10 40,9~10 10,9

@@ -73,6 +73,7 @@ fn parse_drawn(design: Str) -> Glyph {
 
 fn parse_name(name: Str) -> Char? {
   if name == "space" { return ' ' }
+  if name == "no-break-space" { return '\u{a0}' }
   [char] = name.char_list() else return none
   char
 }
