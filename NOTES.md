@@ -24,4 +24,4 @@ The first six hold for single lines and for whole labels.
 - For breaking after a hyphen, the letters are A to Z in either case, the accented ones, ß, µ and ı. Digits, × and bare accents aren't.
 - A line that has only spaces is an empty line, even if it's the whole text or comes after the last line feed. An empty line's left is that of a line with no width.
 - A box with a side of 0 has no pixels to share with another, but it still has to be on the label.
-- A block's widths, ascent and descent are just what `measure` gives, and its step is worked out in floats in the same way. A size such as 8.8 is a hair above that as a float, so its step at a spacing of 125 is 12 and not 11. Multiples of a quarter pixel are exact.
+- A block's widths, ascent and descent are just what `measure` gives, and its step is worked out in floats in the same way. A size such as 64.4 is a hair above that as a float, so its step at a spacing of 250 is 162 and not 161. Multiples of a quarter pixel are exact.
