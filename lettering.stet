@@ -7,7 +7,7 @@
 
 pub module
 
-import ./font/font { GlyphId }
+import ./font/font { GlyphId, in_pixels }
 import ./raster/band { add_area }
 import ./raster/grid {
   Length, Origin, max_length, nearest, on_grid, rounding_keeps_order, scaling_keeps_order,
@@ -302,5 +302,3 @@ fn grid_position(pixels: F64) -> Origin fails Problem {
 }
 
 fn glyph_for(char: Char) -> GlyphId fails Problem { font.find(char) else fail :no_glyph(char) }
-
-fn in_pixels(units: Int, size: F64) -> F64 { F64(units) * size / F64(font.units_per_em) }

@@ -8,6 +8,8 @@ pub const units_per_em = 100
 pub const ascent = 92
 pub const descent = 22
 
+pub fn in_pixels(units: Int, size: F64) -> F64 { F64(units) * size / F64(units_per_em) }
+
 const source: Str = embed "glyphs.txt"
 
 pub const glyphs: Map<Char, Glyph> = outlines.parse(source)
