@@ -7,11 +7,14 @@
 
 pub module
 
+part label/blocks
+
 import ./font/font { GlyphId, in_pixels }
+import ./label/wrap { NoGlyph, Room, Run }
 import ./raster/band { add_area }
 import ./raster/grid {
   Length, Origin, max_length, nearest, on_grid, rounding_keeps_order, scaling_keeps_order,
-  subpixels,
+  subpixels, truncated,
 }
 import ./raster/line { Line }
 import ./raster/plain

@@ -23,6 +23,21 @@ pub data NoGlyph { char: Char }
 
 const space_units = font.glyphs[' '].advance
 
+// How many lines a text takes, or else its first piece that's too wide.
+pub type Count = lines(Size) | too_wide(Run)
+
+pub fn count_lines(text: Str, room: Room) -> Count fails NoGlyph {
+  var count: Size = 0, at: Size = 0
+  while at < text.size {
+    line = line_at(text, at, room)
+    if not room.holds(line.units) { return :too_wide(line) }
+    count += 1
+    at = line.next
+  }
+
+  :lines(count)
+}
+
 // Returns the line that begins at `from`, which takes all that fits. A piece that's too wide for
 // the room is a line by itself.
 pub fn line_at(text: Str, from: Size, room: Room) -> Run fails NoGlyph {
