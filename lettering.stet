@@ -7,7 +7,7 @@
 
 pub module
 
-part label/blocks
+part label/blocks, label/whole
 
 import ./font/font { GlyphId, in_pixels }
 import ./label/wrap { NoGlyph, Room, Run }

@@ -2,6 +2,9 @@
 
 part of lettering
 
+const min_spacing = 114
+const max_spacing = 300
+
 // Some whole pixels of a label.
 pub data Rect { left: Int, top: Int, width: Int, height: Int }
 
@@ -28,11 +31,40 @@ pub data PlacedLine { text: Text, left: F64, baseline: Int }
 
 // Why a block was refused.
 pub type Fault =
+  | negative_side
+  | off_label
+  | overlaps(Size)  // the index of an earlier block, whose box shares a pixel with this one's
+  | bad_size
+  | bad_spacing
+  | smallest_above_largest
   | no_glyph(Char)
   | too_wide(Text)  // the first unbreakable piece that's too wide at the smallest size
   | too_tall(i128)  // the height that it needs at the smallest size, which may not fit in an Int
 
+Fault is Shown {
+  fn text(self) -> Text {
+    match self {
+      :negative_side => "its box has a negative side"
+      :off_label => "its box isn't wholly on the label"
+      :overlaps(index) => "its box shares a pixel with that of blocks[{index}]"
+      :bad_size => "{Problem.bad_size}"
+      :bad_spacing => "its spacing must be from {min_spacing} to {max_spacing} percent"
+      :smallest_above_largest => "its smallest size is above its largest"
+      :no_glyph(char) => "{Problem.no_glyph(char)}"
+      :too_wide(piece) => "\"{piece}\" is too wide for its box, even at its smallest size"
+      :too_tall(height) => "it needs a height of {height}, even at its smallest size"
+    }
+  }
+}
+
 fn fit_block(block: Block) -> FittedBlock fails Fault {
+  for size in [block.largest, block.smallest] {
+    check_size(size) catch _ { fail :bad_size }
+  }
+
+  if block.smallest > block.largest { fail :smallest_above_largest }
+  if not (min_spacing <= block.spacing <= max_spacing) { fail :bad_spacing }
+
   {
     if block.misfit(block.smallest) is some(fault) { fail fault }
     size = block.best_size()
