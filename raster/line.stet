@@ -24,6 +24,10 @@ const fewest_tiles_across = 4
 // A canvas this wide has 16 MB of cells. Smaller panels would flatten a huge glyph more often.
 const max_panel_side = 1 << 18
 
+// A canvas keeps its edges, and one scanline of tiny text has all of each glyph's. So a scanline
+// that lines share is drawn this many columns at a time.
+const shared_row_side = 64
+
 type PanelSide = Int where 0 < it <= max_panel_side
 
 // The stamps run from left to right, and `glyphs` has each of their different glyphs once.
@@ -236,6 +240,30 @@ fn Line.draw_on_canvas(
   }
 
   pixels
+}
+
+// Draws the top scanline of a label that has several lines on it, adding up all their areas before
+// any becomes ink. A pixel that none of them reaches has to be clear already.
+pub fn draw_shared_row(lines: [Line], edit row: [u8], width: Length) {
+  require row.size == width
+
+  for left in 0..width by shared_row_side {
+    columns = min(shared_row_side, width - left)
+    var canvas = Canvas(columns, 1)
+    for line in lines {
+      for stamp in line.stamps_between(left, left + columns) {
+        if line.reaches_top_row(stamp) { line.add_glyph(edit canvas, stamp, left, 0) }
+      }
+    }
+
+    canvas.fill(edit row, width, left)
+  }
+}
+
+// Where lines meet, that's usually true of just a few descenders and accents.
+fn Line.reaches_top_row(self, stamp: Stamp) -> Bool {
+  glyph = parts.by_id[@glyphs[stamp.shape]]
+  @baseline - nearest(glyph.top * @scale) < subpixels and @baseline > nearest(glyph.bottom * @scale)
 }
 
 // The stamps that can have ink in some columns of the label.

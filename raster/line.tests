@@ -1,4 +1,5 @@
 import random
+import ./plain
 
 // A line of some glyphs, which begins at the left of its label, on a baseline a `size` down.
 fn line_of(ids: [Int], size: F64) -> Line {
@@ -39,4 +40,25 @@ test "panels of any size meet without a seam" (seed: u64) {
   side = rng.choice([3, 15, 16, 17, 32]) else panic("there are sides")
   (width, height) = (rng.between(1, 6 * side), (1.3 * size * rng.float()).to_int_clamped() + 1)
   expect line.draw_on_canvas(width, height, side) == line.draw_in_spans(width, height)
+}
+
+test "a scanline that lines share has the ink of all their areas" (seed: u64) {
+  var rng = random.new(seed)
+  size = 2.0.pow(9.0 * rng.float() - 1.0)
+  count = (300.0 / size).to_int_clamped(2, 60)
+  width = rng.between(1, 200)
+  var lines = List<Line>(), canvas = Canvas(width, 1)
+  for _ in 0..2 {
+    own = line_of(List.filled_by(count, _ => rng.below(font.by_id.size)), size)
+    baseline = nearest((130.0 * rng.float() - 30.0) * own.scale) + rng.below(subpixels)
+    lines.push(Line { ..own, baseline })
+    for stamp in own.stamps {
+      char = font.characters[own.glyphs[stamp.shape]]
+      plain.add_glyph(edit canvas, char, Point { x: stamp.x, y: baseline }, own.scale)
+    }
+  }
+
+  var row = List.filled(width, u8(0))
+  draw_shared_row(lines, edit row, width)
+  expect row == plain.fill(canvas)
 }
