@@ -7,7 +7,7 @@
 
 pub module
 
-part label/blocks, label/whole
+part label/blocks, label/drawing, label/whole
 
 import ./font/font { GlyphId, in_pixels }
 import ./label/wrap { NoGlyph, Room, Run }
@@ -16,7 +16,7 @@ import ./raster/grid {
   Length, Origin, max_length, nearest, on_grid, rounding_keeps_order, scaling_keeps_order,
   subpixels, truncated,
 }
-import ./raster/line { Line }
+import ./raster/line { Line, draw_shared_row }
 import ./raster/plain
 import ./raster/window { Stamp, are_in_order }
 

@@ -143,8 +143,8 @@ type Leading { ascent: Int, descent: Int, step: Int }
 
 fn Leading.new(size: F64, spacing: Int) -> Leading {
   Leading {
-    ascent: rounded_up(in_pixels(font.ascent, size)),
-    descent: rounded_up(in_pixels(font.descent, size)),
+    ascent: ascent_rows(size),
+    descent: descent_rows(size),
     step: rounded_up(size * F64(spacing) / 100.0),
   }
 }
@@ -152,5 +152,8 @@ fn Leading.new(size: F64, spacing: Int) -> Leading {
 fn Leading.height(self, lines: Size) -> i128 {
   if lines == 0 { 0 } else { i128(lines - 1) * @step + @ascent + @descent }
 }
+
+fn ascent_rows(size: F64) -> Int { rounded_up(in_pixels(font.ascent, size)) }
+fn descent_rows(size: F64) -> Int { rounded_up(in_pixels(font.descent, size)) }
 
 fn rounded_up(pixels: F64) -> Int { truncated(pixels.ceil()) }

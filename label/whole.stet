@@ -14,7 +14,23 @@ Refusal is Shown {
   }
 }
 
-// Returns each block's size and lines, without drawing them.
+// `blocks` has each block's size and lines, in the order that they were given.
+pub data WholeLabel { image: Image, blocks: List<FittedBlock> }
+
+// Draws each block at the largest size that fits its box.
+pub fn render_label(width: Int, height: Int, blocks: [Block]) -> WholeLabel fails Refusal {
+  fitted = fit_label(width, height, blocks)
+  var pixels = List.filled(width * height, u8(0))
+  for i, block in blocks {
+    draw_block(edit pixels, width, block.box, fitted[i]) catch _ {
+      panic("a line that fits its box can be drawn")
+    }
+  }
+
+  WholeLabel { image: Image { width, height, pixels }, blocks: fitted }
+}
+
+// Returns the sizes and lines that `render_label` would, or its refusal, without drawing anything.
 pub fn fit_label(width: Int, height: Int, blocks: [Block]) -> List<FittedBlock> fails Refusal {
   columns = Length.of(width) else fail :bad_label
   rows = Length.of(height) else fail :bad_label

@@ -3,7 +3,7 @@
 // and only uses a Canvas to flatten curves and to hold the edges. Only claims and tests call it.
 import ../font/font
 import ../font/outlines { Spot }
-import ../lettering { Label }
+import ../lettering { FittedBlock, Label }
 import ./band { Edge }
 import ./canvas { Canvas }
 import ./grid { Point }
@@ -17,8 +17,31 @@ pub fn draw(label: Label, text: Str, size: F64) -> List<u8> {
   fill(edges_of(label, text, size))
 }
 
+// Accumulates all of a block's lines together, across the whole label. This knows nothing of boxes,
+// so it would show any ink that strays from one.
+pub fn draw_blocks(width: Int, height: Int, blocks: [FittedBlock]) -> List<u8> {
+  var pixels = List.filled(width * height, u8(0))
+  for block in blocks {
+    var canvas = Canvas(width, height)
+    for line in block.lines {
+      label = Label { width, height, left: line.left, baseline: F64(line.baseline) }
+      add_text(edit canvas, label, line.text, block.size)
+    }
+
+    for at, ink in fill(canvas) { pixels[at] += ink }
+  }
+
+  pixels
+}
+
 pub fn edges_of(label: Label, text: Str, size: F64) -> Canvas {
-  var canvas = Canvas(label.width, label.height), pen = 0
+  var canvas = Canvas(label.width, label.height)
+  add_text(edit canvas, label, text, size)
+  canvas
+}
+
+fn add_text(edit canvas: Canvas, label: Label, text: Str, size: F64) {
+  var pen = 0
   scale = size * F64(pixel) / 100.0
   for char in text.chars {
     origin = Point {
@@ -29,8 +52,6 @@ pub fn edges_of(label: Label, text: Str, size: F64) -> Canvas {
     add_glyph(edit canvas, char, origin, scale)
     pen += font.glyphs.get(char)?.advance else panic("the font has it")
   }
-
-  canvas
 }
 
 pub fn add_glyph(edit canvas: Canvas, char: Char, origin: Point, scale: F64) {

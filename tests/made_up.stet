@@ -1,6 +1,6 @@
-// Made-up labels with valid numbers, for tests and checks. Their text may not fit.
+// Made-up labels with valid numbers, for tests and checks.
 import random
-import /lettering { Align, Block, Rect, VerticalAlign }
+import /lettering { Align, Block, Rect, VerticalAlign, fit_label }
 
 // These make awkward places to break, and reach as high and as low as the font does.
 const scraps: List<Text> = [
@@ -41,6 +41,25 @@ fn size(edit rng: random.Rng, limit: F64) -> F64 {
   if rng.below(2) == 0 { any_size } else { (any_size * 4.0).ceil() / 4.0 }
 }
 
+// Up to four blocks whose boxes touch, and fill a label but for a margin of a pixel. Those that
+// wouldn't fit are left out.
+pub fn blocks(edit rng: random.Rng, width: Int, height: Int, most_scraps: Int) -> List<Block> {
+  (x, y) = (rng.between(width / 4, width * 3 / 4), rng.between(height / 4, height * 3 / 4))
+  var found = List<Block>()
+  for (left, right) in [(1, x), (x, width - 1)] {
+    for (top, bottom) in [(1, y), (y, height - 1)] {
+      box = Rect { left, top, width: right - left, height: bottom - top }
+      made = block(edit rng, box, most_scraps)
+      _ = fit_label(width, height, [made]) catch _ { continue }
+      found.push(made)
+    }
+  }
+
+  rng.shuffle(edit found)
+  found
+}
+
+// Its text may not fit.
 pub fn block(edit rng: random.Rng, box: Rect, most_scraps: Int) -> Block {
   side = F64(min(box.width, box.height))
   smallest = size(edit rng, side / 6.0)
