@@ -3,7 +3,7 @@
 import random
 import tasks
 import /font/font
-import /lettering { Label, measure, render_on }
+import /lettering { Block, Label, Rect, Refusal, measure, render_label, render_on }
 
 const characters = font.glyphs.keys()
 
@@ -12,6 +12,9 @@ const spare_bytes = 64 << 20
 
 // What it may take for each character that's on the label.
 const character_bytes = 48
+
+// The same for a block, whose lines are returned, and may be drawn two at a time.
+const block_character_bytes = 64
 
 // Draws a label with only that much memory, and checks that its ends are those of smaller labels.
 fn draw_in_its_room(label: Label, text: Str, size: F64) {
@@ -46,6 +49,47 @@ fn save_in_its_room(label: Label) {
   }
 }
 
+// Sets text that fills a whole label, with memory for just the image and some visible characters.
+// Returns the refusal, if there is one.
+fn set_in_its_room(width: Int, height: Int, text: Str, smallest: F64, visible: Int) -> Refusal? {
+  box = Rect { left: 0, top: 0, width, height }
+  blocks = [Block { text, box, largest: 1e9, smallest, spacing: 114 }]
+  limits = tasks.Limits { memory: width * height + spare_bytes + block_character_bytes * visible }
+  tasks.isolated(limits: limits, () => {
+    _ = render_label(width, height, blocks) catch refusal { return some(refusal) }
+    none
+  }) catch tasks.StopReport(report) {
+    fail Stopped {
+      label: Label { width, height, left: 0.0, baseline: 0.0 },
+      size: smallest,
+      report,
+    }
+  }
+}
+
+fn set_whole_labels() {
+  // One line fills the first two, and the others' lines are so small that they share scanlines.
+  for (width, height, text) in [
+    (12_000, 16_000, "Å"),
+    (2_000_000, 100, "Honey ".repeat(7000)),
+    (2000, 2000, "Åg ".repeat(1_000_000)),
+    (100, 3, "8%å@".repeat(33_000) + " " + "8%å@".repeat(33_000)),
+  ] {
+    if set_in_its_room(width, height, text, 0.001, text.char_count()) is some(refusal) {
+      fail refusal
+    }
+  }
+
+  // Text that's refused or dropped isn't visible, so it gets no memory of its own.
+  too_long = "a b\n".repeat(25_000_000)
+  spaces = " ".repeat(100_000_000) + "a"
+  if set_in_its_room(100, 100, too_long, 9.0, 0) != :bad_block(0, :too_tall(275_000_000))
+      or set_in_its_room(100, 100, spaces, 9.0, 1) is not none {
+    fail WrongAnswer {}
+  }
+}
+
+data WrongAnswer {}
 data Stopped { label: Label, size: F64, report: tasks.StopReport }
 data Differs { label: Label, size: F64 }
 
@@ -90,6 +134,8 @@ fn main() {
 
   // A PGM file takes its own size, and no more.
   save_in_its_room(Label { width: 10_000, height: 4000, left: 0.0, baseline: 3500.0 })
+
+  set_whole_labels()
 
   Console.print("every label was drawn in little more memory than its image")
 }
