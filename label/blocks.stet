@@ -58,6 +58,12 @@ Fault is Shown {
 }
 
 fn fit_block(block: Block) -> FittedBlock fails Fault {
+  proved require block.box.is_on_a_label()
+  claim if succeeds { block.is_fitted_as(result) }
+  claim if fails fault { block.has_fault(fault) }
+  claim never panics
+  claim terminates
+
   for size in [block.largest, block.smallest] {
     check_size(size) catch _ { fail :bad_size }
   }
@@ -76,6 +82,13 @@ fn fit_block(block: Block) -> FittedBlock fails Fault {
 
 // Says why the text doesn't fit at a size, or returns none if it does.
 fn Block.misfit(self, size: F64) -> Fault? fails NoGlyph {
+  proved require @has_valid_numbers(), is_size(size)
+  claim if succeeds { (result is none) == @fits_at(size) }
+  claim if succeeds and result is some(fault) { @has_misfit(fault, size) }
+  claim if fails NoGlyph(missing) { wrap.lacks(@text, missing.char) }
+  claim never panics
+  claim terminates
+
   match wrap.count_lines(@text, Room { width: @box.width, size }) {
     :too_wide(piece) => :too_wide(@text[piece.start..piece.end])
     :lines(count) => {
@@ -86,48 +99,118 @@ fn Block.misfit(self, size: F64) -> Fault? fails NoGlyph {
 }
 
 // Text that fits at one size fits at any smaller one, so this halves the range of quarter pixels.
-// The smallest size has to fit.
 fn Block.best_size(self) -> F64 fails NoGlyph {
+  proved require @has_valid_numbers(), @fits_at(@smallest)
+  claim if succeeds { @has_best_size(result) }
+  claim if fails NoGlyph(missing) { wrap.lacks(@text, missing.char) }
+  claim never panics
+  claim terminates
+
   if @misfit(@largest) is none { return @largest }
 
-  var low = truncated(4.0 * @smallest), high = rounded_up(4.0 * @largest), best = @smallest
+  // These count quarters. No size up to `low` is better than `best`, and none from `high` will do.
+  var low = 0, high = 4 * max_length, best = @smallest
   while high - low > 1 {
+    invariant 0 <= low <= high <= 4 * max_length
+    invariant @allows(best) and @fits_at(best) and @smallest <= best and quarters(low) <= best
+    invariant quarters(high) >= @largest or (quarters(high) > 0.0 and not @fits_at(quarters(high)))
+    decreases high - low
+
     middle = (low + high) / 2
     size = F64(middle) / 4.0
-    if @misfit(size) is none { (low, best) = (middle, size) } else { high = middle }
+    prove size == quarters(middle)
+    if size <= best {
+      low = middle
+    } else if size < @largest and @misfit(size) is none {
+      (low, best) = (middle, size)
+    } else {
+      high = middle
+    }
   }
 
+  proof search_is_done(self, best, low, high)
   best
 }
 
-// The text has to fit at this size.
 fn Block.placed_lines(self, size: F64) -> List<PlacedLine> fails NoGlyph {
-  var runs = List<Run>(), at: Size = 0
+  proved require @has_valid_numbers(), @fits_at(size)
+  claim if succeeds { @is_set_in(result, size) }
+  claim if fails NoGlyph(missing) { wrap.lacks(@text, missing.char) }
+  claim never panics
+  claim terminates
+
+  room = Room { width: @box.width, size }
+  var lines = List<PlacedLine>(), at: Size = 0
   while at < @text.size {
-    run = wrap.line_at(@text, at, Room { width: @box.width, size })
-    runs.push(run)
+    spec rest = wrap.pieces(@text, at)
+
+    invariant lines.size <= at <= @text.size and @text.is_boundary(at)
+    invariant wrap.first_too_wide(rest, room) is none
+    invariant lines.size + wrap.lines_begun(rest, none, room) == @lines_at(size)
+    invariant every line in lines { line.is_within_columns(@box, size) }
+    invariant text_of(lines) == without_blanks(@text.bytes[..at])
+    decreases @text.size - at
+
+    run = wrap.line_at(@text, at, room)
+    proof drops_only_blanks(@text, at, run)
+    lines.push(@aligned(@text[run.start..run.end], run.units, size))
     at = run.next
   }
 
-  leading = Leading(size, @spacing)
-  spare_rows = @box.height - Int(leading.height(runs.size))
-  first_baseline = @box.top + @vertical_align.rows_above(spare_rows) + leading.ascent
-  List.filled_by(runs.size, i => {
-    spare_width = F64(@box.width) - in_pixels(runs[i].units, size)
-    PlacedLine {
-      text: @text[runs[i].start..runs[i].end],
-      left: F64(@box.left) + @align.indent(spare_width),
-      baseline: first_baseline + i * leading.step,
-    }
-  })
+  @stack(edit lines, size)
+  lines
 }
 
-fn Align.indent(self, spare: F64) -> F64 {
-  match self {
+// Gives a line its left, but not yet its baseline.
+fn Block.aligned(self, text: Str, units: Size, size: F64) -> PlacedLine {
+  proved require @has_valid_numbers(), is_size(size)
+  proved require wrap.has_width(text, units), wrap.has_room(@room_at(size), units)
+  claim result.text == text and result.is_within_columns(@box, size)
+  claim never panics
+
+  PlacedLine { text, left: @align.left_in(@box, in_pixels(units, size)), baseline: 0 }
+}
+
+// Gives the lines their baselines.
+fn Block.stack(self, edit lines: [PlacedLine], size: F64) {
+  proved require @has_valid_numbers(), is_size(size)
+  proved require height_of(lines.size, size, @spacing) <= @box.height
+  claim lines.map(line => line.text) == (old lines).map(line => line.text)
+  claim every i, line in lines {
+    line.text == (old lines)[i].text and identical(line.left, (old lines)[i].left)
+  }
+
+  claim @are_stacked(lines, size)
+  claim never panics
+
+  leading = Leading(size, @spacing)
+  spare = @box.height - Int(leading.height(lines.size))
+  first = @box.top + @vertical_align.rows_above(spare) + leading.ascent
+  for i, edit line in lines {
+    prove i * leading.step <= (lines.size - 1) * leading.step
+    line.baseline = first + i * leading.step
+  }
+}
+
+// Where a line of some width begins in a box.
+fn Align.left_in(self, box: Rect, width: F64) -> F64 {
+  proved require box.is_on_a_label(), 0.0 <= width <= F64(box.width)
+  claim F64(box.left) <= result <= F64(box.left + box.width)
+  claim result + width <= F64(box.left + box.width) + 1e-6
+  claim never panics
+
+  spare = F64(box.width) - width
+  indent = match self {
     :left => 0.0
     :center => spare / 2.0
     :right => spare
   }
+
+  prove 0.0 <= indent <= spare <= F64(box.width)
+  prove F64(box.left) + F64(box.width) == F64(box.left + box.width)
+  prove F64(box.left) + indent <= F64(box.left) + F64(box.width)
+  prove indent + width <= F64(box.width) + 4e-7
+  F64(box.left) + indent
 }
 
 fn VerticalAlign.rows_above(self, spare: Int) -> Int {
@@ -139,12 +222,18 @@ fn VerticalAlign.rows_above(self, spare: Int) -> Int {
 }
 
 // The rows that a line takes above and below its baseline, and those from one baseline to the next.
-type Leading { ascent: Int, descent: Int, step: Int }
+type Leading { ascent: u32, descent: u32, step: u32 }
 
 fn Leading.new(size: F64, spacing: Int) -> Leading {
+  proved require is_size(size), 114 <= spacing <= 300
+  claim result.ascent == whole_pixels(92.0 * size / 100.0)
+    and result.descent == whole_pixels(22.0 * size / 100.0)
+    and result.step == whole_pixels(size * F64(spacing) / 100.0)
+  claim never panics
+
   Leading {
-    ascent: ascent_rows(size),
-    descent: descent_rows(size),
+    ascent: rounded_up(in_pixels(font.ascent, size)),
+    descent: rounded_up(in_pixels(font.descent, size)),
     step: rounded_up(size * F64(spacing) / 100.0),
   }
 }
@@ -153,7 +242,10 @@ fn Leading.height(self, lines: Size) -> i128 {
   if lines == 0 { 0 } else { i128(lines - 1) * @step + @ascent + @descent }
 }
 
-fn ascent_rows(size: F64) -> Int { rounded_up(in_pixels(font.ascent, size)) }
-fn descent_rows(size: F64) -> Int { rounded_up(in_pixels(font.descent, size)) }
+fn rounded_up(pixels: F64) -> u32 {
+  proved require 0.0 <= pixels <= 4e9
+  claim result == whole_pixels(pixels)
+  claim never panics
 
-fn rounded_up(pixels: F64) -> Int { truncated(pixels.ceil()) }
+  u32(truncated(pixels.ceil()))
+}

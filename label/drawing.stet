@@ -8,20 +8,32 @@ const max_panel_rows = 1 << 12
 const max_panel_pixels = 1 << 24
 
 // The label's rows are `width` long, and the box has to be clear.
-fn draw_block(edit pixels: [u8], width: Length, box: Rect, block: FittedBlock) fails Problem {
-  (ascent, descent) = (ascent_rows(block.size), descent_rows(block.size))
-  for i, line in block.lines {
+fn draw_block(edit pixels: [u8], width: Length, block: Block, fitted: FittedBlock) fails Problem {
+  proved require block.box.is_in_image(pixels, width), block.is_fitted_as(fitted)
+  claim is_same_outside(block.box, pixels, old pixels, width)
+  claim never fails
+  claim never panics except [add_area]
+  claim terminates
+
+  (box, size) = (block.box, fitted.size)
+  leading = Leading(size, block.spacing)
+  (ascent, descent) = (Int(leading.ascent), Int(leading.descent))
+  for i, line in fitted.lines {
+    invariant is_same_outside(box, pixels, old pixels, width)
+
     top = line.baseline - ascent
-    draw_line(edit pixels, width, Rect { ..box, top, height: ascent + descent }, line, block.size)
+    draw_line(edit pixels, width, Rect { ..box, top, height: ascent + descent }, line, size)
     if i == 0 { continue }
 
     // Rounding can leave the line above with ink in this one's top row, which was just drawn over.
-    above = block.lines[i - 1]
+    above = fitted.lines[i - 1]
     for row in top..above.baseline + descent {
+      invariant is_same_outside(box, pixels, old pixels, width)
+
       area = Rect { ..box, top: row, height: 1 }
       both = [
-        lay_out(above.seen_from(area), above.text, block.size),
-        lay_out(line.seen_from(area), line.text, block.size),
+        lay_out(above.seen_from(area), above.text, size),
+        lay_out(line.seen_from(area), line.text, size),
       ]
 
       draw_shared_row(both, edit pixels[row * width + box.left..][..box.width], box.width)
@@ -40,19 +52,39 @@ fn draw_line(
   most_rows: Int = max_panel_rows,
   most_pixels: Int = max_panel_pixels,
 ) fails Problem {
+  proved require 0 < most_rows <= most_pixels <= max_panel_pixels
+  proved require area.is_in_image(pixels, width), is_size(size), is_in_font(line.text)
+  proved require 0.0 <= line.left <= 1e9, 0 <= line.baseline <= 1_000_000_000
+  claim is_same_outside(area, pixels, old pixels, width)
+  claim never fails
+  claim never panics except [add_area]
+  claim terminates
+
   (right, bottom) = (area.left + area.width, area.top + area.height)
   for top in area.top..bottom by most_rows {
+    invariant is_same_outside(area, pixels, old pixels, width)
+
     rows = min(most_rows, bottom - top)
     most_columns = most_pixels / rows
     for left in area.left..right by most_columns {
+      invariant is_same_outside(area, pixels, old pixels, width)
+
       panel = Rect { left, top, width: min(most_columns, right - left), height: rows }
+      spec before = pixels
       paste(edit pixels, width, panel, render_on(line.seen_from(panel), line.text, size).pixels)
+      proof stays_same_outside(area, panel, pixels, before, old pixels, width)
     }
   }
 }
 
 fn paste(edit pixels: [u8], width: Length, area: Rect, inks: [u8]) {
+  proved require area.is_in_image(pixels, width), inks.size == area.width * area.height
+  claim is_same_outside(area, pixels, old pixels, width)
+  claim never panics
+
   for row in 0..area.height {
+    invariant is_same_outside(area, pixels, old pixels, width)
+
     start = (area.top + row) * width + area.left
     pixels[start..start + area.width].copy_from(inks[row * area.width..][..area.width])
   }
@@ -60,6 +92,10 @@ fn paste(edit pixels: [u8], width: Length, area: Rect, inks: [u8]) {
 
 // An area as a label of its own, with the line where it is on the whole one.
 fn PlacedLine.seen_from(self, area: Rect) -> Label {
+  proved require area.is_on_a_label(), 0.0 <= @left <= 1e9, 0 <= @baseline <= 1_000_000_000
+  claim is_position(result) and result.width == area.width and result.height == area.height
+  claim never panics
+
   Label {
     width: area.width,
     height: area.height,

@@ -19,10 +19,33 @@ pub data WholeLabel { image: Image, blocks: List<FittedBlock> }
 
 // Draws each block at the largest size that fits its box.
 pub fn render_label(width: Int, height: Int, blocks: [Block]) -> WholeLabel fails Refusal {
+  // It answers just as `fit_label` does.
+  claim if succeeds {
+    fit_label(width, height, blocks) returns alone and identical(alone, result.blocks)
+  }
+
+  claim if fails refusal {
+    fit_label(width, height, blocks) fails same and same == refusal
+  }
+
+  claim if succeeds {
+    result.image.width == width and result.image.height == height
+  }
+
+  claim if succeeds { is_clear_outside(blocks, result.image.pixels, width, height) }
+  tested claim if succeeds {
+    result.image.pixels == plain.draw_blocks(width, height, result.blocks)
+  }
+
+  claim never panics except [add_area]
+  claim terminates
+
   fitted = fit_label(width, height, blocks)
   var pixels = List.filled(width * height, u8(0))
   for i, block in blocks {
-    draw_block(edit pixels, width, block.box, fitted[i]) catch _ {
+    invariant pixels.size == width * height and is_clear_outside(blocks, pixels, width, height)
+
+    draw_block(edit pixels, width, block, fitted[i]) catch _ {
       panic("a line that fits its box can be drawn")
     }
   }
@@ -32,12 +55,19 @@ pub fn render_label(width: Int, height: Int, blocks: [Block]) -> WholeLabel fail
 
 // Returns the sizes and lines that `render_label` would, or its refusal, without drawing anything.
 pub fn fit_label(width: Int, height: Int, blocks: [Block]) -> List<FittedBlock> fails Refusal {
+  claim if succeeds { are_fitted(width, height, blocks, result) }
+  claim if fails refusal { is_true_reason(refusal, width, height, blocks) }
+  claim never panics
+  claim terminates
+
   columns = Length.of(width) else fail :bad_label
   rows = Length.of(height) else fail :bad_label
   if columns * rows > max_pixels { fail :bad_label }
 
   var fitted = List<FittedBlock>()
   for index, block in blocks {
+    invariant are_fitted(width, height, blocks[..index], fitted)
+
     {
       check_box(block.box, columns, rows, blocks[..index])
       fitted.push(fit_block(block))
@@ -49,8 +79,16 @@ pub fn fit_label(width: Int, height: Int, blocks: [Block]) -> List<FittedBlock> 
   fitted
 }
 
-// The earlier blocks' boxes have to be on the label.
 fn check_box(box: Rect, width: Length, height: Length, earlier: [Block]) fails Fault {
+  proved require every block in earlier { block.box.is_on(width, height) }
+  claim if succeeds {
+    box.is_on(width, height) and every block in earlier { not share_a_pixel(block.box, box) }
+  }
+
+  claim if fails fault { box.has_fault(fault, width, height, earlier) }
+  claim never panics
+  claim terminates
+
   if box.width < 0 or box.height < 0 { fail :negative_side }
   if not (0 <= box.left <= width - box.width and 0 <= box.top <= height - box.height) {
     fail :off_label

@@ -3,10 +3,12 @@
 //
 // Nothing is stored, so a text that's far too long for its box takes no memory to refuse.
 
+part proofs/wrap
+
 import ../font/font { in_pixels }
 
 // How wide a line may be in pixels, and the size of its text.
-pub data Room { width: Int, size: F64 }
+pub data Room { width: Int, size: F64 } where 0.0 < size <= 1e9
 
 pub fn Room.holds(self, units: Int) -> Bool { in_pixels(units, @size) <= F64(@width) }
 
@@ -14,21 +16,107 @@ pub fn Room.holds(self, units: Int) -> Bool { in_pixels(units, @size) <= F64(@wi
 pub data Run {
   start: Size,
   end: Size,
-  units: Int,        // its width in font units
+  units: Size,       // its width in font units
   next: Size,        // where the next run's text begins
   must_break: Bool,  // whether a line break or the text's end comes after it
-}
+} where start <= end <= next
 
 pub data NoGlyph { char: Char }
 
 const space_units = font.glyphs[' '].advance
 
+// Says that some text has only the font's characters, and is this wide.
+pub spec fn has_width(text: Str, units: Int) -> Bool {
+  text.char_list().all(char => font.has(char))
+    and units == text.char_list().sum(char => font.advance_of(char))
+}
+
+pub spec fn is_blank(byte: u8) -> Bool { byte == ' ' or byte == '\r' or byte == '\n' }
+
+// Says that a run has its true width, and that only blanks are dropped from `from` to its `next`.
+pub spec fn Run.is_at(self, text: Str, from: Int) -> Bool {
+  0 <= from <= @start
+    and from < @next <= text.size
+    and text.is_boundary(@start)
+    and text.is_boundary(@end)
+    and text.is_boundary(@next)
+    and @units <= 255 * (@end - @start)
+    and has_width(text[@start..@end], @units)
+    and (every at in from..@start { text[at] == ' ' })
+    and every at in @end..@next { is_blank(text[at]) }
+}
+
+// Says that a text has a character that isn't in the font, or part of a line break.
+pub spec fn lacks(text: Str, char: Char) -> Bool {
+  text.char_list().has(char)
+    and not font.has(char)
+    and char != '\n'
+    and (char != '\r' or any at in 0..text.size { text[at] == '\r' and text.get(at + 1) != '\n' })
+}
+
+// The text's pieces, as far as any character that the font lacks.
+pub spec fn pieces(text: Str, from: Size) -> [Run] {
+  decreases text.size - from
+
+  if from >= text.size or not text.is_boundary(from) { return [] }
+  if piece_at(text, from) returns piece { [piece] + pieces(text, piece.next) } else { [] }
+}
+
+// How many more lines some pieces begin, if each joins the line before it whenever that fits. That
+// line has `used` this many units, with the spaces after it, or none if it has to break.
+pub spec fn lines_begun(rest: [Run], used: Int?, room: Room) -> Int {
+  claim 0 <= result <= rest.size
+
+  piece = rest.first() else return 0
+  if used is some(units) and has_room(room, units + piece.units) {
+    lines_begun(rest[1..], used_by(piece, units + piece.units), room)
+  } else {
+    1 + lines_begun(rest[1..], used_by(piece, piece.units), room)
+  }
+}
+
+pub spec fn used_by(last: Run, units: Int) -> Int? {
+  if last.must_break { none } else { units + (last.next - last.end) * space_units }
+}
+
+pub spec fn has_room(room: Room, units: Int) -> Bool {
+  units <= 1 << 56 and F64(max(units, 0)) * room.size / 100.0 <= F64(room.width)
+}
+
+pub spec fn first_too_wide(all: [Run], room: Room) -> Run? {
+  claim (result is none) == every piece in all { has_room(room, piece.units) }
+
+  piece = all.first() else return none
+  if has_room(room, piece.units) { first_too_wide(all[1..], room) } else { piece }
+}
+
 // How many lines a text takes, or else its first piece that's too wide.
 pub type Count = lines(Size) | too_wide(Run)
 
 pub fn count_lines(text: Str, room: Room) -> Count fails NoGlyph {
+  spec all = pieces(text, 0)
+
+  claim if succeeds {
+    match result {
+      :lines(count) => first_too_wide(all, room) is none and count == lines_begun(all, none, room)
+      :too_wide(piece) => first_too_wide(all, room) == piece
+        and piece.end <= text.size
+        and text.is_boundary(piece.start)
+        and text.is_boundary(piece.end)
+    }
+  }
+
+  claim if fails NoGlyph(missing) { lacks(text, missing.char) }
+  claim never panics
+  claim terminates
+
   var count: Size = 0, at: Size = 0
   while at < text.size {
+    invariant count <= at <= text.size and text.is_boundary(at)
+    invariant first_too_wide(pieces(text, at), room) == first_too_wide(all, room)
+    invariant count + lines_begun(pieces(text, at), none, room) == lines_begun(all, none, room)
+    decreases text.size - at
+
     line = line_at(text, at, room)
     if not room.holds(line.units) { return :too_wide(line) }
     count += 1
@@ -38,14 +126,45 @@ pub fn count_lines(text: Str, room: Room) -> Count fails NoGlyph {
   :lines(count)
 }
 
+// A line that fits has no piece that's too wide, and one that doesn't is just such a piece.
+pub spec fn is_first_line(line: Run, all: [Run], rest: [Run], room: Room) -> Bool {
+  first_too_wide(all, room)
+    == if has_room(room, line.units) { first_too_wide(rest, room) } else { line }
+}
+
 // Returns the line that begins at `from`, which takes all that fits. A piece that's too wide for
 // the room is a line by itself.
 pub fn line_at(text: Str, from: Size, room: Room) -> Run fails NoGlyph {
+  spec all = pieces(text, from)
+
+  require from < text.size, text.is_boundary(from)
+  claim if succeeds { result.is_at(text, from) }
+  claim if succeeds { is_first_line(result, all, pieces(text, result.next), room) }
+  claim if succeeds {
+    lines_begun(all, none, room) == 1 + lines_begun(pieces(text, result.next), none, room)
+  }
+
+  claim if fails NoGlyph(missing) { lacks(text, missing.char) }
+  claim never panics
+  claim terminates
+
   var line = piece_at(text, from)
   while not line.must_break {
+    spec rest = pieces(text, line.next)
+
+    invariant line.is_at(text, from) and line.can_go_on(text)
+    invariant is_first_line(line, all, rest, room)
+    invariant lines_begun(all, none, room) == 1 + lines_begun(rest, used_by(line, line.units), room)
+    decreases text.size - line.next
+
     piece = piece_at(text, line.next)
     units = line.units + (piece.start - line.end) * space_units + piece.units
     if not room.holds(units) { break }
+    proof less_has_room(room, room, line.units, units)
+    proof less_has_room(room, room, piece.units, units)
+    proof spaces_have_width(text, line.end, piece.start)
+    proof chars_join(text, line.start, line.end, piece.start)
+    proof chars_join(text, line.start, piece.start, piece.end)
     line = Run { ..piece, start: line.start, units }
   }
 
@@ -54,12 +173,26 @@ pub fn line_at(text: Str, from: Size, room: Room) -> Run fails NoGlyph {
 
 // Returns the first piece from `from` on. It's empty if the line has nothing but spaces.
 fn piece_at(text: Str, from: Size) -> Run fails NoGlyph {
+  require from < text.size, text.is_boundary(from)
+  claim if succeeds { result.is_at(text, from) and result.can_go_on(text) }
+  claim if succeeds and text[from] != ' ' { result.start == from }
+  claim if fails NoGlyph(missing) { lacks(text, missing.char) }
+  claim never panics
+  claim terminates
+
   start = text.skip(from, " ")
   var end = start, units = 0, before = ' ', last = ' '
   for char in text[start..].chars {
+    invariant start <= end <= text.size and text.is_boundary(end) and _rest == text[end..]
+    invariant 0 <= units <= 255 * (end - start) and has_width(text[start..end], units)
+    invariant end > start or last == ' '
+
+    proof starts_with_char(text, end)
     if char == ' ' or line_break_size(text, end) > 0 { break }
     if last == '-' and is_letter(before) and is_letter(char) { break }
+    proof chars_join(text, 0, end, text.size)
     units += font.advances[font.find(char) else fail NoGlyph { char }]
+    proof chars_join(text, start, end, end + char.utf8_size())
     end += char.utf8_size()
     (before, last) = (last, char)
   }

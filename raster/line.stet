@@ -246,6 +246,8 @@ fn Line.draw_on_canvas(
 // any becomes ink. A pixel that none of them reaches has to be clear already.
 pub fn draw_shared_row(lines: [Line], edit row: [u8], width: Length) {
   require row.size == width
+  claim never panics except [add_area]
+  claim terminates
 
   for left in 0..width by shared_row_side {
     columns = min(shared_row_side, width - left)
@@ -262,8 +264,12 @@ pub fn draw_shared_row(lines: [Line], edit row: [u8], width: Length) {
 
 // Where lines meet, that's usually true of just a few descenders and accents.
 fn Line.reaches_top_row(self, stamp: Stamp) -> Bool {
+  proved require stamp.shape < @glyphs.size
+  claim never panics
+
   glyph = parts.by_id[@glyphs[stamp.shape]]
-  @baseline - nearest(glyph.top * @scale) < subpixels and @baseline > nearest(glyph.bottom * @scale)
+  pen = Pen { x: 0, y: @baseline }
+  @place(pen, 0.0, glyph.top).y < subpixels and @place(pen, 0.0, glyph.bottom).y > 0
 }
 
 // The stamps that can have ink in some columns of the label.
