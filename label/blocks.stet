@@ -186,10 +186,7 @@ fn Block.stack(self, edit lines: [PlacedLine], size: F64) {
   leading = Leading(size, @spacing)
   spare = @box.height - Int(leading.height(lines.size))
   first = @box.top + @vertical_align.rows_above(spare) + leading.ascent
-  for i, edit line in lines {
-    prove i * leading.step <= (lines.size - 1) * leading.step
-    line.baseline = first + i * leading.step
-  }
+  for i, edit line in lines { line.baseline = first + i * leading.step }
 }
 
 // Where a line of some width begins in a box.
@@ -206,10 +203,7 @@ fn Align.left_in(self, box: Rect, width: F64) -> F64 {
     :right => spare
   }
 
-  prove 0.0 <= indent <= spare <= F64(box.width)
-  prove F64(box.left) + F64(box.width) == F64(box.left + box.width)
   prove F64(box.left) + indent <= F64(box.left) + F64(box.width)
-  prove indent + width <= F64(box.width) + 4e-7
   F64(box.left) + indent
 }
 

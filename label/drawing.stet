@@ -28,8 +28,6 @@ fn draw_block(edit pixels: [u8], width: Length, block: Block, fitted: FittedBloc
     // Rounding can leave the line above with ink in this one's top row, which was just drawn over.
     above = fitted.lines[i - 1]
     for row in top..above.baseline + descent {
-      invariant is_same_outside(box, pixels, old pixels, width)
-
       area = Rect { ..box, top: row, height: 1 }
       both = [
         lay_out(above.seen_from(area), above.text, size),
@@ -62,13 +60,9 @@ fn draw_line(
 
   (right, bottom) = (area.left + area.width, area.top + area.height)
   for top in area.top..bottom by most_rows {
-    invariant is_same_outside(area, pixels, old pixels, width)
-
     rows = min(most_rows, bottom - top)
     most_columns = most_pixels / rows
     for left in area.left..right by most_columns {
-      invariant is_same_outside(area, pixels, old pixels, width)
-
       panel = Rect { left, top, width: min(most_columns, right - left), height: rows }
       spec before = pixels
       paste(edit pixels, width, panel, render_on(line.seen_from(panel), line.text, size).pixels)
@@ -83,8 +77,6 @@ fn paste(edit pixels: [u8], width: Length, area: Rect, inks: [u8]) {
   claim never panics
 
   for row in 0..area.height {
-    invariant is_same_outside(area, pixels, old pixels, width)
-
     start = (area.top + row) * width + area.left
     pixels[start..start + area.width].copy_from(inks[row * area.width..][..area.width])
   }

@@ -43,6 +43,7 @@ pub fn render_label(width: Int, height: Int, blocks: [Block]) -> WholeLabel fail
   fitted = fit_label(width, height, blocks)
   var pixels = List.filled(width * height, u8(0))
   for i, block in blocks {
+    // Each block only changes its own box.
     invariant pixels.size == width * height and is_clear_outside(blocks, pixels, width, height)
 
     draw_block(edit pixels, width, block, fitted[i]) catch _ {
@@ -66,6 +67,7 @@ pub fn fit_label(width: Int, height: Int, blocks: [Block]) -> List<FittedBlock> 
 
   var fitted = List<FittedBlock>()
   for index, block in blocks {
+    // The blocks so far would make a label by themselves.
     invariant are_fitted(width, height, blocks[..index], fitted)
 
     {

@@ -28,8 +28,6 @@ proof fn smaller_is_shorter(few: Int, small: F64, many: Int, large: F64, spacing
 proof fn ceiling_keeps_order(a: F64, b: F64) {
   require 0.0 <= a <= b <= 1e15
   claim 0 <= whole_pixels(a) <= whole_pixels(b)
-
-  prove 0.0 <= a.ceil() <= b.ceil() <= 2e15
 }
 
 // No quarter pixel lies between `low` and `high`, and none from `high` up is allowed and fits.
@@ -70,8 +68,6 @@ proof fn drops_only_blanks(text: Str, from: Int, run: Run) {
 
   prove bytes[..run.next]
     == bytes[..from] + bytes[from..run.start] + bytes[run.start..run.end] + bytes[run.end..run.next]
-  prove without_blanks(bytes[from..run.start]).size == 0
-  prove without_blanks(bytes[run.end..run.next]).size == 0
 }
 
 proof fn stays_same_outside(

@@ -19,8 +19,6 @@ proof fn starts_with_char(text: Str, at: Int) {
   claim at + char.utf8_size() <= text.size and text.is_boundary(at + char.utf8_size())
   claim text[at..at + char.utf8_size()].char_list() == [char]
   claim if Int(char) < 128 or text[at] < 128 { Int(char) == text[at] }
-
-  utf8_rest(text[at..])
 }
 
 // Says that a run which needn't break is followed by spaces, if anything, and then another piece.
