@@ -1,5 +1,5 @@
 # lettering
-Draws a line of smooth text at any size, from a tiny ingredient list to a shelf heading, and returns a grayscale image. It comes with its own outline font, Pantry Sans, and doesn't touch files or the network.
+Draws smooth text at any size, from a tiny ingredient list to a shelf heading, and returns a grayscale image. It draws single lines, or sets a whole label, with text that wraps and shrinks to fit its boxes. It comes with its own outline font, Pantry Sans, and doesn't touch files or the network.
 
 Add it to your project with `stet add PATH/TO/THIS/FOLDER labels/lettering`. This example saves two pictures, so if your package.stet has a `limits` block, add `may edit ingredients.pgm, heading.pgm` to it.
 
@@ -25,13 +25,76 @@ fn main() {
 | `render(text, size)` | Draws text on a label that just fits it. |
 | `render_on(label, text, size)` | Draws text on a label of your size. It can start between pixels, or off the label. |
 | `measure(text, size)` | Returns the text's `width`, and the font's `ascent` and `descent`. |
+| `render_label(width, height, blocks)` | Sets a whole label, and returns its `image` and its `blocks`' sizes and lines. |
+| `fit_label(width, height, blocks)` | Returns just those sizes and lines, or the same refusal, without drawing. |
 | `has_glyph(char)` | Says whether the font has a character. |
 | `image.pixels` | Has `image.height` rows of `image.width` bytes, from the top. 0 is clear and 255 is fully inked. |
 | `image.to_pgm()` | Encodes the image as a PGM file, with black ink on white. |
 
 Lengths are in pixels, and capitals are 0.7 of the size. The font has printable ASCII, `àáâãäåçèéêëìíîïñòóôõöùúûü` and their capitals, `ß € £ ¢ ° µ × – ’` and the no-break space (U+00A0). Its designs and format are in font/glyphs.txt.
 
-A call fails with a `Problem` if the font lacks one of the characters, if the size isn't above 0, or if a length is over a billion pixels, which is the limit of its arithmetic. It sets no limit on memory, so `measure` first if a stranger chooses the size or the text. An image takes a byte for each pixel, and so does its PGM file. Drawing takes up to 48 bytes for each visible character, and some kilobytes for each different one. Text over 1,000 pixels can take some tens of megabytes more, whatever the label's shape.
+A call for a single line fails with a `Problem` if the font lacks one of the characters, if the size isn't above 0, or if a length is over a billion pixels, which is the limit of its arithmetic. It sets no limit on memory, so `measure` first if a stranger chooses the size or the text. An image takes a byte for each pixel, and so does its PGM file. Drawing takes up to 48 bytes for each visible character, and some kilobytes for each different one. Text over 1,000 pixels can take some tens of megabytes more, whatever the label's shape.
+
+## Whole labels
+```stet
+import io
+import labels/lettering { Block, Rect }
+
+fn main() {
+  name = Block {
+    text: "Honey & Almond Granola",
+    box: Rect { left: 12, top: 8, width: 440, height: 70 },
+    largest: 60.0,
+    smallest: 20.0,
+    align: :center,
+    vertical_align: :middle,
+  }
+
+  ingredients = Block {
+    text: "Ingredients: OATS (62%), honey, sun-dried apricots, ALMONDS.\nNet 500\u{a0}g",
+    box: Rect { left: 12, top: 84, width: 440, height: 100 },
+    largest: 40.0,
+    smallest: 18.5,
+  }
+
+  // If the text doesn't fit, this fails and says why. Nothing is ever cut off.
+  label = lettering.render_label(464, 196, [name, ingredients])
+  io.save("granola.pgm", label.image.to_pgm())
+  for block in label.blocks {
+    for line in block.lines {
+      Console.print("size {block.size}, baseline {line.baseline}: {line.text}")
+    }
+  }
+}
+```
+
+With `may edit granola.pgm`, if you have a `limits` block, that prints:
+
+    size 39.75, baseline 57: Honey & Almond Granola
+    size 27.5, baseline 110: Ingredients: OATS (62%), honey,
+    size 27.5, baseline 143: sun-dried apricots, ALMONDS.
+    size 27.5, baseline 176: Net 500 g
+
+A block's `align` is `:left` (the default), `:center` or `:right`, and its `vertical_align` is `:top` (the default), `:middle` or `:bottom`. Its `spacing` is a whole percentage from 114 to 300, and is 120 by default. Each line has its `text`, and its `left` and `baseline` on the label.
+
+**Lines.** A line feed, or a carriage return and line feed, ends a line, and one at the very end starts no new line. Empty lines take their room, and empty text has none. A line may also break at spaces, or after a hyphen (-) between two letters, and takes all that fits by `measure`. Spaces at its ends are dropped. A no-break space is never broken at or dropped.
+
+**Placing.** The ascent, the descent and the step between baselines (size × spacing / 100) are each rounded up to whole pixels. The text's height is the ascent, a step for each line after the first, and the descent. `:middle` puts half the spare rows above it, rounded down. Lines are aligned by their widths, without rounding. Where two reach into one pixel, both count toward its ink.
+
+**Size.** A block takes the largest size that fits, out of its `largest`, its `smallest` and every multiple of a quarter pixel between.
+
+**Refusals.** Both calls fail with a `Refusal`. That's `:bad_label` if the label is over a single line's limits, or `:bad_block(index, fault)`, where the index counts from 0. With several faults, you get one of them. It prints as, for example, `blocks[1]: it needs a height of 37, even at its smallest size`.
+
+| `Fault` | What's wrong with the block |
+|-|-|
+| `:negative_side`, `:off_label` | Its box has a negative side, or isn't wholly on the label. |
+| `:overlaps(index)` | Its box shares a pixel with that earlier block's. Touching is fine. |
+| `:bad_size`, `:bad_spacing`, `:smallest_above_largest` | Its numbers are out of range. |
+| `:no_glyph(char)` | The font lacks a character, such as a tab or a lone carriage return. |
+| `:too_wide(piece)` | At its smallest size, this is the first unbreakable piece that's too wide. |
+| `:too_tall(height)` | At its smallest size, no piece is too wide, but it needs this height. |
+
+Besides its image and the lines that it returns, a whole label takes up to 16 MB more than drawing its lines would, or some tens of megabytes if its text is far under a pixel. Text that's refused takes none, apart from a copy of the piece that's too wide.
 
 ## Demo
     stet build demo/main.stet -o tmp/demo
@@ -43,18 +106,30 @@ Curves are flattened into edges on a grid of 1/1024 pixel, within 1/64 pixel of 
 
 Text of up to 1,000 pixels is drawn in 32-bit vector lanes (raster/line.stet). Each different glyph of a line is flattened and cut into scanlines once, and its copies are deposited in a small window of cells that moves along the line. Only the tiles that have ink are accumulated. Larger text goes on a canvas (raster/canvas.stet), which works an edge at a time in 64 bits, on a panel of up to 262,144 pixels each way. Both give the same pixels.
 
+A whole label's code is in label/. A block's size is found by halving, and each of its lines is then drawn as a single line and copied into its box. A scanline that two lines share goes on a canvas, so that their areas are added before they're rounded.
+
 ## Speed
 bench/print_run.stet draws and reads 60,000 made-up labels, or 8 billion pixels, in about 1.5 s and 1.7 MB on one core of a server that has AVX-512. It takes about a third longer with only AVX2. The package uses one core and keeps nothing between calls. Sharing each label among four cores made that run slower.
 
-## What's proved
-The claims about whole calls are in lettering.stet. The others are beside the code in raster/, with their lemmas in raster/proofs/.
+5,000 whole labels of 464 by 320 with four blocks take about 0.6 s (checks/whole_labels.stet), even with a largest size of a billion. Each box is compared with every earlier one, which only shows with tens of thousands of blocks on one label: 160,000 take 45 s.
 
-**Calls**
+## What's proved
+The claims about whole calls are in lettering.stet and label/whole.stet, whose terms are in label/rules.stet. The others are beside the code in label/ and raster/, with their lemmas in each one's proofs/.
+
+**Single lines**
 - `measure` and `render_on` succeed exactly when their numbers are in range and the font has every character, even those that are off the label. A refusal gives a true reason. `render` draws as `render_on` would on a fitted label, and up to a size of 200,000 it only refuses valid text that's over a billion pixels wide.
 - The table of characters finds just those that are in font/glyphs.txt, and gives each its own glyph and width. Reading that file's designs is only tested.
 - Each character that comes within a pixel of the label's columns is handed to the drawing, as its own glyph, in order and in its place, and nothing else is. That each one is then drawn, and has its shape, is only tested.
 - `render`, `render_on` and `measure` always finish, and neither they nor `has_glyph` and `to_pgm` can panic, apart from the one check that's listed last below. That doesn't cover running out of memory.
 - An image from `render_on` has the label's width and height, and every image has one byte for each pixel. Its PGM file ends with all of those, in order, as black on white. The file's header is only tested.
+
+**Whole labels**
+- A block's size is one that it allows, so it's never below the smallest. The text fits at that size, and at no larger one that's allowed. Fitting means that each line in turn takes all the unbreakable pieces that it has room for, and the lines are no taller than the box. Where those pieces begin and end, and which of them end a line, is only tested.
+- A block's lines have every character of its text, once and in order, leaving aside spaces, line feeds and carriage returns, and the font has all that's in them. Which spaces are dropped, and that a lone carriage return is always refused, is only tested.
+- Each line's width, ascent and descent are inside its box, to within a millionth of a pixel on the right, and each baseline is a step below the last. Alignment within the box is only tested.
+- A label is only accepted if its numbers are in range, and its boxes are on it and share no pixel. A refusal gives a true reason, for the block that it names, with the first piece that's too wide or the height that's needed.
+- `render_label` gives the same sizes, lines or refusal as `fit_label`. Its image has the label's size, and is clear outside the boxes. Drawing a block changes nothing outside its own box. That its lines are drawn there, whole, is only tested.
+- Both always finish, and can't panic, apart from the one check that's listed last below. That doesn't cover running out of memory.
 
 **Accumulating**
 - On a canvas, accumulating 16 scanlines side by side gives exactly the pixels that one at a time does, and changes none beside its panel. That the panels meet without a seam is only tested.
@@ -69,6 +144,8 @@ The claims about whole calls are in lettering.stet. The others are beside the co
 
 ## What's only tested
 - Whole images exactly match a plain version that accumulates one scanline at a time (raster/plain.stet). That's a `tested claim` on `render_on`, which is tried at the tests' smaller calls. Other tests compare larger ones, and checks/many_labels.stet and checks/every_size.stet do so with the real vector instructions, with and without AVX-512, for both ways of drawing. The plain version shares the canvas's flattening of curves.
+- So do whole labels, against a plain version that accumulates all of a block's lines together and knows nothing of boxes, so that it would show any ink that a box cut off. That's a `tested claim` on `render_label`, and checks/whole_labels.stet tries it with the real vector instructions.
+- A block's size, lines, places and refusal are those of a slow model, which tries every size and every place to break (tests/layout.tests).
 - The window's division in 32-bit floats gives what whole numbers would. slow/every_share.stet tries every case.
 - Solid strokes are fully inked and holes are clear, in every pixel that's 1/64 pixel or more from the outline, and the rest are close to the share that's covered. Every glyph is compared with a separate model of its true outline, and so are lines, where one window hands over to the next.
 - Clipped text is exactly a crop of the same text on a larger label, and a fitted label loses no ink.

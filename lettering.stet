@@ -1,6 +1,9 @@
-// Draws a line of smooth text at any size, in the package's own outline font, as a grayscale image.
+// Draws smooth text at any size, in the package's own outline font, as a grayscale image.
 //
 //     image = lettering.render("Oats, honey & almonds", 24.0)
+//
+// That's a single line. `render_label` sets a whole label, with text that wraps and shrinks to fit
+// its boxes.
 //
 // Lengths are in pixels, with x running right and y running down. A size is the height of the
 // font's em, and capitals are 0.7 of that.

@@ -18,3 +18,12 @@ END
 
 stet build
 test "$(tmp/main)" = 1334
+
+# The README's example of a whole label, which is its second, prints what the README says.
+awk '/^```/ { fences++; next } fences == 3' "$package/README.md" > src/main.stet
+awk '{ print } /^limits/ { print "  may edit granola.pgm" }' package.stet > granted
+mv granted package.stet
+stet build
+tmp/main > printed
+sed -n 's/^    size /size /p' "$package/README.md" | diff - printed
+test "$(head -c 15 granola.pgm)" = "$(printf 'P5\n464 196\n255')"
