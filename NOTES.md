@@ -4,7 +4,7 @@
 None.
 
 ## Rules that must always hold
-The first six hold for single lines and for whole labels.
+The first six hold for single lines and for whole labels, where an underline counts as part of its letters.
 
 1. The image is exactly the one that I'd get by accumulating one scanline at a time.
 2. A pixel inside a solid stroke is fully inked, if it's 1/64 pixel or more from the outline.
@@ -14,6 +14,8 @@ The first six hold for single lines and for whole labels.
 6. No character is silently left out or swapped, and as long as the label fits in memory, with some more for each visible character, no text or number that I pass crashes my program. I get the label, or the reason why not.
 7. Every character of a block, except dropped spaces and line breaks, is drawn once, in order and wholly inside its box, or the label is refused.
 8. No larger size that I allowed for a block would have fitted, and its size is never below my smallest.
+9. Every character that I marked and that's drawn is underlined, wherever its line breaks, and no other is.
+10. Underlining never changes a block's size, lines or places, and puts no ink outside its box.
 
 ## Other rules
 - A tab or a combining accent is refused like any other character that the font lacks, and so is a line break in a single line, or a lone carriage return or a byte order mark in a block. Accented letters have to be precomposed (NFC).
@@ -25,3 +27,5 @@ The first six hold for single lines and for whole labels.
 - A line that has only spaces is an empty line, even if it's the whole text or comes after the last line feed. An empty line's left is that of a line with no width.
 - A box with a side of 0 has no pixels to share with another, but it still has to be on the label.
 - A block's widths, ascent and descent are just what `measure` gives, and its step is worked out in floats in the same way. A size such as 64.4 is a hair above that as a float, so its step at a spacing of 250 is 162 and not 161. Multiples of a quarter pixel are exact.
+- A bar runs straight through descenders, with no gap. What a letter and its bar both cover counts once, so the edges where they meet are no darker than the rest.
+- An empty range is refused like any other if it's below 0 or past the text's end.
