@@ -11,8 +11,12 @@ pub data Rect { left: Int, top: Int, width: Int, height: Int }
 pub type Align = left | center | right
 pub type VerticalAlign = top | middle | bottom
 
+// Some characters of a block's text, counted from 0, up to but not including `end`.
+pub data TextRange { start: Int, end: Int }
+
 // Text to be set in a box, at a size from `largest` down to `smallest`. `spacing` is the step
-// between baselines, as a percentage of the size, from 114 to 300.
+// between baselines, as a percentage of the size, from 114 to 300. A character is underlined if any
+// of the `underlines` has it.
 pub data Block {
   text: Text,
   box: Rect,
@@ -21,6 +25,7 @@ pub data Block {
   align: Align = :left,
   vertical_align: VerticalAlign = :top,
   spacing: Int = 120,
+  underlines: List<TextRange> = [],
 }
 
 // The size that a block took, and its lines from the top.
@@ -40,6 +45,7 @@ pub type Fault =
   | no_glyph(Char)
   | too_wide(Text)  // the first unbreakable piece that's too wide at the smallest size
   | too_tall(i128)  // the height that it needs at the smallest size, which may not fit in an Int
+  | bad_underline(Size)  // the index of a range that runs backward, or isn't within the text
 
 Fault is Shown {
   fn text(self) -> Text {
@@ -53,6 +59,7 @@ Fault is Shown {
       :no_glyph(char) => "{Problem.no_glyph(char)}"
       :too_wide(piece) => "\"{piece}\" is too wide for its box, even at its smallest size"
       :too_tall(height) => "it needs a height of {height}, even at its smallest size"
+      :bad_underline(index) => "its underlines[{index}] runs backward, or isn't within its text"
     }
   }
 }
@@ -70,6 +77,7 @@ fn fit_block(block: Block) -> FittedBlock fails Fault {
 
   if block.smallest > block.largest { fail :smallest_above_largest }
   if not (min_spacing <= block.spacing <= max_spacing) { fail :bad_spacing }
+  if block.find_bad_underline() is some(index) { fail :bad_underline(index) }
 
   {
     if block.misfit(block.smallest) is some(fault) { fail fault }
@@ -78,6 +86,17 @@ fn fit_block(block: Block) -> FittedBlock fails Fault {
   } catch NoGlyph(missing) {
     fail Fault.no_glyph(missing.char)
   }
+}
+
+fn Block.find_bad_underline(self) -> Size? {
+  claim (result is none) == @has_valid_underlines()
+  claim if result is some(index) { @has_fault(:bad_underline(index)) }
+  claim never panics
+
+  if @underlines.is_empty() { return none }
+
+  count = @text.char_count()
+  @underlines.find_where(range => not (0 <= range.start <= range.end <= count))
 }
 
 // Says why the text doesn't fit at a size, or returns none if it does.

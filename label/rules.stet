@@ -26,6 +26,12 @@ spec fn Block.has_valid_numbers(self) -> Bool {
   @box.is_on_a_label() and 0.0 < @smallest <= @largest <= 1e9 and 114 <= @spacing <= 300
 }
 
+spec fn TextRange.is_in(self, text: Str) -> Bool { 0 <= @start <= @end <= text.char_list().size }
+
+spec fn Block.has_valid_underlines(self) -> Bool {
+  every range in @underlines { range.is_in(@text) }
+}
+
 spec fn Block.allows(self, size: F64) -> Bool {
   size == @smallest
     or size == @largest
@@ -108,7 +114,10 @@ spec fn Block.is_set_in(self, lines: [PlacedLine], size: F64) -> Bool {
 }
 
 spec fn Block.is_fitted_as(self, fitted: FittedBlock) -> Bool {
-  @has_valid_numbers() and @has_best_size(fitted.size) and @is_set_in(fitted.lines, fitted.size)
+  @has_valid_numbers()
+    and @has_valid_underlines()
+    and @has_best_size(fitted.size)
+    and @is_set_in(fitted.lines, fitted.size)
 }
 
 // Says that a fault is a true reason why a block's text doesn't fit at a size.
@@ -133,6 +142,7 @@ spec fn Block.has_fault(self, fault: Fault) -> Bool {
     :smallest_above_largest => @smallest > @largest
     :no_glyph(char) => wrap.lacks(@text, char)
     :too_wide(_) | :too_tall(_) => @has_misfit(fault, @smallest)
+    :bad_underline(index) => index < @underlines.size and not @underlines[index].is_in(@text)
   }
 }
 

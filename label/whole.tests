@@ -74,6 +74,18 @@ test "a block's sizes have the limits of a single line's, even if it has no text
   expect fault_of(Block { ..block_b, text: "", smallest: bad }) == :bad_size
 }
 
+test "a range that isn't within its text's characters is refused, with or without drawing" {
+  oats = Block { text: "oats", box: rect(0, 0, 400, 120), largest: 100.0, smallest: 100.0 }
+  all = TextRange { start: 0, end: 5 }
+  cream = Block { ..oats, text: "crème", box: rect(0, 120, 400, 120), underlines: [all] }
+  expect fit_label(400, 240, [oats, cream]) succeeds
+
+  (start, end) = each((0, 6), (-1, 2), (3, 2), (6, 6), (-1, -1), (Int.min_value(), Int.max_value()))
+  blocks = [oats, Block { ..cream, underlines: [all, TextRange { start, end }] }]
+  expect fit_label(400, 240, blocks) fails :bad_block(1, :bad_underline(1))
+  expect render_label(400, 240, blocks) fails :bad_block(1, :bad_underline(1))
+}
+
 test "a whole label has the limits of a single line's" {
   expect fit_label(1_000_000_000, each(0, 281_474), []).is_empty()
   expect fit_label(1_000_000_000, 281_475, []) fails :bad_label
@@ -89,4 +101,5 @@ test message {
   :overlaps(0)      => "blocks[1]: its box shares a pixel with that of blocks[0]"
   :too_wide("Brie") => `blocks[1]: "Brie" is too wide for its box, even at its smallest size`
   :too_tall(37)     => "blocks[1]: it needs a height of 37, even at its smallest size"
+  :bad_underline(2) => "blocks[1]: its underlines[2] runs backward, or isn't within its text"
 }
