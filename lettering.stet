@@ -10,7 +10,7 @@
 
 pub module
 
-part label/blocks, label/drawing, label/proofs/blocks, label/rules, label/whole
+part label/blocks, label/drawing, label/proofs/blocks, label/rules, label/underlines, label/whole
 
 import ./font/font { GlyphId, in_pixels }
 import ./label/wrap { NoGlyph, Room, Run }

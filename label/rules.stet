@@ -174,6 +174,16 @@ spec fn are_fitted(width: Int, height: Int, blocks: [Block], fitted: [FittedBloc
     }
 }
 
+spec fn is_marked(position: Int, ranges: [TextRange]) -> Bool {
+  any range in ranges { range.start <= position < range.end }
+}
+
+spec fn are_rising(positions: [Size]) -> Bool {
+  every j in 0..positions.size {
+    every i in 0..j { positions[i] < positions[j] }
+  }
+}
+
 spec fn is_clear_outside(blocks: [Block], pixels: [u8], width: Int, height: Int) -> Bool {
   every y in 0..height, x in 0..width {
     pixels.get(y * width + x) == 0 or any block in blocks { block.box.has_pixel(x, y) }

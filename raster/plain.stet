@@ -3,7 +3,7 @@
 // and only uses a Canvas to flatten curves and to hold the edges. Only claims and tests call it.
 import ../font/font
 import ../font/outlines { Spot }
-import ../lettering { FittedBlock, Label }
+import ../lettering { Block, FittedBlock, Label, PlacedLine }
 import ./band { Edge }
 import ./canvas { Canvas }
 import ./grid { Point }
@@ -32,6 +32,18 @@ pub fn draw_blocks(width: Int, height: Int, blocks: [FittedBlock]) -> List<u8> {
   }
 
   pixels
+}
+
+// Says whether each character of each line is underlined. It's the next like it in the block's
+// text.
+pub fn marks(block: Block, lines: [PlacedLine]) -> List<List<Bool>> {
+  chars = block.text.char_list()
+  var next = 0
+  lines.map(line => line.text.char_list().map(char => {
+    at = next + (chars[next..].find(char) else panic("the lines are from the text"))
+    next = at + 1
+    block.underlines.any(range => range.start <= at < range.end)
+  }))
 }
 
 pub fn edges_of(label: Label, text: Str, size: F64) -> Canvas {

@@ -1,6 +1,6 @@
 // Made-up labels with valid numbers, for tests and checks.
 import random
-import /lettering { Align, Block, Rect, VerticalAlign, fit_label }
+import /lettering { Align, Block, Rect, TextRange, VerticalAlign, fit_label }
 
 // These make awkward places to break, and reach as high and as low as the font does.
 const scraps: List<Text> = [
@@ -72,4 +72,15 @@ pub fn block(edit rng: random.Rng, box: Rect, most_scraps: Int) -> Block {
     vertical_align: VerticalAlign.all[rng.below(3)],
     spacing: [114, 114, 120, rng.between(114, 300)][rng.below(4)],
   }
+}
+
+// The same block with a few ranges, which may be empty, overlap or have only blanks.
+pub fn underlined(edit rng: random.Rng, bare: Block) -> Block {
+  count = bare.text.char_count()
+  underlines = List.filled_by(rng.between(1, 3 + count / 20), _ => {
+    start = rng.between(0, count)
+    TextRange { start, end: min(start + rng.below(2 << rng.below(6)), count) }
+  })
+
+  Block { ..bare, underlines }
 }
