@@ -35,6 +35,18 @@ pub fn Edge.between(start: Point, end: Point) -> Edge? {
   none
 }
 
+// The part of an edge that's between two heights. It's cut just as a scanline would cut it.
+pub fn Edge.part_between(self, upper: Coordinate, lower: Coordinate) -> Edge? {
+  claim never panics
+
+  (from, to) = (max(@top.y, upper), min(@bottom.y, lower))
+  if from >= to { return none }
+
+  slope = F64(@bottom.x - @top.x) / F64(@bottom.y - @top.y)
+  top = Point { x: @x_at(from, slope), y: from }
+  Edge { ..self, top, bottom: Point { x: @x_at(to, slope), y: to } }
+}
+
 // A column has a cell for each scanline, so it can be loaded as a vector.
 type Column = [i32; band_rows]
 

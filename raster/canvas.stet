@@ -2,7 +2,7 @@
 // band's cells exist at once, so they stay in the processor's cache.
 
 import ./band { Band, Edge, add_area, band_height, band_rows }
-import ./grid { Length, Point, subpixels, truncated }
+import ./grid { Coordinate, Length, Point, subpixels, truncated }
 
 // How far a flattened curve may stray from the true one. Rounding to the grid can add up to five
 // steps, which makes 1/64 of a pixel in all.
@@ -83,6 +83,19 @@ pub fn Canvas.add_curve(edit self, start: Point, control: Point, end: Point) {
   }
 
   @add_line(from, end)
+}
+
+// Clears all that has been added between two heights. What's left of an edge has its new ends
+// rounded to the grid, so it's only drawn exactly as before if it's within one scanline.
+pub fn Canvas.erase_between(edit self, upper: Coordinate, lower: Coordinate) {
+  claim @width == old @width and @height == old @height
+  claim never panics
+
+  bottom = @height * subpixels
+  for edit edges in @bands {
+    edges = edges.filter_map(edge => edge.part_between(0, upper))
+      + edges.filter_map(edge => edge.part_between(lower, bottom))
+  }
 }
 
 // Inks the canvas's part of some `pixels`, which has to be clear. Those have a row for each of the

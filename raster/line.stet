@@ -4,6 +4,8 @@
 // each glyph is cut into spans, and a window of cells moves along the slab to take their copies.
 // That's all in 32-bit lanes, so text that doesn't fit in those is drawn on a Canvas instead.
 
+part underline
+
 import masks
 import ../font/font { GlyphId }
 import ../font/parts { Curves, curve_lanes }
@@ -230,11 +232,11 @@ fn Line.draw_on_canvas(
 
   for left in 0..width by side {
     columns = min(side, width - left)
-    stamps = @stamps_between(left, left + columns)
+    (first, end) = @stamps_in(left, columns)
     for top in 0..height by side {
       rows = min(side, height - top)
       var canvas = Canvas(columns, rows)
-      for stamp in stamps { @add_glyph(edit canvas, stamp, left, top) }
+      for stamp in @stamps[first..end] { @add_glyph(edit canvas, stamp, left, top) }
       canvas.fill(edit pixels[top * width..(top + rows) * width], width, left)
     }
   }
@@ -252,34 +254,49 @@ pub fn draw_shared_row(lines: [Line], edit row: [u8], width: Length) {
   for left in 0..width by shared_row_side {
     columns = min(shared_row_side, width - left)
     var canvas = Canvas(columns, 1)
-    for line in lines {
-      for stamp in line.stamps_between(left, left + columns) {
-        if line.reaches_top_row(stamp) { line.add_glyph(edit canvas, stamp, left, 0) }
-      }
-    }
-
+    for line in lines { line.add_glyphs(edit canvas, left, 0, _ => true) }
     canvas.fill(edit row, width, left)
   }
 }
 
-// Where lines meet, that's usually true of just a few descenders and accents.
-fn Line.reaches_top_row(self, stamp: Stamp) -> Bool {
+// Adds the stamps that reach a canvas, and whose indexes are wanted.
+fn Line.add_glyphs(
+  self,
+  edit canvas: Canvas,
+  left: Length,
+  top: Length,
+  is_wanted: fn(Size) -> Bool,
+) {
+  claim canvas.width == old canvas.width and canvas.height == old canvas.height
+
+  (first, end) = @stamps_in(left, canvas.width)
+  for i in first..end {
+    if is_wanted(i) and @reaches_rows(@stamps[i], top, canvas.height) {
+      @add_glyph(edit canvas, @stamps[i], left, top)
+    }
+  }
+}
+
+// Where lines meet, or in a bar, that's usually true of just a few descenders and accents.
+fn Line.reaches_rows(self, stamp: Stamp, top: Length, rows: Length) -> Bool {
   proved require stamp.shape < @glyphs.size
   claim never panics
 
   glyph = parts.by_id[@glyphs[stamp.shape]]
-  pen = Pen { x: 0, y: @baseline }
-  @place(pen, 0.0, glyph.top).y < subpixels and @place(pen, 0.0, glyph.bottom).y > 0
+  pen = Pen { x: 0, y: @baseline - top * subpixels }
+  @place(pen, 0.0, glyph.top).y < rows * subpixels and @place(pen, 0.0, glyph.bottom).y > 0
 }
 
-// The stamps that can have ink in some columns of the label.
-fn Line.stamps_between(self, left: Length, right: Length) -> [Stamp] {
+// The index of the first stamp that can have ink in some columns of the label, and the one after
+// the last.
+fn Line.stamps_in(self, left: Length, columns: Length) -> (Size, Size) {
+  claim result.0 <= result.1 <= @stamps.size
   claim never panics
 
-  reach = nearest(101.0 * @scale)  // The build refuses a glyph that's any wider.
+  // The build refuses a glyph that's any wider. Rounding can make its bar a step longer.
+  reach = nearest(101.0 * @scale) + 1
   first = @stamps.partition_point(stamp => stamp.x + reach <= left * subpixels)
-  rest = @stamps[first..]
-  rest[..rest.partition_point(stamp => stamp.x < right * subpixels)]
+  (first, first + @stamps[first..].partition_point(stamp => stamp.x < (left + columns) * subpixels))
 }
 
 // Adds a stamp's outlines to a canvas, whose corner is at `left` and `top` on the label.

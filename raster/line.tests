@@ -1,4 +1,5 @@
 import random
+import /lettering { Label }
 import ./plain
 
 // A line of some glyphs, which begins at the left of its label, on a baseline a `size` down.
@@ -61,4 +62,28 @@ test "a scanline that lines share has the ink of all their areas" (seed: u64) {
   var row = List.filled(width, u8(0))
   draw_shared_row(lines, edit row, width)
   expect row == plain.fill(canvas)
+}
+
+test "any panel of a line's bars is a crop of the plain version" (seed: u64) {
+  var rng = random.new(seed)
+  size = 2.0.pow(17.0 * rng.float() - 8.5)
+  ids = List.filled_by((300.0 / size).to_int_clamped(2, 60), _ => rng.below(font.by_id.size))
+  marks = ids.map(_ => rng.below(3) > 0)
+  line = Line { ..line_of(ids, size), baseline: 0 }
+  end = nearest(F64(ids.sum(id => Int(font.advances[id]))) * line.scale)
+  (first_row, end_row) = bar_rows(line.scale)
+  if first_row == end_row { return }
+
+  (width, height) = (rng.between(1, end / subpixels + 2), rng.between(first_row + 1, end_row))
+  var canvas = Canvas(width, height)
+  text = Text.from_chars(ids.map(id => font.characters[id]))
+  label = Label { width, height, left: 0.0, baseline: 0.0 }
+  behind = plain.add_text(edit canvas, label, text, size, marks)
+  whole = plain.fill(canvas, [behind])
+
+  (left, top) = (rng.below(width), rng.between(first_row, height - 1))
+  (columns, rows) = (width - left, height - top)
+  crop =
+    List.filled_by(columns * rows, at => whole[(top + at / columns) * width + left + at % columns])
+  expect Underlined { line, marks, end }.draw_panel(none, left, top, columns, rows) == crop
 }

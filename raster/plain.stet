@@ -25,7 +25,7 @@ pub fn draw_blocks(width: Int, height: Int, blocks: [FittedBlock]) -> List<u8> {
     var canvas = Canvas(width, height)
     for line in block.lines {
       label = Label { width, height, left: line.left, baseline: F64(line.baseline) }
-      add_text(edit canvas, label, line.text, block.size)
+      _ = add_text(edit canvas, label, line.text, block.size, line.text.char_list().map(_ => false))
     }
 
     for at, ink in fill(canvas) { pixels[at] += ink }
@@ -48,22 +48,39 @@ pub fn marks(block: Block, lines: [PlacedLine]) -> List<List<Bool>> {
 
 pub fn edges_of(label: Label, text: Str, size: F64) -> Canvas {
   var canvas = Canvas(label.width, label.height)
-  add_text(edit canvas, label, text, size)
+  _ = add_text(edit canvas, label, text, size, List.filled(text.char_count(), false))
   canvas
 }
 
-fn add_text(edit canvas: Canvas, label: Label, text: Str, size: F64) {
-  var pen = 0
-  scale = size * F64(pixel) / 100.0
-  for char in text.chars {
-    origin = Point {
-      x: rounded(label.left * F64(pixel)) + rounded(F64(pen) * scale),
-      y: rounded(label.baseline * F64(pixel)),
-    }
+// A line's underlined glyphs, which their bars hide from `top` to `bottom`.
+pub data BehindBars { glyphs: Canvas, top: Int, bottom: Int }
 
-    add_glyph(edit canvas, char, origin, scale)
+// Adds a line's bars and its other glyphs to the canvas, and returns its underlined glyphs.
+pub fn add_text(
+  edit canvas: Canvas,
+  label: Label,
+  text: Str,
+  size: F64,
+  are_marked: [Bool],
+) -> BehindBars {
+  scale = size * F64(pixel) / 100.0
+  (start, y) = (rounded(label.left * F64(pixel)), rounded(label.baseline * F64(pixel)))
+  (top, bottom) = (y + rounded(8.0 * scale), y + rounded(15.0 * scale))
+  var pen = 0, glyphs = Canvas(label.width, label.height)
+  for i, char in text.char_list() {
+    x = start + rounded(F64(pen) * scale)
     pen += font.glyphs.get(char)?.advance else panic("the font has it")
+    if are_marked[i] {
+      end = start + rounded(F64(pen) * scale)
+      canvas.add_line(Point { x, y: top }, Point { x, y: bottom })
+      canvas.add_line(Point { x: end, y: bottom }, Point { x: end, y: top })
+      add_glyph(edit glyphs, char, Point { x, y }, scale)
+    } else {
+      add_glyph(edit canvas, char, Point { x, y }, scale)
+    }
   }
+
+  BehindBars { glyphs, top, bottom }
 }
 
 pub fn add_glyph(edit canvas: Canvas, char: Char, origin: Point, scale: F64) {
@@ -83,16 +100,22 @@ fn place(spot: Spot, origin: Point, scale: F64) -> Point {
 
 fn rounded(steps: F64) -> Int { (steps + 0.5).floor().to_int() else panic("it's finite") }
 
-pub fn fill(canvas: Canvas) -> List<u8> {
-  areas(canvas).map(area => u8((area.clamp(0, full) * 255 + full / 2) / full))
+pub fn fill(canvas: Canvas, behind: [BehindBars] = []) -> List<u8> {
+  areas(canvas, behind).map(area => u8((area.clamp(0, full) * 255 + full / 2) / full))
 }
 
 // How much of each pixel is covered, where `full` is all of it, once.
-pub fn areas(canvas: Canvas) -> List<Int> {
+pub fn areas(canvas: Canvas, behind: [BehindBars] = []) -> List<Int> {
   var found = List<Int>()
   for row in 0..canvas.height {
     var cells = List.filled(canvas.width, 0)
     for edge in canvas.bands[row / 16] { deposit(edit cells, edge, row) }
+    for line in behind {
+      for edge in line.glyphs.bands[row / 16] {
+        deposit(edit cells, edge, row, until: line.top)
+        deposit(edit cells, edge, row, after: line.bottom)
+      }
+    }
 
     var area = 0
     for cell in cells {
@@ -104,10 +127,16 @@ pub fn areas(canvas: Canvas) -> List<Int> {
   found
 }
 
-// The left end, right end and height of the piece of an edge that's in one scanline.
-pub fn span(edge: Edge, row: Int) -> (Int, Int, Int)? {
-  top = max(edge.top.y, row * pixel)
-  bottom = min(edge.bottom.y, (row + 1) * pixel)
+// The left end, right end and height of the piece of an edge that's in one scanline, and between
+// two heights.
+pub fn span(
+  edge: Edge,
+  row: Int,
+  after: Int = Int.min_value(),
+  until: Int = Int.max_value(),
+) -> (Int, Int, Int)? {
+  top = max(max(edge.top.y, row * pixel), after)
+  bottom = min(min(edge.bottom.y, (row + 1) * pixel), until)
   if top >= bottom { return none }
 
   (upper, lower) = (x_at(edge, top), x_at(edge, bottom))
@@ -115,8 +144,14 @@ pub fn span(edge: Edge, row: Int) -> (Int, Int, Int)? {
 }
 
 // This walks across every pixel that the edge crosses in the row, on the canvas or off it.
-pub fn deposit(edit cells: [Int], edge: Edge, row: Int) {
-  (left, right, whole_height) = span(edge, row) else return
+pub fn deposit(
+  edit cells: [Int],
+  edge: Edge,
+  row: Int,
+  after: Int = Int.min_value(),
+  until: Int = Int.max_value(),
+) {
+  (left, right, whole_height) = span(edge, row, after, until) else return
   for column in left.floor_div(pixel)..=right.floor_div(pixel) {
     from = max(left, column * pixel)
     to = min(right, (column + 1) * pixel)
