@@ -19,7 +19,7 @@ import ./raster/grid {
   Length, Origin, max_length, nearest, on_grid, rounding_keeps_order, scaling_keeps_order,
   subpixels, truncated,
 }
-import ./raster/line { Line, draw_shared_row }
+import ./raster/line { Line, Underlined, bar_rows, draw_shared_row, strip_columns }
 import ./raster/plain
 import ./raster/window { Stamp, are_in_order }
 
@@ -127,6 +127,20 @@ pub fn measure(text: Str, size: F64) -> Extent fails Problem {
   claim terminates
 
   check_size(size)
+  Extent {
+    width: in_pixels(units_of(text), size),
+    ascent: in_pixels(font.ascent, size),
+    descent: in_pixels(font.descent, size),
+  }
+}
+
+// A text's width in font units.
+fn units_of(text: Str) -> Size fails Problem {
+  claim succeeds == is_in_font(text)
+  claim if fails problem { problem is :no_glyph(char) and is_missing(char, text) }
+  claim if succeeds { result == advance_of(text.char_list()) }
+  claim never panics
+  claim terminates
 
   var units = 0
   for char in text.chars {
@@ -135,11 +149,7 @@ pub fn measure(text: Str, size: F64) -> Extent fails Problem {
     units += font.advances[glyph_for(char)]
   }
 
-  Extent {
-    width: in_pixels(units, size),
-    ascent: in_pixels(font.ascent, size),
-    descent: in_pixels(font.descent, size),
-  }
+  units
 }
 
 // Draws text on a label that's just large enough for its extent.

@@ -14,7 +14,7 @@ data Differs { width: Int, height: Int, blocks: List<Block> }
 
 fn compare(width: Int, height: Int, blocks: [Block]) {
   label = render_label(width, height, blocks)
-  if label.image.pixels != plain.draw_blocks(width, height, label.blocks) {
+  if label.image.pixels != plain.draw_blocks(width, height, blocks, label.blocks) {
     fail Differs { width, height, blocks: copy blocks }
   }
 }

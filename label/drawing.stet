@@ -37,6 +37,67 @@ fn draw_block(edit pixels: [u8], width: Length, block: Block, fitted: FittedBloc
       draw_shared_row(both, edit pixels[row * width + box.left..][..box.width], box.width)
     }
   }
+
+  if not block.underlines.is_empty() { draw_underlines(edit pixels, width, block, fitted) }
+}
+
+// Adds the bars to a block whose lines have been drawn.
+fn draw_underlines(edit pixels: [u8], width: Length, block: Block, fitted: FittedBlock)
+    fails Problem {
+  proved require block.box.is_in_image(pixels, width), block.is_fitted_as(fitted)
+  claim is_same_outside(block.box, pixels, old pixels, width)
+  claim never fails
+  claim never panics except [add_area]
+  claim terminates
+
+  marks = block.marks(fitted.lines)
+  var done = 0
+  for i, line in fitted.lines {
+    own = marks[done..][..line.text.char_count()]
+    done += own.size
+    if own.has(true) {
+      draw_bars(edit pixels, width, block.box, line, own, fitted.lines.get(i + 1), fitted.size)
+    }
+  }
+}
+
+// Replaces the rows of a box that a line's bars are in. The letters there are drawn again, so that
+// all of a pixel's area is added up before it's rounded.
+fn draw_bars(
+  edit pixels: [u8],
+  width: Length,
+  box: Rect,
+  line: PlacedLine,
+  marks: [Bool],
+  next: PlacedLine?,
+  size: F64,
+) fails Problem {
+  claim is_same_outside(box, pixels, old pixels, width)
+  claim never fails
+  claim never panics except [add_area]
+  claim terminates
+
+  underlined = lay_out_underlined(line, box, size, marks)
+  below = next.map(lower => lay_out(lower.seen_from(box), lower.text, size))
+  (first, end) = bar_rows(underlined.line.scale)
+  baseline = line.baseline - box.top
+  for top in baseline + first..baseline + end by max_panel_rows {
+    rows = min(max_panel_rows, baseline + end - top)
+    for left in 0..box.width by strip_columns {
+      columns = min(strip_columns, box.width - left)
+      panel = Rect { left: box.left + left, top: box.top + top, width: columns, height: rows }
+      paste(edit pixels, width, panel, underlined.draw_panel(below, left, top, columns, rows))
+    }
+  }
+}
+
+// Places a line's glyphs in its box. They're all visible there, so each mark has its own stamp.
+fn lay_out_underlined(placed: PlacedLine, box: Rect, size: F64, marks: [Bool]) -> Underlined
+    fails Problem {
+  label = placed.seen_from(box)
+  line = lay_out(label, placed.text, size)
+  end = grid_position(label.left) + nearest(F64(units_of(placed.text)) * line.scale)
+  Underlined { line, marks, end }
 }
 
 // Replaces an area of the label with the part of a line that's in it. Clipping never moves an edge,

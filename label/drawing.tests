@@ -54,14 +54,15 @@ test "a pixel that two lines reach has the ink of both" {
   inks = label.blocks[0].lines.map(line => Int(alone(30, 30, line, 7.0)[at]))
   expect inks == [99, 75]
   expect (Int(label.image.pixels[at]) - 176).abs() <= 4
-  expect label.image.pixels == plain.draw_blocks(30, 30, label.blocks)
+  expect label.image.pixels == plain.draw_blocks(30, 30, [block], label.blocks)
 }
 
 test "any label matches the plain version exactly" (seed: u64) {
   var rng = random.new(seed)
   (width, height) = (rng.between(8, 110), rng.between(8, 60))
-  label = render_label(width, height, made_up.blocks(edit rng, width, height, 20))
-  expect label.image.pixels == plain.draw_blocks(width, height, label.blocks)
+  blocks = made_up.blocks(edit rng, width, height, 20)
+  label = render_label(width, height, blocks)
+  expect label.image.pixels == plain.draw_blocks(width, height, blocks, label.blocks)
 }
 
 test "a line's panels meet without a seam" (seed: u64) {

@@ -34,7 +34,7 @@ pub fn render_label(width: Int, height: Int, blocks: [Block]) -> WholeLabel fail
 
   claim if succeeds { is_clear_outside(blocks, result.image.pixels, width, height) }
   tested claim if succeeds {
-    result.image.pixels == plain.draw_blocks(width, height, result.blocks)
+    result.image.pixels == plain.draw_blocks(width, height, blocks, result.blocks)
   }
 
   claim never panics except [add_area]

@@ -27,8 +27,8 @@ const fewest_tiles_across = 4
 const max_panel_side = 1 << 18
 
 // A canvas keeps its edges, and one scanline of tiny text has all of each glyph's. So a scanline
-// that lines share is drawn this many columns at a time.
-const shared_row_side = 64
+// that lines share, or that has a bar, is drawn this many columns at a time.
+pub const strip_columns = 64
 
 type PanelSide = Int where 0 < it <= max_panel_side
 
@@ -251,8 +251,8 @@ pub fn draw_shared_row(lines: [Line], edit row: [u8], width: Length) {
   claim never panics except [add_area]
   claim terminates
 
-  for left in 0..width by shared_row_side {
-    columns = min(shared_row_side, width - left)
+  for left in 0..width by strip_columns {
+    columns = min(strip_columns, width - left)
     var canvas = Canvas(columns, 1)
     for line in lines { line.add_glyphs(edit canvas, left, 0, _ => true) }
     canvas.fill(edit row, width, left)

@@ -19,16 +19,17 @@ pub fn draw(label: Label, text: Str, size: F64) -> List<u8> {
 
 // Accumulates all of a block's lines together, across the whole label. This knows nothing of boxes,
 // so it would show any ink that strays from one.
-pub fn draw_blocks(width: Int, height: Int, blocks: [FittedBlock]) -> List<u8> {
+pub fn draw_blocks(width: Int, height: Int, blocks: [Block], fitted: [FittedBlock]) -> List<u8> {
   var pixels = List.filled(width * height, u8(0))
-  for block in blocks {
-    var canvas = Canvas(width, height)
-    for line in block.lines {
+  for index, block in fitted {
+    are_marked = marks(blocks[index], block.lines)
+    var canvas = Canvas(width, height), behind = List<BehindBars>()
+    for i, line in block.lines {
       label = Label { width, height, left: line.left, baseline: F64(line.baseline) }
-      _ = add_text(edit canvas, label, line.text, block.size, line.text.char_list().map(_ => false))
+      behind.push(add_text(edit canvas, label, line.text, block.size, are_marked[i]))
     }
 
-    for at, ink in fill(canvas) { pixels[at] += ink }
+    for at, ink in fill(canvas, behind) { pixels[at] += ink }
   }
 
   pixels

@@ -42,7 +42,7 @@ fn size(edit rng: random.Rng, limit: F64) -> F64 {
 }
 
 // Up to four blocks whose boxes touch, and fill a label but for a margin of a pixel. Those that
-// wouldn't fit are left out.
+// wouldn't fit are left out, and half of the rest have underlines.
 pub fn blocks(edit rng: random.Rng, width: Int, height: Int, most_scraps: Int) -> List<Block> {
   (x, y) = (rng.between(width / 4, width * 3 / 4), rng.between(height / 4, height * 3 / 4))
   var found = List<Block>()
@@ -51,7 +51,7 @@ pub fn blocks(edit rng: random.Rng, width: Int, height: Int, most_scraps: Int) -
       box = Rect { left, top, width: right - left, height: bottom - top }
       made = block(edit rng, box, most_scraps)
       _ = fit_label(width, height, [made]) catch _ { continue }
-      found.push(made)
+      found.push(if rng.below(2) == 0 { made } else { underlined(edit rng, made) })
     }
   }
 

@@ -1,0 +1,100 @@
+// Checks where bars are drawn, and that the rest of the label stays as it was.
+import /lettering { Block, Image, PlacedLine, Rect, TextRange, render_label }
+
+// A block of one size, whose box is a whole label.
+fn filling(text: Str, width: Int, height: Int, size: F64 = 100.0) -> Block {
+  Block { text, box: Rect { left: 0, top: 0, width, height }, largest: size, smallest: size }
+}
+
+fn drawn(block: Block, ranges: [(Int, Int)]) -> Image {
+  underlines = ranges.map(((start, end)) => TextRange { start, end })
+  render_label(block.box.width, block.box.height, [Block { ..block, underlines }]).image
+}
+
+// The pixels with no ranges, but with bars of size 100 painted on. Each is given by its first and
+// last columns, and its first row.
+fn painted(block: Block, bars: [(Int, Int, Int)]) -> List<u8> {
+  var pixels = drawn(block, []).pixels
+  for (first, last, top) in bars {
+    for row in top..top + 7 { pixels[row * block.box.width..][first..last + 1].fill(255) }
+  }
+
+  pixels
+}
+
+fn four_down(image: Image, column: Int, top: Int) -> List<u8> {
+  List.filled_by(4, i => image.pixels[(top + i) * image.width + column])
+}
+
+test "a bar is under just its own characters, and an empty range has none" {
+  block = filling("oats, milk", 500, 120)
+  expect drawn(block, [(6, 10)]).pixels == painted(block, [(241, 427, 100)])
+  expect drawn(block, [(3, 3), (10, 10)]).pixels == painted(block, [])
+}
+
+test "a bar isn't moved to whole pixels, and is the same however its ranges are given" {
+  block = filling("milk", 50, 30, 20.0)
+  image = drawn(block, [(0, 4)])
+  for column in 0..=36 { expect four_down(image, column, 19) == [0, 102, 255, 0] }
+  expect four_down(image, 37, 19) == [0, 41, 102, 0]
+  for column in 38..50 { expect four_down(image, column, 19) == [0, 0, 0, 0] }
+  expect drawn(block, [(3, 4), (0, 2), (1, 3), (0, 2)]).pixels == image.pixels
+}
+
+test "a bar runs under a space that stays in its line" {
+  block = filling("Brazil nuts", 600, 240)
+  expect drawn(block, [(0, 11)]).pixels == painted(block, [(0, 471, 100)])
+}
+
+test "a range that wraps goes on under the next line" {
+  block = Block { ..filling("Brazil nuts", 300, 240), align: :right }
+  expect drawn(block, [(0, 11)]).pixels == painted(block, [(49, 299, 100), (105, 299, 220)])
+}
+
+test "ranges count the characters as they were given, and dropped ones get no bar" {
+  block = filling(" crème\r\nmilk", 500, 240)
+  expect drawn(block, [(8, 12)]).pixels == painted(block, [(0, 186, 220)])
+  expect drawn(block, [(0, 8)]).pixels == painted(block, [(0, 267, 100)])
+  expect drawn(block, [(0, 1), (6, 8)]).pixels == painted(block, [])
+}
+
+test "a no-break space at a line's end is underlined, and a space there isn't" {
+  block = filling("milk\u{a0} ", 500, 240)
+  expect drawn(block, [(0, 6)]).pixels == painted(block, [(0, 212, 100)])
+}
+
+test "a bar goes by its block's fitted size and place" {
+  block = Block {
+    text: "Emmentaler",
+    box: Rect { left: 10, top: 5, width: 100, height: 100 },
+    largest: 40.0,
+    smallest: 10.0,
+    align: :center,
+    vertical_align: :middle,
+    underlines: [TextRange { start: 0, end: 10 }],
+  }
+
+  label = render_label(110, 105, [block])
+  expect label.blocks[0].size == 18.75
+  expect label.blocks[0].lines == [PlacedLine { text: "Emmentaler", left: 10.125, baseline: 61 }]
+  expect four_down(label.image, 50, 61) == [0, 128, 207, 0]
+}
+
+test "a bar runs through its descenders, and leaves the rest of them and their neighbors alone" {
+  block = filling("(egg), y", 400, 120)
+  expect drawn(block, [(1, 4)]).pixels == painted(block, [(32, 191, 100)])
+}
+
+// At size 20, the stem of the p fills column 2, and an underscore begins at the top of the bar.
+test "what a letter and its bar both cover counts once" {
+  expect four_down(drawn(filling("p", 20, 30, 20.0), [(0, 1)]), 2, 19) == [255, 255, 255, 255]
+  expect four_down(drawn(filling("_", 20, 30, 20.0), [(0, 1)]), 2, 19) == [0, 102, 255, 51]
+}
+
+// The bar covers 0.05 of the pixel, which is 13 levels.
+test "a pixel that a bar and the next line reach has the ink of both" {
+  block = Block { ..filling("a\nÅ", 30, 30, 7.0), spacing: 114 }
+  at = 8 * 30 + 2
+  expect drawn(block, []).pixels[at] == 75
+  expect drawn(block, [(0, 1)]).pixels[at] == 88
+}
