@@ -23,11 +23,7 @@ fn between(a: (F64, F64), b: (F64, F64), t: F64) -> (F64, F64) {
 // The share of a pixel that's inside the polygon. With y running down, it's positive if the polygon
 // runs counterclockwise.
 pub fn covered_share(polygon: Polygon, column: Int, row: Int) -> F64 {
-  var part = polygon.map(((x, y)) => (x - F64(column), y - F64(row)))
-
-  // Cut off what's past the left side, and turn the pixel to bring up the next side.
-  for _ in 0..4 { part = right_of_axis(part).map(((x, y)) => (y, 1.0 - x)) }
-
+  part = in_unit_square(polygon.map(((x, y)) => (x - F64(column), y - F64(row))))
   var doubled = 0.0
   for i, (x, y) in part {
     (next_x, next_y) = part[(i + 1) % part.size]
@@ -35,6 +31,21 @@ pub fn covered_share(polygon: Polygon, column: Int, row: Int) -> F64 {
   }
 
   doubled / 2.0
+}
+
+// The part of a polygon that's in a rectangle.
+pub fn clipped(polygon: Polygon, left: F64, top: F64, width: F64, height: F64) -> Polygon {
+  part = in_unit_square(polygon.map(((x, y)) => ((x - left) / width, (y - top) / height)))
+  part.map(((x, y)) => (left + x * width, top + y * height))
+}
+
+fn in_unit_square(take polygon: Polygon) -> Polygon {
+  var part = polygon
+
+  // Cut off what's past the left side, and turn the square to bring up the next side.
+  for _ in 0..4 { part = right_of_axis(part).map(((x, y)) => (y, 1.0 - x)) }
+
+  part
 }
 
 fn right_of_axis(polygon: Polygon) -> Polygon {

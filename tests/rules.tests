@@ -2,8 +2,8 @@
 import random
 import /font/font
 import /font/outlines { Spot }
-import /lettering { Image, Label, measure, render, render_on }
-import ./exact { Polygon, covered_share, curve_points }
+import /lettering { Block, Image, Label, Rect, TextRange, measure, render, render_label, render_on }
+import ./exact { Polygon, clipped, covered_share, curve_points }
 import /raster/plain
 
 const characters = font.glyphs.keys()
@@ -107,6 +107,46 @@ test "so does a line of glyphs, where one window hands over to the next" (seed: 
     for column in max(pen - 1, 0)..min(pen + 3, label.width) {
       near = outlines.filter(outline => spans_column(outline, column))
       check_pixel(image, near, column, row)
+    }
+  }
+}
+
+// The outlines of a glyph and its bar, with a hole for what both cover so that it counts once.
+fn with_bar(glyph: [Polygon], size: F64, left: F64, width: F64, baseline: F64) -> List<Polygon> {
+  (right, top, bottom) = (left + width, baseline + 0.08 * size, baseline + 0.15 * size)
+  bar: Polygon = [(left, top), (left, bottom), (right, bottom), (right, top)]
+  glyph + [bar] + glyph.map(outline => clipped(outline, left, top, width, bottom - top).reversed())
+}
+
+test "so do bars, and the descenders that cross them or stand beside them" (seed: u64) {
+  var rng = random.new(seed)
+  size = 2.0.pow(rng.float() * 8.0 - 1.0)
+  descenders = "gjpqyQçµ,;()[]\{}|_@".char_list()
+  chars = List.filled_by(3, _ => descenders[rng.below(descenders.size)])
+  text = Text.from_chars(chars)
+  range = TextRange { start: rng.below(2), end: rng.between(2, 3) }
+  width = measure(text, size).width.to_int_clamped() + 2
+  box = Rect { left: 0, top: 0, width, height: (1.14 * size).to_int_clamped() + 2 }
+  block = Block { text, box, largest: size, smallest: size, align: :center, underlines: [range] }
+  label = render_label(width, box.height, [block])
+
+  line = label.blocks[0].lines[0]
+  var left = line.left, outlines = List<Polygon>()
+  for i, char in chars {
+    glyph = true_outlines(char, size, left, F64(line.baseline))
+    advance = measure("{char}", size).width
+    is_marked = range.start <= i < range.end
+    outlines.append(
+      if is_marked { with_bar(glyph, size, left, advance, F64(line.baseline)) } else { glyph }
+    )
+    left += advance
+  }
+
+  for depth in [0.08, 0.15, 0.22 * rng.float()] {
+    row = line.baseline + (depth * size).to_int_clamped()
+    for _ in 0..6 {
+      column = rng.below(width)
+      check_pixel(label.image, outlines.filter(each => spans_column(each, column)), column, row)
     }
   }
 }
