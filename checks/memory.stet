@@ -3,7 +3,7 @@
 import random
 import tasks
 import /font/font
-import /lettering { Block, Label, Rect, Refusal, measure, render_label, render_on }
+import /lettering { Block, Label, Rect, Refusal, TextRange, measure, render_label, render_on }
 
 const characters = font.glyphs.keys()
 
@@ -51,9 +51,16 @@ fn save_in_its_room(label: Label) {
 
 // Sets text that fills a whole label, with memory for just the image and some visible characters.
 // Returns the refusal, if there is one.
-fn set_in_its_room(width: Int, height: Int, text: Str, smallest: F64, visible: Int) -> Refusal? {
+fn set_in_its_room(
+  width: Int,
+  height: Int,
+  text: Str,
+  smallest: F64,
+  visible: Int,
+  take underlines: List<TextRange> = [],
+) -> Refusal? {
   box = Rect { left: 0, top: 0, width, height }
-  blocks = [Block { text, box, largest: 1e9, smallest, spacing: 114 }]
+  blocks = [Block { text, box, largest: 1e9, smallest, spacing: 114, underlines }]
   limits = tasks.Limits { memory: width * height + spare_bytes + block_character_bytes * visible }
   tasks.isolated(limits: limits, () => {
     _ = render_label(width, height, blocks) catch refusal { return some(refusal) }
@@ -75,8 +82,12 @@ fn set_whole_labels() {
     (2000, 2000, "Åg ".repeat(1_000_000)),
     (100, 3, "8%å@".repeat(33_000) + " " + "8%å@".repeat(33_000)),
   ] {
-    if set_in_its_room(width, height, text, 0.001, text.char_count()) is some(refusal) {
-      fail refusal
+    count = text.char_count()
+    for range_count in 0..2 {
+      underlines = List.filled(range_count, TextRange { start: 0, end: count })
+      if set_in_its_room(width, height, text, 0.001, count, underlines) is some(refusal) {
+        fail refusal
+      }
     }
   }
 
@@ -87,6 +98,10 @@ fn set_whole_labels() {
       or set_in_its_room(100, 100, spaces, 9.0, 1) is not none {
     fail WrongAnswer {}
   }
+
+  // Nor do ranges, however many there are and whatever they cover.
+  repeated = List.filled(10_000_000, TextRange { start: 0, end: spaces.size })
+  if set_in_its_room(100, 100, spaces, 9.0, 1, repeated) is some(refusal) { fail refusal }
 }
 
 data WrongAnswer {}

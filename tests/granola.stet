@@ -1,5 +1,5 @@
 // A typical label, which tests and checks share.
-import /lettering { Block, Rect }
+import /lettering { Block, Rect, TextRange }
 
 pub const width = 464
 pub const height = 320
@@ -35,4 +35,12 @@ pub const blocks: List<Block> = [
     align: :right,
     vertical_align: :bottom,
   },
+]
+
+// Some words of the ingredients, with descenders and a line break among them.
+pub const allergens: List<TextRange> = [
+  TextRange { start: 13, end: 17 },
+  TextRange { start: 32, end: 50 },
+  TextRange { start: 52, end: 59 },
+  TextRange { start: 90, end: 96 },
 ]
