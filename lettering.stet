@@ -10,13 +10,19 @@
 
 pub module
 
-part label/blocks, label/drawing, label/proofs/blocks, label/rules, label/underlines, label/whole
+part label/blocks
+part label/drawing
+part label/proofs/blocks
+part label/proofs/underlines
+part label/rules
+part label/underlines
+part label/whole
 
 import ./font/font { GlyphId, in_pixels }
 import ./label/wrap { NoGlyph, Room, Run }
 import ./raster/band { add_area }
 import ./raster/grid {
-  Length, Origin, max_length, nearest, on_grid, rounding_keeps_order, scaling_keeps_order,
+  Length, Origin, Scale, max_length, nearest, on_grid, rounding_keeps_order, scaling_keeps_order,
   subpixels, truncated,
 }
 import ./raster/line { Line, Underlined, bar_rows, draw_shared_row, strip_columns }
@@ -313,6 +319,8 @@ fn check_size(size: F64) fails Problem {
 }
 
 fn grid_position(pixels: F64) -> Origin fails Problem {
+  claim never panics
+
   if not (pixels.abs() <= F64(max_length)) { fail :bad_position }
   nearest(pixels * F64(subpixels))
 }

@@ -168,10 +168,12 @@ fn Block.placed_lines(self, size: F64) -> List<PlacedLine> fails NoGlyph {
     invariant lines.size + wrap.lines_begun(rest, none, room) == @lines_at(size)
     invariant every line in lines { line.is_within_columns(@box, size) }
     invariant text_of(lines) == without_blanks(@text.bytes[..at])
+    invariant ends_at(@text, lines.map(line => line.text), at)
     decreases @text.size - at
 
     run = wrap.line_at(@text, at, room)
     proof drops_only_blanks(@text, at, run)
+    proof line_is_next(@text, lines.map(line => line.text), at, run)
     lines.push(@aligned(@text[run.start..run.end], run.units, size))
     at = run.next
   }

@@ -50,13 +50,18 @@ fn draw_underlines(edit pixels: [u8], width: Length, block: Block, fitted: Fitte
   claim never panics except [add_area]
   claim terminates
 
-  marks = block.marks(fitted.lines)
+  lines = fitted.lines
+  marks = block.marks(lines)
   var done = 0
-  for i, line in fitted.lines {
+  for i, line in lines {
+    invariant done == chars_of(lines[..i]).size
+    invariant is_same_outside(block.box, pixels, old pixels, width)
+
+    prove lines == lines[..i] + [line] + lines[i + 1..]
     own = marks[done..][..line.text.char_count()]
     done += own.size
     if own.has(true) {
-      draw_bars(edit pixels, width, block.box, line, own, fitted.lines.get(i + 1), fitted.size)
+      draw_bars(edit pixels, width, block.box, line, own, lines.get(i + 1), fitted.size)
     }
   }
 }
@@ -72,6 +77,10 @@ fn draw_bars(
   next: PlacedLine?,
   size: F64,
 ) fails Problem {
+  proved require box.is_in_image(pixels, width),
+    is_size(size),
+    marks.size == line.text.char_list().size
+  proved require line.is_within(box, size), if next is some(lower) { lower.is_within(box, size) }
   claim is_same_outside(box, pixels, old pixels, width)
   claim never fails
   claim never panics except [add_area]
@@ -80,13 +89,16 @@ fn draw_bars(
   underlined = lay_out_underlined(line, box, size, marks)
   below = next.map(lower => lay_out(lower.seen_from(box), lower.text, size))
   (first, end) = bar_rows(underlined.line.scale)
+  proof bars_are_in_descent(size, underlined.line.scale)
   baseline = line.baseline - box.top
   for top in baseline + first..baseline + end by max_panel_rows {
     rows = min(max_panel_rows, baseline + end - top)
     for left in 0..box.width by strip_columns {
       columns = min(strip_columns, box.width - left)
       panel = Rect { left: box.left + left, top: box.top + top, width: columns, height: rows }
+      spec before = pixels
       paste(edit pixels, width, panel, underlined.draw_panel(below, left, top, columns, rows))
+      proof stays_same_outside(box, panel, pixels, before, old pixels, width)
     }
   }
 }
@@ -94,10 +106,29 @@ fn draw_bars(
 // Places a line's glyphs in its box. They're all visible there, so each mark has its own stamp.
 fn lay_out_underlined(placed: PlacedLine, box: Rect, size: F64, marks: [Bool]) -> Underlined
     fails Problem {
+  spec chars = placed.text.char_list()
+
+  proved require is_label(box.width, box.height), is_size(size), placed.is_within(box, size)
+  proved require marks.size == chars.size
+  claim succeeds and result.marks == marks and result.line.scale == size * 1024.0 / 100.0
+  claim if succeeds {
+    every i, stamp in result.line.stamps {
+      font.characters[result.line.glyphs[stamp.shape]] == chars[i]
+    }
+  }
+
+  claim never panics
+  claim terminates
+
   label = placed.seen_from(box)
+  start = grid_position(label.left)
+  prove start == on_grid(label.left * 1024.0)
   line = lay_out(label, placed.text, size)
-  end = grid_position(label.left) + nearest(F64(units_of(placed.text)) * line.scale)
-  Underlined { line, marks, end }
+  proof ends_in_box(placed, box, size, start, line.scale)
+  proof has_every_stamp(line, label, placed.text, size)
+  length = F64(units_of(placed.text)) * line.scale
+  proof end_is_near(start, length)
+  Underlined { line, marks, end: start + nearest(length) }
 }
 
 // Replaces an area of the label with the part of a line that's in it. Clipping never moves an edge,

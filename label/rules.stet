@@ -85,6 +85,35 @@ spec fn text_of(lines: [PlacedLine]) -> [u8] {
   lines.map(line => line.text).flat_map(text => without_blanks(text))
 }
 
+spec fn chars_of(lines: [PlacedLine]) -> [Char] { lines.flat_map(line => line.text.char_list()) }
+
+spec fn after_blanks(text: [u8], from: Int) -> Int {
+  decreases text.size - from
+  claim from <= result <= max(from, text.size)
+  claim every at in from..result { at >= 0 and wrap.is_blank(text[at]) }
+  claim if 0 <= result < text.size { not wrap.is_blank(text[result]) }
+
+  if 0 <= from < text.size and wrap.is_blank(text[from]) {
+    after_blanks(text, from + 1)
+  } else {
+    from
+  }
+}
+
+// Where some lines end in a text, if each is what comes next there once the blanks are skipped.
+spec fn end_in(text: [u8], lines: [Text]) -> Int? {
+  claim if result is some(end) { 0 <= end <= text.size }
+
+  last = lines.last() else return 0
+  start = after_blanks(text, try end_in(text, lines[..lines.size - 1]))
+  end = start + last.size
+  if end <= text.size and text[start..end] == last.bytes { end } else { none }
+}
+
+spec fn are_cut_from(text: Str, lines: [PlacedLine]) -> Bool {
+  end_in(text, lines.map(line => line.text)) is not none
+}
+
 // These two go by the room that `measure` gives a line. Its right end may be off by a float's
 // rounding.
 spec fn PlacedLine.is_within_columns(self, box: Rect, size: F64) -> Bool {
@@ -100,6 +129,10 @@ spec fn PlacedLine.is_within_rows(self, box: Rect, size: F64) -> Bool {
     and @baseline + whole_pixels(22.0 * size / 100.0) <= box.top + box.height
 }
 
+spec fn PlacedLine.is_within(self, box: Rect, size: F64) -> Bool {
+  @is_within_columns(box, size) and @is_within_rows(box, size)
+}
+
 spec fn Block.are_stacked(self, lines: [PlacedLine], size: F64) -> Bool {
   (every line in lines { line.is_within_rows(@box, size) }) and every i in 1..lines.size {
     lines[i].baseline == lines[i - 1].baseline + whole_pixels(size * F64(@spacing) / 100.0)
@@ -109,6 +142,7 @@ spec fn Block.are_stacked(self, lines: [PlacedLine], size: F64) -> Bool {
 // The lines have all of a block's text, in order from the top, and inside its box.
 spec fn Block.is_set_in(self, lines: [PlacedLine], size: F64) -> Bool {
   text_of(lines) == without_blanks(@text)
+    and are_cut_from(@text, lines)
     and (every line in lines { line.is_within_columns(@box, size) })
     and @are_stacked(lines, size)
 }
@@ -182,6 +216,14 @@ spec fn are_rising(positions: [Size]) -> Bool {
   every j in 0..positions.size {
     every i in 0..j { positions[i] < positions[j] }
   }
+}
+
+// Each character of the lines is the one that the text has at its position, in the text's order.
+spec fn are_drawn_from(text: Str, lines: [PlacedLine], positions: [Size]) -> Bool {
+  (chars, drawn) = (text.char_list(), chars_of(lines))
+  are_rising(positions)
+    and positions.size == drawn.size
+    and every i, position in positions { position < chars.size and chars[position] == drawn[i] }
 }
 
 spec fn is_clear_outside(blocks: [Block], pixels: [u8], width: Int, height: Int) -> Bool {

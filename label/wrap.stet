@@ -43,6 +43,7 @@ pub spec fn Run.is_at(self, text: Str, from: Int) -> Bool {
     and @units <= 255 * (@end - @start)
     and has_width(text[@start..@end], @units)
     and (every at in from..@start { text[at] == ' ' })
+    and (@start == @end or not is_blank(text[@start]))
     and every at in @end..@next { is_blank(text[at]) }
 }
 
@@ -185,7 +186,7 @@ fn piece_at(text: Str, from: Size) -> Run fails NoGlyph {
   for char in text[start..].chars {
     invariant start <= end <= text.size and text.is_boundary(end) and _rest == text[end..]
     invariant 0 <= units <= 255 * (end - start) and has_width(text[start..end], units)
-    invariant end > start or last == ' '
+    invariant if end > start { not is_blank(text[start]) } else { last == ' ' }
 
     proof starts_with_char(text, end)
     if char == ' ' or line_break_size(text, end) > 0 { break }

@@ -2,7 +2,7 @@
 
 part of wrap
 
-proof fn chars_join(text: Str, a: Int, b: Int, c: Int) {
+pub proof fn chars_join(text: Str, a: Int, b: Int, c: Int) {
   require 0 <= a <= b <= c <= text.size
   require text.is_boundary(a), text.is_boundary(b), text.is_boundary(c)
   claim text[a..c].char_list() == text[a..b].char_list() + text[b..c].char_list()
@@ -10,7 +10,7 @@ proof fn chars_join(text: Str, a: Int, b: Int, c: Int) {
   utf8_chars_cut(text[a..c], b - a)
 }
 
-proof fn starts_with_char(text: Str, at: Int) {
+pub proof fn starts_with_char(text: Str, at: Int) {
   spec char = text[at..].char_list()[0]
 
   require 0 <= at < text.size, text.is_boundary(at)
@@ -21,10 +21,14 @@ proof fn starts_with_char(text: Str, at: Int) {
   claim if Int(char) < 128 or text[at] < 128 { Int(char) == text[at] }
 }
 
-// Says that a run which needn't break is followed by spaces, if anything, and then another piece.
+// Says that a run which needn't break isn't empty, and is followed by spaces, if anything, and then
+// another piece.
 spec fn Run.can_go_on(self, text: Str) -> Bool {
   @must_break
-    or (@next < text.size and text[@next] != ' ' and every at in @end..@next { text[at] == ' ' })
+    or (@start < @end
+      and @next < text.size
+      and text[@next] != ' '
+      and every at in @end..@next { text[at] == ' ' })
 }
 
 proof fn spaces_have_width(text: Str, from: Int, to: Int) {
