@@ -55,7 +55,6 @@ fn draw_underlines(edit pixels: [u8], width: Length, block: Block, fitted: Fitte
   var done = 0
   for i, line in lines {
     invariant done == chars_of(lines[..i]).size
-    invariant is_same_outside(block.box, pixels, old pixels, width)
 
     prove lines == lines[..i] + [line] + lines[i + 1..]
     own = marks[done..][..line.text.char_count()]

@@ -10,15 +10,6 @@ spec fn ends_at(text: [u8], lines: [Text], at: Int) -> Bool {
 proof fn line_is_next(text: Str, lines: [Text], from: Int, run: Run) {
   require ends_at(text, lines, from), run.is_at(text, from)
   claim ends_at(text, lines + [text[run.start..run.end]], run.next)
-
-  skips_blanks(text, from, run.start)
-  skips_blanks(text, run.end, run.next)
-  skips_blanks(text, from, after_blanks(text, from))
-}
-
-proof fn skips_blanks(text: [u8], from: Int, to: Int) {
-  require 0 <= from <= to <= text.size, every at in from..to { wrap.is_blank(text[at]) }
-  claim after_blanks(text, from) == after_blanks(text, to)
 }
 
 proof fn first_lines_are_cut(text: [u8], lines: [Text], count: Int) {
@@ -42,11 +33,8 @@ proof fn line_is_at(text: Str, at: Int, start: Int, line: Str) {
   claim every k, char in line.char_list() { text.char_list()[position + k] == char }
 
   if at < start {
-    wrap.starts_with_char(text, at)
-    wrap.chars_join(text, 0, at, at + 1)
     line_is_at(text, at + 1, start, line)
   } else {
-    utf8_match(text, line, start)
     wrap.chars_join(text, 0, start, end)
     wrap.chars_join(text, 0, end, text.size)
   }
@@ -86,8 +74,6 @@ proof fn ends_in_box(line: PlacedLine, box: Rect, size: F64, start: Origin, scal
 proof fn end_is_near(start: Origin, length: F64) {
   require start >= 0, length >= 0.0, F64(start) + length <= 2e12
   claim (length + 0.5).floor().to_int() is some(steps) and 0 <= start + steps <= 1 << 42
-
-  prove length <= 2.1e12 and start <= 2_100_000_000_000
 }
 
 proof fn has_every_stamp(line: Line, label: Label, text: Str, size: F64) {

@@ -10,7 +10,7 @@ pub proof fn chars_join(text: Str, a: Int, b: Int, c: Int) {
   utf8_chars_cut(text[a..c], b - a)
 }
 
-pub proof fn starts_with_char(text: Str, at: Int) {
+proof fn starts_with_char(text: Str, at: Int) {
   spec char = text[at..].char_list()[0]
 
   require 0 <= at < text.size, text.is_boundary(at)
