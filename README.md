@@ -1,5 +1,5 @@
 # lettering
-Draws smooth text at any size, from a tiny ingredient list to a shelf heading, and returns a grayscale image. It draws single lines, or sets a whole label, with text that wraps and shrinks to fit its boxes. It comes with its own outline font, Pantry Sans, and doesn't touch files or the network.
+Draws smooth text at any size, from a tiny ingredient list to a shelf heading, and returns a grayscale image. It draws single lines, or sets a whole label, with text that wraps and shrinks to fit its boxes, and can be underlined. It comes with its own outline font, Pantry Sans, and doesn't touch files or the network.
 
 Add it to your project with `stet add PATH/TO/THIS/FOLDER labels/lettering`. This example saves two pictures, so if your package.stet has a `limits` block, add `may edit ingredients.pgm, heading.pgm` to it.
 
@@ -93,8 +93,37 @@ A block's `align` is `:left` (the default), `:center` or `:right`, and its `vert
 | `:no_glyph(char)` | The font lacks a character, such as a tab or a lone carriage return. |
 | `:too_wide(piece)` | At its smallest size, this is the first unbreakable piece that's too wide. |
 | `:too_tall(height)` | At its smallest size, no piece is too wide, but it needs this height. |
+| `:bad_underline(index)` | That one of its `underlines`, counted from 0, starts below 0, ends before it starts or ends past the text's end. |
 
 Besides its image and the lines that it returns, a whole label takes up to 16 MB more than drawing its lines would, or some tens of megabytes if its text is far under a pixel. Text that's refused takes none, apart from a copy of the piece that's too wide.
+
+## Underlines
+```stet
+import io
+import labels/lettering { Block, Rect, TextRange }
+
+fn main() {
+  ingredients = Block {
+    text: "Ingredients: oats, crème fraîche (milk), Brazil nuts.",
+    box: Rect { left: 12, top: 8, width: 440, height: 100 },
+    largest: 40.0,
+    smallest: 18.5,
+    underlines: [
+      TextRange { start: 13, end: 17 },  // oats
+      TextRange { start: 34, end: 38 },  // milk
+      TextRange { start: 41, end: 52 },  // Brazil nuts
+    ],
+  }
+
+  io.save("granola.pgm", lettering.render_label(464, 116, [ingredients]).image.to_pgm())
+}
+```
+
+A range counts the characters of the text as you gave it, from 0, and doesn't include its `end`. Stet's searches count bytes, so turn a position `at` from one of those into `text[..at].char_count()`. Ranges may come in any order, touch or repeat characters, and an empty one does nothing.
+
+An underline is a solid bar from 0.08 to 0.15 of the fitted size below the baseline, along each character's whole width. Dropped spaces and line breaks get none, and a range that wraps goes on under the next line. Underlining never changes a block's size, lines or places.
+
+A block with underlines takes up to 32 bytes more for each character that's drawn, however many ranges it has.
 
 ## Demo
     stet build demo/main.stet -o tmp/demo
@@ -106,12 +135,12 @@ Curves are flattened into edges on a grid of 1/1024 pixel, within 1/64 pixel of 
 
 Text of up to 1,000 pixels is drawn in 32-bit vector lanes (raster/line.stet). Each different glyph of a line is flattened and cut into scanlines once, and its copies are deposited in a small window of cells that moves along the line. Only the tiles that have ink are accumulated. Larger text goes on a canvas (raster/canvas.stet), which works an edge at a time in 64 bits, on a panel of up to 262,144 pixels each way. Both give the same pixels.
 
-A whole label's code is in label/. A block's size is found by halving, and each of its lines is then drawn as a single line and copied into its box. A scanline that two lines share goes on a canvas, so that their areas are added before they're rounded.
+A whole label's code is in label/. A block's size is found by halving, and each of its lines is then drawn as a single line and copied into its box. A scanline that two lines share goes on a canvas, so that their areas are added before they're rounded. The scanlines that have bars are then drawn again on a canvas, with a gap in each underlined descender for its bar to fill, so that nothing is covered twice (raster/underline.stet).
 
 ## Speed
 bench/print_run.stet draws and reads 60,000 made-up labels, or 8 billion pixels, in about 1.5 s and 1.7 MB on one core of a server that has AVX-512. It takes about a third longer with only AVX2. The package uses one core and keeps nothing between calls. Sharing each label among four cores made that run slower.
 
-5,000 whole labels of 464 by 320 with four blocks take about 0.6 s (checks/whole_labels.stet), even with a largest size of a billion. Each box is compared with every earlier one, which only shows with tens of thousands of blocks on one label: 160,000 take 45 s.
+5,000 whole labels of 464 by 320 with four blocks take about 0.6 s (checks/whole_labels.stet), even with a largest size of a billion. Underlining a few words on each adds about 0.15 s. Each box is compared with every earlier one, which only shows with tens of thousands of blocks on one label: 160,000 take 45 s.
 
 ## What's proved
 The claims about whole calls are in lettering.stet and label/whole.stet, whose terms are in label/rules.stet. The others are beside the code in label/ and raster/, with their lemmas in each one's proofs/.
@@ -131,6 +160,12 @@ The claims about whole calls are in lettering.stet and label/whole.stet, whose t
 - `render_label` gives the same sizes, lines or refusal as `fit_label`. Its image has the label's size, and is clear outside the boxes. Drawing a block changes nothing outside its own box. That its lines are drawn there, whole, is only tested.
 - Both always finish, and can't panic, apart from the one check that's listed last below. That doesn't cover running out of memory.
 
+**Underlines**
+- A label is only accepted if every range is within its block's text, and a range that a refusal names really isn't.
+- Each character of a block's lines is traced, in order, to the same character in its text, and is picked for a bar exactly if a range has that position. That each one picked then gets its bar, in the right place, and no other does, is only tested.
+- A block takes the same size with its underlines as without them. That it has the same lines and places is only tested.
+- What's proved of whole labels holds with underlines, so they put no ink outside their box.
+
 **Accumulating**
 - On a canvas, accumulating 16 scanlines side by side gives exactly the pixels that one at a time does, and changes none beside its panel. That the panels meet without a seam is only tested.
 - In a window, each pixel gets the ink of its own scanline's running sum, and no pixel outside the window changes. A pixel with no ink may just be left as it was. This is proved for a scanline whose cells add up to zero, as closed outlines' do. That they do, and that a pixel that's left was already clear, is only tested.
@@ -144,10 +179,10 @@ The claims about whole calls are in lettering.stet and label/whole.stet, whose t
 
 ## What's only tested
 - Whole images exactly match a plain version that accumulates one scanline at a time (raster/plain.stet). That's a `tested claim` on `render_on`, which is tried at the tests' smaller calls. Other tests compare larger ones, and checks/many_labels.stet and checks/every_size.stet do so with the real vector instructions, with and without AVX-512, for both ways of drawing. The plain version shares the canvas's flattening of curves.
-- So do whole labels, against a plain version that accumulates all of a block's lines together and knows nothing of boxes, so that it would show any ink that a box cut off. That's a `tested claim` on `render_label`, and checks/whole_labels.stet tries it with the real vector instructions.
+- So do whole labels, with and without underlines, against a plain version that accumulates all of a block's lines together and knows nothing of boxes, so that it would show any ink that a box cut off. That's a `tested claim` on `render_label`, and checks/whole_labels.stet tries it with the real vector instructions.
 - A block's size, lines, places and refusal are those of a slow model, which tries every size and every place to break (tests/layout.tests).
 - The window's division in 32-bit floats gives what whole numbers would. slow/every_share.stet tries every case.
-- Solid strokes are fully inked and holes are clear, in every pixel that's 1/64 pixel or more from the outline, and the rest are close to the share that's covered. Every glyph is compared with a separate model of its true outline, and so are lines, where one window hands over to the next.
+- Solid strokes are fully inked and holes are clear, in every pixel that's 1/64 pixel or more from the outline, and the rest are close to the share that's covered. Every glyph is compared with a separate model of its true outline, and so are lines, where one window hands over to the next, and bars, where descenders cross them.
 - Clipped text is exactly a crop of the same text on a larger label, and a fitted label loses no ink.
 - Drawing takes little memory besides the image, on labels of any shape (checks/memory.stet).
 - The running sums don't overflow. They wrap, and a window's have room for a pixel that's covered four times over. Tests check that no glyph's outlines cross or overlap, and that no pixel of a random line is covered more than 1.01 times.

@@ -27,3 +27,9 @@ stet build
 tmp/main > printed
 sed -n 's/^    size /size /p' "$package/README.md" | diff - printed
 test "$(head -c 15 granola.pgm)" = "$(printf 'P5\n464 196\n255')"
+
+# Its third, which has underlines, saves a picture.
+awk '/^```/ { fences++; next } fences == 5' "$package/README.md" > src/main.stet
+stet build
+tmp/main
+test "$(head -c 15 granola.pgm)" = "$(printf 'P5\n464 116\n255')"
