@@ -145,37 +145,40 @@ bench/print_run.stet draws and reads 60,000 made-up labels, or 8 billion pixels,
 ## What's proved
 The claims about whole calls are in lettering.stet and label/whole.stet, whose terms are in label/rules.stet. The others are beside the code in label/ and raster/, with their lemmas in each one's proofs/.
 
+The proofs cover refusals, sizes, which characters are to be drawn and underlined, and the step that turns areas into ink. **That the picture then shows each character and bar, whole, with the right shape and in the right place, is only tested.** So is that it matches the plain version.
+
+**Every call**
+- Measuring, fitting and drawing always finish. No call can panic, apart from the one check under "What's checked at run time". Running out of memory isn't covered, and stops your program.
+- An image has one byte for each pixel, and has the width and height that you asked for. Its PGM file ends with all of those pixels, in order, as black on white. The file's header is only tested.
+- Each of the font's characters gets its own glyph and width, and no other character gets any. Reading the designs from font/glyphs.txt is only tested.
+
 **Single lines**
-- `measure` and `render_on` succeed exactly when their numbers are in range and the font has every character, even those that are off the label. A refusal gives a true reason. `render` draws as `render_on` would on a fitted label, and up to a size of 200,000 it only refuses valid text that's over a billion pixels wide.
-- The table of characters finds just those that are in font/glyphs.txt, and gives each its own glyph and width. Reading that file's designs is only tested.
-- Each character that comes within a pixel of the label's columns is handed to the drawing, as its own glyph, in order and in its place, and nothing else is. That each one is then drawn, and has its shape, is only tested.
-- `render`, `render_on` and `measure` always finish, and neither they nor `has_glyph` and `to_pgm` can panic, apart from the one check that's listed last below. That doesn't cover running out of memory.
-- An image from `render_on` has the label's width and height, and every image has one byte for each pixel. Its PGM file ends with all of those, in order, as black on white. The file's header is only tested.
+- `measure` and `render_on` succeed exactly when their numbers are in range and the font has every character, even those that are off the label. A refusal gives a true reason.
+- `render` draws as `render_on` would on a label that just fits. Up to a size of 200,000, it only refuses valid text if that's over a billion pixels wide.
+- Each character that comes within a pixel of the label's columns is sent to be drawn, in order and with its right position, and nothing else is.
 
 **Whole labels**
-- A block's size is one that it allows, so it's never below the smallest. The text fits at that size, and at no larger one that's allowed. Fitting means that each line in turn takes all the unbreakable pieces that it has room for, and the lines are no taller than the box. Where those pieces begin and end, and which of them end a line, is only tested.
-- A block's lines have every character of its text, once and in order, leaving aside spaces, line feeds and carriage returns, and the font has all that's in them. Which spaces are dropped, and that a lone carriage return is always refused, is only tested.
-- Each line's width, ascent and descent are inside its box, to within a millionth of a pixel on the right, and each baseline is a step below the last. Alignment within the box is only tested.
 - A label is only accepted if its numbers are in range, and its boxes are on it and share no pixel. A refusal gives a true reason, for the block that it names, with the first piece that's too wide or the height that's needed.
-- `render_label` gives the same sizes, lines or refusal as `fit_label`. Its image has the label's size, and is clear outside the boxes. Drawing a block changes nothing outside its own box. That its lines are drawn there, whole, is only tested.
-- Both always finish, and can't panic, apart from the one check that's listed last below. That doesn't cover running out of memory.
+- A block takes the largest of its allowed sizes that fits, so it's never below the smallest. A size fits if no unbreakable piece is too wide, and the lines are no taller than the box when each takes all the pieces that it has room for. Where a line may or must break is only tested.
+- A block's lines have every character of its text, once and in order, leaving aside spaces, line feeds and carriage returns. The font has all that's in them. It's only tested that the lines you get are broken as described above, with empty lines kept and the right spaces dropped, and that a lone carriage return is always refused.
+- Each line's width, ascent and descent are inside its box, to within a millionth of a pixel on the right, and each baseline is a step below the last. Alignment within the box is only tested.
+- `render_label` gives the same sizes, lines or refusal as `fit_label`. Drawing a block, with or without underlines, changes nothing outside its own box, and the image is clear outside the boxes.
 
 **Underlines**
-- A label is only accepted if every range is within its block's text, and a range that a refusal names really isn't.
-- Each character of a block's lines is traced, in order, to the same character in its text, and is picked for a bar exactly if a range has that position. That each one picked then gets its bar, in the right place, and no other does, is only tested.
+- A label is only accepted if every range is within its block's text, and a range that a refusal names really is a bad one.
+- A character in a block's lines is chosen for underlining exactly if one of your ranges has it, wherever the lines break. Drawing bars under just those is only tested.
 - A block takes the same size with its underlines as without them. That it has the same lines and places is only tested.
-- What's proved of whole labels holds with underlines, so they put no ink outside their box.
 
 **Accumulating**
-- On a canvas, accumulating 16 scanlines side by side gives exactly the pixels that one at a time does, and changes none beside its panel. That the panels meet without a seam is only tested.
-- In a window, each pixel gets the ink of its own scanline's running sum, and no pixel outside the window changes. A pixel with no ink may just be left as it was. This is proved for a scanline whose cells add up to zero, as closed outlines' do. That they do, and that a pixel that's left was already clear, is only tested.
-- The mask of touched tiles has every tile that holds any area, and a sweep empties them all, so nothing but the carry is left for the next window, and nothing for the next slab.
-- The three columns that are carried to the next window continue each scanline's running sums, if its outlines have closed by the last of them. That they have is only tested.
-- A running sum becomes the nearest level of ink: 0 for none, and 255 for a whole pixel or more. That the areas in it are right is only tested.
+
+"How it works" says what's drawn on a canvas and what in a window. These rules are about one of those at a time. That the right areas go into it, and that its pixels join up with the rest of the image, is only tested.
+- A scanline's running sum of areas becomes the nearest level of ink: 0 for none, and 255 for a whole pixel or more.
+- On a canvas, accumulating 16 scanlines side by side gives exactly the pixels that one at a time does, and changes no others.
+- In a window, each pixel gets the ink of its own scanline's running sum, and no pixel outside it changes. The next window carries on from those sums, and no other area is left behind to make a streak. This assumes that each sum is back at zero just past its letters, and that a pixel with no ink was already clear. Both are only tested.
 
 **Limits**
-- No point, cut, step count or share that's kept is clamped as it's converted from a float, and no span's width is.
-- These proofs hold for any glyph that's within its advance, the font's ascent and descent, and 1.01 em of width. The build refuses any other. A line goes to the canvas if an edge is too shallow for a span, or the room for spans runs out. That this font never needs that is only tested.
+- No point or edge of a letter is moved by clamping it to fit a 32-bit lane. A line that wouldn't fit is drawn on a canvas instead. That this font only needs that above 1,000 pixels is only tested.
+- If you change the font, the build refuses a glyph that the proofs don't cover: one that's over 1.01 of the size wide, or reaches outside its own width or the font's ascent and descent.
 
 ## What's only tested
 - Whole images exactly match a plain version that accumulates one scanline at a time (raster/plain.stet). That's a `tested claim` on `render_on`, which is tried at the tests' smaller calls. Other tests compare larger ones, and checks/many_labels.stet and checks/every_size.stet do so with the real vector instructions, with and without AVX-512, for both ways of drawing. The plain version shares the canvas's flattening of curves.
