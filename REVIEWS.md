@@ -21,3 +21,27 @@ README.md or NOTES.md gives the rule behind each of these, so I don't count them
 3. **A bar all but hides an underscore.** At size 20, "a_b" with (0, 3) differs from "a b" under the underscore by one row of ink 51. That could matter in a batch code.
 4. **Some ordinary ingredient text is refused.** The font lacks œ (as in "œufs", an allergen), curly double quotes, the narrow no-break space, the no-break hyphen and the Greek μ, which looks just like the µ that it has. Each refusal names the character.
 5. **Time grows with the square of the number of blocks.** 10,000 on one label took 0.2 s, and 40,000 took 3.5 s. Only a very large sheet set as one label would notice.
+
+## 2027-01-07, at 57f455a (second review)
+**One bug found.** It's in shipping a program that uses the package. I found no wrong pixel.
+
+### Bug: a program that sets whole labels can't be released
+**Input.** In an empty folder, with stet 20270105-b000e3838:
+
+1. Run `stet new . tool empty` and `stet add PATH/TO/THIS/FOLDER labels/lettering`, and remove src/main.tests.
+2. Put README.md's example under "Whole labels" or "Underlines" in src/main.stet, and add `may edit granola.pgm` to the `limits` block in package.stet.
+3. Run `stet release`.
+
+**Right answer.** It writes out/main, as it does for README.md's example of single lines. SPEC.md asks for a package that other programs import, and `stet release` is how those are shipped.
+
+**What it did.** It built nothing, and after up to two minutes said `release: FAILED: 6 claims aren't proved`. All six are the package's own: label/blocks.stet:68, label/proofs/wrap.stet:8, 18 and 38, and label/proofs/underlines.stet:31 and 32. A program whose only call is `lettering.fit_label(10, 10, [])` fails too, on the first four.
+
+It made no difference to pass `--fresh --thorough`, to copy the package's proofs/found/ into the program's, or to run `stet prove deps` first, though that passes. `stet build` and `stet test` work in such a program, and `stet prove --thorough` and `stet release` pass in the package's own folder, so the gate doesn't show this. I didn't settle whether the package or the toolchain is at fault.
+
+### What else I tried
+- Exact equality with the plain version, on optimized builds, half of them without AVX-512. There were 1.2 million lines at sizes from 0.002 to 1,024, many starting on a tie of the grid; every ordered pair of the 162 characters, at 20 random sizes each; and 970,000 labels, with descenders above accents, tight spacing and underlines. No pixel differed.
+- 12,000 crops of 12 by 12 pixels across an outline, against my own model of the true curves. 11,000 were at sizes from 3,000 to a billion, and the rest were up to a billion pixels along a line. The worst pixel was 4.1 levels off, which is about 1/64 pixel.
+- 2,000 labels and lines from a separate program, as optimized, development and JavaScript builds. All three gave the same checksum, and so did drawing them through `tasks.map`. I couldn't try ARM, since the toolchain here has no runtime for it.
+- The demo, with empty text, text that begins with a minus, invalid UTF-8, bad sizes, and a picture saved through a link, onto a folder or in a missing one. Each was drawn, or refused with a message and a failing exit code.
+
+I have nothing to add to the five questions for the owner above.
