@@ -188,6 +188,7 @@ The proofs cover refusals, sizes, which characters are to be drawn and underline
 - Solid strokes are fully inked and holes are clear, in every pixel that's 1/64 pixel or more from the outline, and the rest are close to the share that's covered. Every glyph is compared with a separate model of its true outline, and so are lines, where one window hands over to the next, and bars, where descenders cross them.
 - Clipped text is exactly a crop of the same text on a larger label, and a fitted label loses no ink.
 - Drawing takes little memory besides the image, on labels of any shape (checks/memory.stet).
+- A program that adds the package can be released, whichever calls it uses. slow/releases.sh tries each call, all of them together, and the three examples above.
 - The running sums don't overflow. They wrap, and a window's have room for a pixel that's covered four times over. Tests check that no glyph's outlines cross or overlap, and that no pixel of a random line is covered more than 1.01 times.
 
 ## What's checked at run time

@@ -57,6 +57,7 @@ pub spec fn lacks(text: Str, char: Char) -> Bool {
 
 // The text's pieces, as far as any character that the font lacks.
 pub spec fn pieces(text: Str, from: Size) -> [Run] {
+  require text.size <= Size.max_items()
   decreases text.size - from
 
   if from >= text.size or not text.is_boundary(from) { return [] }

@@ -24,7 +24,7 @@ proof fn line_is_at(text: Str, at: Int, start: Int, line: Str) {
   spec end = start + line.size
   spec position = text[..at].char_list().size + (start - at)
 
-  require 0 <= at <= start, end <= text.size, text.is_boundary(at)
+  require 0 <= at <= start, end <= text.size <= Size.max_items(), text.is_boundary(at)
   require text.bytes[start..end] == line.bytes, every i in at..start { wrap.is_blank(text[i]) }
   decreases start - at
 

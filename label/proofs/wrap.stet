@@ -1,9 +1,12 @@
 // How a text's bytes relate to its characters, and why a smaller size never takes more lines.
+//
+// No real text is over `Size.max_items()` bytes. The prover takes that as given in this project,
+// but in the release of a program that has added the package, a lemma may have to require it.
 
 part of wrap
 
 pub proof fn chars_join(text: Str, a: Int, b: Int, c: Int) {
-  require 0 <= a <= b <= c <= text.size
+  require 0 <= a <= b <= c <= text.size <= Size.max_items()
   require text.is_boundary(a), text.is_boundary(b), text.is_boundary(c)
   claim text[a..c].char_list() == text[a..b].char_list() + text[b..c].char_list()
 
@@ -13,7 +16,7 @@ pub proof fn chars_join(text: Str, a: Int, b: Int, c: Int) {
 proof fn starts_with_char(text: Str, at: Int) {
   spec char = text[at..].char_list()[0]
 
-  require 0 <= at < text.size, text.is_boundary(at)
+  require 0 <= at < text.size <= Size.max_items(), text.is_boundary(at)
 
   claim text[at..].char_list().size > 0
   claim at + char.utf8_size() <= text.size and text.is_boundary(at + char.utf8_size())
@@ -32,7 +35,8 @@ spec fn Run.can_go_on(self, text: Str) -> Bool {
 }
 
 proof fn spaces_have_width(text: Str, from: Int, to: Int) {
-  require 0 <= from <= to <= text.size, text.is_boundary(from), text.is_boundary(to)
+  require 0 <= from <= to <= text.size <= Size.max_items()
+  require text.is_boundary(from), text.is_boundary(to)
   require every at in from..to { text[at] == ' ' }
   decreases to - from
   claim has_width(text[from..to], (to - from) * space_units)
