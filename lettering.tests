@@ -77,6 +77,25 @@ test "a label that can't exist is refused" {
   expect render("A", each(1e8, 1e9)) fails :bad_label
 }
 
+test "a mistyped size is refused, but its text can still be measured or clipped" {
+  expect render("Jam", each(1e6, 33_000.0)) fails :bad_label
+  expect measure("Jam", 1e6).width == 1_760_000.0
+  clipped = Label { width: 100, height: 100, left: -3e5, baseline: 3e5 }
+  expect render_on(clipped, "Jam", 1e6).pixels == List.filled(10_000, u8(255))
+}
+
+test "a label of over 2^31 pixels is refused, for a line or whole, with or without drawing" {
+  (width, height) = each((65_536, 32_769), (1_000_000_000, 3), (16_777_216, 16_777_216))
+  expect fit_label(width, height, []) fails :bad_label
+  expect render_label(width, height, []) fails :bad_label
+  expect render_on(Label { ..small, width, height }, "Jam", 9.0) fails :bad_label
+}
+
+test "that refusal gives the limit" {
+  expect each("{Problem.bad_label}", "{Refusal.bad_label}")
+    == "a label's sides must be from 0 to 1,000,000,000 pixels, and its area at most 2,147,483,648"
+}
+
 test "any size and position either draws or is refused" (size: F64, left: F64, baseline: F64) {
   is_valid = 0.0 < size <= 1e9 and left.abs() <= 1e9 and baseline.abs() <= 1e9
   image = render_on(Label { ..small, left, baseline }, "JA", size) catch _ {
