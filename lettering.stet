@@ -41,7 +41,7 @@ pub type Image {
   pub readonly height: Size,
   pub readonly pixels: List<u8>,
 }
-  claim @pixels.size == @width * @height
+  claim @pixels.size == @width * @height <= 1 << 31
 
 // Encodes the image as a binary PGM file, with black ink on white.
 pub fn Image.to_pgm(self) -> List<u8> {
@@ -98,7 +98,14 @@ spec fn is_position(label: Label) -> Bool {
 spec fn can_exist(label: Label) -> Bool {
   0 <= label.width <= 1_000_000_000
     and 0 <= label.height <= 1_000_000_000
-    and label.width * label.height <= 1 << 48
+    and label.width * label.height <= 1 << 31
+}
+
+// Says that a label which just fits some text is within the limits.
+spec fn can_be_held(room: Extent) -> Bool {
+  room.width.ceil().to_int() is some(width)
+    and (room.ascent.ceil() + room.descent.ceil()).to_int() is some(height)
+    and is_label(width, height)
 }
 
 spec fn is_missing(char: Char, text: Str) -> Bool {
@@ -165,10 +172,8 @@ pub fn render(text: Str, size: F64) -> Image fails Problem {
   claim if fails :bad_size { not is_size(size) }
   claim never fails :bad_position
 
-  // Up to a size at which one letter takes gigabytes, valid text is only refused for its width.
-  claim if fails :bad_label {
-    size > 200_000.0 or (measure(text, size) returns room and room.width > 1e9)
-  }
+  // Valid text is refused just when its label would be over the limits.
+  claim (fails :bad_label) == (measure(text, size) returns room and not can_be_held(room))
 
   // It draws the text as `render_on` does, on a label that has room for its extent.
   claim if succeeds {
@@ -190,9 +195,6 @@ pub fn render(text: Str, size: F64) -> Image fails Problem {
   baseline = extent.ascent.ceil()
   width = extent.width.ceil().to_int() else fail :bad_label
   height = (baseline + extent.descent.ceil()).to_int() else fail :bad_label
-  prove 0 <= width and 0 <= height
-  prove if size <= 200_000.0 { height <= 230_000 }
-  prove if extent.width <= 1e9 { width <= 1_000_000_000 }
   render_on(Label { width, height, left: 0.0, baseline }, text, size)
 }
 

@@ -3,7 +3,9 @@
 import random
 import tasks
 import /font/font
-import /lettering { Block, Label, Rect, Refusal, TextRange, measure, render_label, render_on }
+import /lettering {
+  Block, Label, Rect, Refusal, TextRange, measure, render, render_label, render_on,
+}
 
 const characters = font.glyphs.keys()
 
@@ -104,6 +106,27 @@ fn set_whole_labels() {
   if set_in_its_room(100, 100, spaces, 9.0, 1, repeated) is some(refusal) { fail refusal }
 }
 
+// Each call that draws has to refuse a label that's over the limit, with next to no memory.
+fn refuse_any_huge_label(edit rng: random.Rng) {
+  width = 2.0.pow(rng.float() * 28.0 + 1.6).to_int_clamped()
+  height = (1 << 31) / width + 1 + rng.below(1 << rng.below(30))
+  label = Label { width, height, left: 0.0, baseline: 9.0 }
+
+  // On a label that just fits it, "Jam" is within the limit up to a size of about 32,715.
+  size = 32_716.0 * 2.0.pow(rng.float().powi(4) * 14.0)
+  refusals = tasks.isolated(limits: tasks.Limits { memory: 1 << 20 }, () => {
+    var count = 0
+    _ = render("Jam", size) catch :bad_label { count += 1 }
+    _ = render_on(label, "Jam", size) catch :bad_label { count += 1 }
+    _ = render_label(width, height, []) catch :bad_label { count += 1 }
+    count
+  }) catch tasks.StopReport(report) {
+    fail Stopped { label, size, report }
+  }
+
+  if refusals != 3 { fail WrongAnswer {} }
+}
+
 data WrongAnswer {}
 data Stopped { label: Label, size: F64, report: tasks.StopReport }
 data Differs { label: Label, size: F64 }
@@ -146,6 +169,7 @@ fn main() {
 
   var rng = random.new(1)
   for _ in 0..60 { draw_any_label(edit rng) }
+  for _ in 0..1000 { refuse_any_huge_label(edit rng) }
 
   // A PGM file takes its own size, and no more.
   save_in_its_room(Label { width: 10_000, height: 4000, left: 0.0, baseline: 3500.0 })
