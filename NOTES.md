@@ -17,6 +17,7 @@ The first six hold for single lines and for whole labels, where an underline cou
 9. Every character that I marked and that's drawn is underlined, wherever its line breaks, and no other is.
 10. Underlining never changes a block's size, lines or places, and puts no ink outside its box.
 11. A program that uses the package as documented can be released.
+12. A label of more than 2^31 pixels is always refused, before any memory is taken for its image, and never stops my program. None within that limit is refused for its area.
 
 ## Other rules
 - A tab or a combining accent is refused like any other character that the font lacks, and so is a line break in a single line, or a lone carriage return or a byte order mark in a block. Accented letters have to be precomposed (NFC).

@@ -33,7 +33,7 @@ fn main() {
 
 Lengths are in pixels, and capitals are 0.7 of the size. The font has printable ASCII, `àáâãäåçèéêëìíîïñòóôõöùúûü` and their capitals, `ß € £ ¢ ° µ × – ’` and the no-break space (U+00A0). Its designs and format are in font/glyphs.txt.
 
-A call for a single line fails with a `Problem` if the font lacks one of the characters, if the size isn't above 0, or if a length is over a billion pixels, which is the limit of its arithmetic. It sets no limit on memory, so `measure` first if a stranger chooses the size or the text. An image takes a byte for each pixel, and so does its PGM file. Drawing takes up to 48 bytes for each visible character, and some kilobytes for each different one. Text over 1,000 pixels can take some tens of megabytes more, whatever the label's shape.
+A call for a single line fails with a `Problem` if the font lacks one of the characters, if the size isn't above 0, or if a length is over a billion pixels, which is the limit of its arithmetic. A label of more than 2,147,483,648 pixels (2^31) is refused as `:bad_label`, before any memory is taken for its image. Huge text can still be measured, or clipped to a smaller label. An image takes a byte for each pixel, and so does its PGM file. Drawing takes up to 48 bytes for each visible character, and some kilobytes for each different one. Text over 1,000 pixels can take some tens of megabytes more, whatever the label's shape.
 
 ## Whole labels
 ```stet
@@ -148,13 +148,14 @@ The claims about whole calls are in lettering.stet and label/whole.stet, whose t
 The proofs cover refusals, sizes, which characters are to be drawn and underlined, and the step that turns areas into ink. **That the picture then shows each character and bar, whole, with the right shape and in the right place, is only tested.** So is that it matches the plain version.
 
 **Every call**
-- Measuring, fitting and drawing always finish. No call can panic, apart from the one check under "What's checked at run time". Running out of memory isn't covered, and stops your program.
+- Measuring, fitting and drawing always finish. No call can panic, apart from the one check under "What's checked at run time". Running out of memory on a label that's within the limit isn't covered, and stops your program.
+- A label of more than 2^31 pixels is always refused, and a smaller one is never refused for its area. That the refusal takes no memory for an image is only tested.
 - An image has one byte for each pixel, and has the width and height that you asked for. Its PGM file ends with all of those pixels, in order, as black on white. The file's header is only tested.
 - Each of the font's characters gets its own glyph and width, and no other character gets any. Reading the designs from font/glyphs.txt is only tested.
 
 **Single lines**
 - `measure` and `render_on` succeed exactly when their numbers are in range and the font has every character, even those that are off the label. A refusal gives a true reason.
-- `render` draws as `render_on` would on a label that just fits. Up to a size of 200,000, it only refuses valid text if that's over a billion pixels wide.
+- `render` draws as `render_on` would on a label that just fits. It refuses valid text exactly when that label would be over the limits.
 - Each character that comes within a pixel of the label's columns is sent to be drawn, in order and with its right position, and nothing else is.
 
 **Whole labels**

@@ -29,8 +29,8 @@ import ./raster/line { Line, Underlined, bar_rows, draw_shared_row, strip_column
 import ./raster/plain
 import ./raster/window { Stamp, are_in_order }
 
-// The most items that a List can hold.
-const max_pixels = 1 << 48
+// Nobody can know how much memory there is, so a label with more pixels than this is refused.
+const max_pixels = 1 << 31
 
 // Room for this many characters is made at once. Most of a longer text may be off the label.
 const usual_length = 1024
@@ -68,12 +68,12 @@ pub type Problem = no_glyph(Char) | bad_size | bad_position | bad_label
 
 Problem is Shown {
   fn text(self) -> Text {
-    limit = max_length.with_commas()
+    (limit, area) = (max_length.with_commas(), max_pixels.with_commas())
     match self {
       :no_glyph(char) => "the font has no glyph for U+{Int(char).hex(4).upper_ascii()}"
       :bad_size => "the text's size must be above 0 and at most {limit} pixels"
       :bad_position => "the text must start within {limit} pixels of the label's corner"
-      :bad_label => "a label's sides must be from 0 to {limit} pixels, and its area at most 2^48"
+      :bad_label => "a label's sides must be from 0 to {limit} pixels, and its area at most {area}"
     }
   }
 }

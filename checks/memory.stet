@@ -163,13 +163,21 @@ fn main() {
   )
   draw_in_its_room(Label { width: 1, height: 20_000_000, left: -2e7, baseline: 2e7 }, "W", 1e8)
 
+  // The largest area, with ink in its last pixel.
+  largest = Label { width: 65_536, height: 32_768, left: 65_506.0, baseline: 32_790.0 }
+  draw_in_its_room(largest, "Jam", 100.0)
+
   // A canvas has the most edges when it's full of round glyphs that are just too large for spans.
   crowded = Label { width: 1 << 18, height: 1200, left: 0.0, baseline: 950.0 }
   for char in "8%:å".chars { draw_in_its_room(crowded, "{char}".repeat(1200), 1001.0) }
 
   var rng = random.new(1)
   for _ in 0..60 { draw_any_label(edit rng) }
+
+  // A print run goes on after its refusals.
   for _ in 0..1000 { refuse_any_huge_label(edit rng) }
+  jam = render("Jam", 2400.0)
+  if (jam.width, jam.height) != (4224, 2736) { fail WrongAnswer {} }
 
   // A PGM file takes its own size, and no more.
   save_in_its_room(Label { width: 10_000, height: 4000, left: 0.0, baseline: 3500.0 })

@@ -43,7 +43,7 @@ test "a label with no text is blank" {
 
 test "a label that can't be fitted is refused before any memory is taken for it" {
   tabbed = Block { text: "\t", box: square, largest: 9.0, smallest: 9.0 }
-  expect render_label(1 << 24, 1 << 24, [tabbed]) fails :bad_block(0, :no_glyph('\t'))
+  expect render_label(65_536, 32_768, [tabbed]) fails :bad_block(0, :no_glyph('\t'))
   expect render_label(-1, 30, []) fails :bad_label
 }
 

@@ -233,7 +233,7 @@ spec fn is_clear_outside(blocks: [Block], pixels: [u8], width: Int, height: Int)
 }
 
 spec fn Rect.is_in_image(self, pixels: [u8], width: Int) -> Bool {
-  @is_on(width, 1_000_000_000) and (@top + @height) * width <= pixels.size
+  @is_on(width, 1_000_000_000) and (@top + @height) * width <= pixels.size <= 1 << 31
 }
 
 spec fn is_same_outside(area: Rect, pixels: [u8], before: [u8], width: Int) -> Bool {
