@@ -1,5 +1,7 @@
 // Checks where bars are drawn, and that the rest of the label stays as it was.
-import /lettering { Block, Image, PlacedLine, Rect, TextRange, render_label }
+import /lettering {
+  Block, Image, Label, PlacedLine, Rect, TextRange, measure, render_label, render_on,
+}
 
 // A block of one size, whose box is a whole label.
 fn filling(text: Str, width: Int, height: Int, size: F64 = 100.0) -> Block {
@@ -97,4 +99,22 @@ test "a pixel that a bar and the next line reach has the ink of both" {
   at = 8 * 30 + 2
   expect drawn(block, []).pixels[at] == 75
   expect drawn(block, [(0, 1)]).pixels[at] == 88
+}
+
+// In "a_b" at size 100, the underscore is in columns 54 to 101.
+fn has_only_rows(image: Image, rows: [(Int, Int)]) -> Bool {
+  every row in 0..image.height, column in 54..=101 {
+    is_inked = rows.any(((first, last)) => first <= row <= last)
+    image.pixels[row * image.width + column] == if is_inked { 255 } else { 0 }
+  }
+}
+
+test "an underscore is on the baseline, well clear of its bar" {
+  block = filling("a_b", 200, 120)
+  expect has_only_rows(drawn(block, [(0, 3)]), [(88, 95), (100, 106)])
+  expect has_only_rows(drawn(block, []), [(88, 95)])
+
+  label = Label { width: 200, height: 120, left: 0.0, baseline: 92.0 }
+  expect has_only_rows(render_on(label, "a_b", 100.0), [(88, 95)])
+  expect measure("a_b", 100.0).width == 158.0
 }
