@@ -1,4 +1,5 @@
 // Checks where bars are drawn, and that the rest of the label stays as it was.
+import /font/font
 import /lettering {
   Block, Image, Label, PlacedLine, Rect, TextRange, measure, render_label, render_on,
 }
@@ -117,4 +118,18 @@ test "an underscore is on the baseline, well clear of its bar" {
   label = Label { width: 200, height: 120, left: 0.0, baseline: 92.0 }
   expect has_only_rows(render_on(label, "a_b", 100.0), [(88, 95)])
   expect measure("a_b", 100.0).width == 158.0
+}
+
+fn total_ink(image: Image) -> Int { image.pixels.sum(ink => Int(ink)) }
+
+// At size 100, a bar fills 7 rows of its character's width.
+fn is_hidden_by_its_bar(char: Char) -> Bool {
+  block = filling("{char}", 102, 120)
+  bar = 255 * 7 * Int(font.glyphs[char].advance)
+  shown = total_ink(drawn(block, [(0, 1)])) - bar
+  3 * shown < total_ink(drawn(block, []))
+}
+
+test "every character keeps at least a third of its ink outside its bar" {
+  expect font.characters.filter(char => char != ' ' and is_hidden_by_its_bar(char)).is_empty()
 }
