@@ -121,7 +121,7 @@ fn main() {
 
 A range counts the characters of the text as you gave it, from 0, and doesn't include its `end`. Stet's searches count bytes, so turn a position `at` from one of those into `text[..at].char_count()`. Ranges may come in any order, touch or repeat characters, and an empty one does nothing.
 
-An underline is a solid bar from 0.08 to 0.15 of the fitted size below the baseline, along each character's whole width. Dropped spaces and line breaks get none, and a range that wraps goes on under the next line. Underlining never changes a block's size, lines or places.
+An underline is a solid bar from 0.08 to 0.15 of the fitted size below the baseline, along each character's whole width. An underscore is clear of it, from 0.04 of the size above the baseline to 0.04 below. Dropped spaces and line breaks get no bar, and a range that wraps goes on under the next line. Underlining never changes a block's size, lines or places.
 
 A block with underlines takes up to 32 bytes more for each character that's drawn, however many ranges it has.
 
@@ -187,6 +187,7 @@ The proofs cover refusals, sizes, which characters are to be drawn and underline
 - A block's size, lines, places and refusal are those of a slow model, which tries every size and every place to break (tests/layout.tests).
 - The window's division in 32-bit floats gives what whole numbers would. slow/every_share.stet tries every case.
 - Solid strokes are fully inked and holes are clear, in every pixel that's 1/64 pixel or more from the outline, and the rest are close to the share that's covered. Every glyph is compared with a separate model of its true outline, and so are lines, where one window hands over to the next, and bars, where descenders cross them.
+- A bar hides no character. Each keeps at least a third of its ink outside the bar.
 - Clipped text is exactly a crop of the same text on a larger label, and a fitted label loses no ink.
 - Drawing takes little memory besides the image, on labels of any shape (checks/memory.stet).
 - A program that adds the package can be released, whichever calls it uses. slow/releases.sh tries each call, all of them together, and the three examples above.

@@ -101,7 +101,7 @@ z 4 | ink 0,0 0,9 28,43 1,43 1,52 40,52 40,43 12,9 41,9 41,0
 \ 2 | ink 35.5,-6 9.5,74 0,74 26,-6
 | 8 | ink 0,-20 0,76 9,76 9,-20
 - 5 | ink 0,25 0,34 26,34 26,25
-_ 2 | ink 0,-16 0,-8 48,-8 48,-16
+_ 2 | ink 0,-4 0,4 48,4 48,-4
 + 6 | ink 0,28 0,37 17.5,37 17.5,55 26.5,55 26.5,37 44,37 44,28 26.5,28 26.5,10 17.5,10 17.5,28
 = 6 | ink 0,18 0,27 44,27 44,18 | ink 0,38 0,47 44,47 44,38
 < 7 | ink 42,56 0,37 0,28 42,9 42,19 11,32.5 42,46

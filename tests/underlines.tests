@@ -88,10 +88,10 @@ test "a bar runs through its descenders, and leaves the rest of them and their n
   expect drawn(block, [(1, 4)]).pixels == painted(block, [(32, 191, 100)])
 }
 
-// At size 20, the stem of the p fills column 2, and an underscore begins at the top of the bar.
+// At size 20, the stem of the p fills column 2, and the foot of the ] begins at the top of the bar.
 test "what a letter and its bar both cover counts once" {
   expect four_down(drawn(filling("p", 20, 30, 20.0), [(0, 1)]), 2, 19) == [255, 255, 255, 255]
-  expect four_down(drawn(filling("_", 20, 30, 20.0), [(0, 1)]), 2, 19) == [0, 102, 255, 51]
+  expect four_down(drawn(filling("]", 20, 30, 20.0), [(0, 1)]), 2, 19) == [0, 102, 255, 51]
 }
 
 // The bar covers 0.05 of the pixel, which is 13 levels.
