@@ -66,6 +66,11 @@ test "a no-break space at a line's end is underlined, and a space there isn't" {
   expect drawn(block, [(0, 6)]).pixels == painted(block, [(0, 212, 100)])
 }
 
+test "so is a narrow no-break space" {
+  block = filling("milk\u{202f} ", 500, 240)
+  expect drawn(block, [(0, 6)]).pixels == painted(block, [(0, 200, 100)])
+}
+
 test "a bar goes by its block's fitted size and place" {
   block = Block {
     text: "Emmentaler",

@@ -1,0 +1,53 @@
+// Checks which characters are accepted, and how the less usual ones are drawn and broken.
+import /lettering { Block, Rect, fit_label, measure, render, render_label }
+
+// A block of size 100, whose box is a whole label.
+fn filling(text: Str, width: Int, height: Int) -> Block {
+  Block { text, box: Rect { left: 0, top: 0, width, height }, largest: 100.0, smallest: 100.0 }
+}
+
+fn lines_of(text: Str, width: Int, height: Int) -> List<Text> {
+  fit_label(width, height, [filling(text, width, height)])[0].lines.map(line => line.text)
+}
+
+test "œ and curly quotes are drawn, in a single line and in a block" {
+  text = "ŒUFS, œufs, “light”, ‘n’"
+  line = render(text, 100.0)
+  block = render_label(2000, 120, [filling(text, 2000, 120)]).image
+  for row in 0..line.height {
+    expect block.pixels[row * 2000..][..line.width] == line.pixels[row * line.width..][..line.width]
+  }
+
+  expect line.pixels.has(255)
+  expect render("smør", 100.0) fails :no_glyph('\u{f8}')
+}
+
+test "a line breaks after a hyphen next to œ, Œ or μ, but not next to the other five" {
+  expect lines_of("demi-œuf", 300, 400) == ["demi-", "œuf"]
+  letter = each("œ", "Œ", "\u{3bc}")
+  expect lines_of("W-{letter}-W", 140, 400) == ["W-", "{letter}-", "W"]
+
+  other = each("‘", "“", "”", "\u{2011}", "\u{202f}")
+  whole = each("W-{other}W", "W{other}-W")
+  expect lines_of(whole, 200, 400) fails :bad_block(0, :too_wide(whole))
+}
+
+test "a no-break hyphen is drawn as a hyphen, and a line never breaks after it" {
+  text = "sun\u{2011}dried"
+  expect lines_of(text, 300, 400) fails :bad_block(0, :too_wide(text))
+  expect render(text, 100.0).pixels == render("sun-dried", 100.0).pixels
+  expect measure(text, 100.0).width == 414.0
+}
+
+test "a narrow no-break space is 0.14 of the size wide, and is never broken at or dropped" {
+  expect measure("500\u{202f}g", 100.0).width == 236.0
+  expect lines_of("Net 500\u{202f}g", 400, 400) == ["Net", "500\u{202f}g"]
+  expect lines_of(" \u{202f}a\u{202f} ", 400, 400) == ["\u{202f}a\u{202f}"]
+}
+
+test "a Greek μ is drawn as a micro sign, and stays as it was written" {
+  (greek, micro) = ("5 \u{3bc}g", "5 \u{b5}g")
+  expect measure(greek, 100.0) == measure(micro, 100.0)
+  expect render(greek, 100.0).pixels == render(micro, 100.0).pixels
+  expect lines_of(greek, 400, 120) == [greek]
+}
