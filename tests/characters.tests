@@ -1,5 +1,7 @@
 // Checks which characters are accepted, and how the less usual ones are drawn and broken.
-import /lettering { Block, Rect, fit_label, measure, render, render_label }
+import random
+import /font/font
+import /lettering { Block, Rect, fit_label, has_glyph, measure, render, render_label }
 
 // A block of size 100, whose box is a whole label.
 fn filling(text: Str, width: Int, height: Int) -> Block {
@@ -8,6 +10,39 @@ fn filling(text: Str, width: Int, height: Int) -> Block {
 
 fn lines_of(text: Str, width: Int, height: Int) -> List<Text> {
   fit_label(width, height, [filling(text, width, height)])[0].lines.map(line => line.text)
+}
+
+// What a user is promised, written out apart from the font.
+fn promised() -> List<Char> {
+  ascii = List.filled_by(95, i => Char(u8(32 + i)))
+  letters = "àáâãäåçèéêëìíîïñòóôõöùúûüœ" + "ÀÁÂÃÄÅÇÈÉÊËÌÍÎÏÑÒÓÔÕÖÙÚÛÜŒ" + "ß\u{b5}\u{3bc}"
+  signs = "€£¢°×–‘’“”\u{a0}\u{202f}\u{2011}"
+  ascii + (letters + signs).char_list()
+}
+
+test "the font has every promised character, and no others but the parts of accented letters" {
+  expect promised().filter(char => not has_glyph(char)).is_empty()
+  expect font.characters.filter(char => not promised().has(char)) == "ı´ˆ¨˜˚¸".char_list()
+}
+
+test "any text of those is accepted, and a block gives it back as it was written" (seed: u64) {
+  var rng = random.new(seed)
+  text = "({Text.from_chars(rng.sample(promised(), 12))})"
+  expect render(text, 4.0) succeeds
+  expect lines_of(text, 2000, 120) == [text]
+}
+
+test "only spaces are blank, and only characters that should look alike do" {
+  var alike = Map<List<u8>, Text>(), blank = ""
+  for char in font.characters {
+    pixels = render("{char}", 20.0).pixels
+    if pixels.all(ink => ink == 0) { blank.push_char(char) }
+    alike.get_or_insert(pixels, "").push_char(char)
+  }
+
+  expect blank == " \u{a0}\u{202f}"
+  expect alike.values().filter(chars => chars.char_count() > 1)
+    == [" \u{a0}", "-\u{2011}", "\u{b5}\u{3bc}"]
 }
 
 test "œ and curly quotes are drawn, in a single line and in a block" {

@@ -8,12 +8,16 @@ const scraps: List<Text> = [
   " ",
   " ",
   " ",
+  " ",
   "  ",
+  "-",
   "-",
   "-",
   "\n",
   "\r\n",
   "\u{a0}",
+  "\u{202f}",
+  "\u{2011}",
   "a",
   "é",
   "Å",
@@ -23,6 +27,11 @@ const scraps: List<Text> = [
   "18",
   "×",
   "µ",
+  "\u{3bc}",
+  "Œœ",
+  "‘",
+  "“",
+  "”",
   "€",
   ",",
   "|",
