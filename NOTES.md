@@ -25,7 +25,7 @@ The first six hold for single lines and for whole labels, where an underline cou
 - Empty text, or a label with a side of 0, gives a blank or empty image and isn't an error.
 - There's no kerning or hinting, so a text's width is the sum of its characters' widths and is proportional to its size. The digits are all equally wide.
 - Ink is proportional to the covered area, with no gamma correction. Where two lines of a block reach into one pixel, their areas are added before they're rounded to a level of ink.
-- For breaking after a hyphen, the letters are A to Z in either case, the accented ones, ß, µ and ı. Digits, × and bare accents aren't.
+- For breaking after a hyphen, the letters are A to Z in either case, the accented ones, ß, œ, Œ, µ, the Greek μ and ı. Digits, ×, quotes, bare accents, the no-break hyphen and both no-break spaces aren't.
 - A line that has only spaces is an empty line, even if it's the whole text or comes after the last line feed. An empty line's left is that of a line with no width.
 - A box with a side of 0 has no pixels to share with another, but it still has to be on the label.
 - A block's widths, ascent and descent are just what `measure` gives, and its step is worked out in floats in the same way. A size such as 64.4 is a hair above that as a float, so its step at a spacing of 250 is 162 and not 161. Multiples of a quarter pixel are exact.

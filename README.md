@@ -31,7 +31,7 @@ fn main() {
 | `image.pixels` | Has `image.height` rows of `image.width` bytes, from the top. 0 is clear and 255 is fully inked. |
 | `image.to_pgm()` | Encodes the image as a PGM file, with black ink on white. |
 
-Lengths are in pixels, and capitals are 0.7 of the size. The font has printable ASCII, `àáâãäåçèéêëìíîïñòóôõöùúûü` and their capitals, `ß € £ ¢ ° µ × – ’` and the no-break space (U+00A0). Its designs and format are in font/glyphs.txt.
+Lengths are in pixels, and capitals are 0.7 of the size. The font has printable ASCII, `àáâãäåçèéêëìíîïñòóôõöùúûüœ` and their capitals, `ß € £ ¢ ° µ × – ‘ ’ “ ”`, the no-break space (U+00A0) and the narrow no-break space (U+202F), which is 0.14 of the size wide. It draws the Greek μ (U+03BC) as µ (U+00B5), and the no-break hyphen (U+2011) as a hyphen. Its designs and format are in font/glyphs.txt.
 
 A call for a single line fails with a `Problem` if the font lacks one of the characters, if the size isn't above 0, or if a length is over a billion pixels, which is the limit of its arithmetic. A label of more than 2,147,483,648 pixels (2^31) is refused as `:bad_label`, before any memory is taken for its image. Huge text can still be measured, or clipped to a smaller label. An image takes a byte for each pixel, and so does its PGM file. Drawing takes up to 48 bytes for each visible character, and some kilobytes for each different one. Text over 1,000 pixels can take some tens of megabytes more, whatever the label's shape.
 
@@ -77,7 +77,7 @@ With `may edit granola.pgm`, if you have a `limits` block, that prints:
 
 A block's `align` is `:left` (the default), `:center` or `:right`, and its `vertical_align` is `:top` (the default), `:middle` or `:bottom`. Its `spacing` is a whole percentage from 114 to 300, and is 120 by default. Each line has its `text`, and its `left` and `baseline` on the label.
 
-**Lines.** A line feed, or a carriage return and line feed, ends a line, and one at the very end starts no new line. Empty lines take their room, and empty text has none. A line may also break at spaces, or after a hyphen (-) between two letters, and takes all that fits by `measure`. Spaces at its ends are dropped. A no-break space is never broken at or dropped.
+**Lines.** A line feed, or a carriage return and line feed, ends a line, and one at the very end starts no new line. Empty lines take their room, and empty text has none. A line may also break at spaces, or after a hyphen (-) between two letters, and takes all that fits by `measure`. Spaces at its ends are dropped. Neither kind of no-break space is ever broken at or dropped, and a line never breaks after a no-break hyphen. The lines give back each character as you wrote it.
 
 **Placing.** The ascent, the descent and the step between baselines (size × spacing / 100) are each rounded up to whole pixels. The text's height is the ascent, a step for each line after the first, and the descent. `:middle` puts half the spare rows above it, rounded down. Lines are aligned by their widths, without rounding. Where two reach into one pixel, both count toward its ink.
 

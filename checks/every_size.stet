@@ -19,7 +19,7 @@ fn main() {
   // The largest text that's drawn in 32-bit lanes is 1,000 pixels.
   for char in characters {
     for size in [399.9, 1000.0, 1000.5] {
-      compare(Label { width: 900, height: 1150, left: 0.999, baseline: 921.3 }, "{char}", size)
+      compare(Label { width: 1020, height: 1150, left: 0.999, baseline: 921.3 }, "{char}", size)
     }
   }
 

@@ -38,9 +38,9 @@ fn draw_in_its_room(label: Label, text: Str, size: F64) {
   if not is_right { fail Differs { label, size } }
 }
 
-// No character is under a fifth of the size wide.
+// No character is under 0.14 of the size wide.
 fn most_visible(label: Label, text: Str, size: F64) -> Int {
-  (5.0 * F64(label.width + 2) / size + 2.0).to_int_clamped(0, text.size)
+  (F64(label.width + 2) / (0.14 * size) + 2.0).to_int_clamped(0, text.size)
 }
 
 fn save_in_its_room(label: Label) {

@@ -8,13 +8,14 @@
 // above 92 or below -22.
 //
 // A line such as `É = E ´ 18` makes a glyph from two earlier ones. The accent is centered on the
-// letter, and raised by the number.
+// letter, and raised by the number. One such as `greek-mu = µ` copies an earlier glyph.
 //
 // There are 100 units to the em, and y runs up from the baseline. Capitals are 70 tall, small
 // letters 52 and ascenders 74. Stems are 10 thick, and bars 9.
 
 space 13
 no-break-space 13
+narrow-no-break-space 7
 
 A 2 | ink 0,0 24,70 36,70 60,0 49.5,0 43.7,17 16.3,17 10.5,0 | hole 19.4,26 40.6,26 30,57
 B 6 | ink 0,0 0,70 47,70~19 47,40~9 38,36 50,33~12 50,0~20 | hole 10,61 37,61~9 37,40~10 10,40 | hole 10,31 40,31~10 40,9~10 10,9
@@ -122,8 +123,16 @@ $ 5 | ink 42,66 27,66 27,78 19,78 19,66 0,66~18 0,34~14 36,28~7 36,13~8 2,13 2,4
 µ 6 | ink 0,-21 0,52 10,52 10,9~12 33,9 33,52 43,52 43,0 10,0 10,-21
 × 7 | ink 0,18.5 14,32.5 0,46.5 6,52.5 20,38.5 34,52.5 40,46.5 26,32.5 40,18.5 34,12.5 20,26.5 6,12.5
 – 4 | ink 0,25 0,34 46,34 46,25
+‘ 5 | ink 7,74 14,74 11,49 0,49
 ’ 5 | ink 3,74 14,74 7,49 0,49
+“ 5 | ink 7,74 14,74 11,49 0,49 | ink 25,74 32,74 29,49 18,49
+” 5 | ink 3,74 14,74 7,49 0,49 | ink 21,74 32,74 25,49 18,49
 ß 5 | ink 0,0 0,74~21 43,74~19 43,44~9 34,40 48,37~13 48,0~21 20,0 20,9 38,9~11 38,35~11 20,35 20,44 33,44~9 33,65~9 10,65~11 10,0
+Œ 5 | ink 0,0~29 0,70~29 88,70 88,61 54,61 54,40 84,40 84,31 54,31 54,9 88,9 88,0 | hole 10,9~18 10,61~18 44,61 44,9
+œ 4 | ink 0,0~23 0,52~23 35,52~9 41,44 47,52~9 80,52~22 80,22 46,22 46,9~12 76,9 76,0 47,0~9 41,8 35,0~9 | hole 10,9~13 10,43~13 36,43~13 36,9~13 | hole 46,30.5 46,43~12 70,43~12 70,30.5
+
+no-break-hyphen = -
+greek-mu = µ
 
 // The parts of accented letters.
 ı 9 | ink 0,0 0,52 10,52 10,0

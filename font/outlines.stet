@@ -33,15 +33,24 @@ fn add_glyph(edit glyphs: Map<Char, Glyph>, line: Str) {
 
   design = rest else fail Flaw.bad_syntax
   glyphs[char] = match design.strip_prefix("= ") {
-    some(recipe) => parse_accented(recipe, glyphs)
+    some(recipe) => parse_recipe(recipe, glyphs)
     none => parse_drawn(design)
   }
 }
 
-fn parse_accented(recipe: Str, glyphs: Map<Char, Glyph>) -> Glyph {
-  [letter_name, accent_name, rise] = recipe.words().list() else fail Flaw.bad_syntax
-  letter = glyphs.get(parse_name(letter_name) else fail Flaw.bad_syntax) else fail Flaw.unknown_part
-  accent = glyphs.get(parse_name(accent_name) else fail Flaw.bad_syntax) else fail Flaw.unknown_part
+fn parse_recipe(recipe: Str, glyphs: Map<Char, Glyph>) -> Glyph {
+  match recipe.words().list() {
+    [twin] => named(twin, glyphs)
+    [letter, accent, rise] => accented(named(letter, glyphs), named(accent, glyphs), rise)
+    else => fail Flaw.bad_syntax
+  }
+}
+
+fn named(name: Str, glyphs: Map<Char, Glyph>) -> Glyph {
+  glyphs.get(parse_name(name) else fail Flaw.bad_syntax) else fail Flaw.unknown_part
+}
+
+fn accented(letter: Glyph, accent: Glyph, rise: Str) -> Glyph {
   right = (F64(letter.advance) - F64(accent.advance)) / 2.0
   up = rise.to_float() else fail Flaw.bad_syntax
   Glyph { ..letter, segments: letter.segments + accent.segments.map(s => s.moved(right, up)) }
@@ -71,9 +80,13 @@ fn parse_drawn(design: Str) -> Glyph {
   Glyph { advance: u8(advance), segments }
 }
 
+// A character that's blank, or that looks just like another, is spelled out.
 fn parse_name(name: Str) -> Char? {
   if name == "space" { return ' ' }
   if name == "no-break-space" { return '\u{a0}' }
+  if name == "narrow-no-break-space" { return '\u{202f}' }
+  if name == "no-break-hyphen" { return '\u{2011}' }
+  if name == "greek-mu" { return '\u{3bc}' }
   [char] = name.char_list() else return none
   char
 }

@@ -24,6 +24,10 @@ test "an accent is centered over its letter and raised" {
   expect glyph.segments[3] == :line(at(5.0, 20.0), at(7.0, 20.0))
 }
 
+test "a glyph can be a copy of an earlier one" {
+  expect glyph_of("b 1 | ink 0,0 10,0 10,10\na = b") == glyph_of("a 1 | ink 0,0 10,0 10,10")
+}
+
 fn flaw_of(line: Str) -> Flaw? {
   _ = parse("// The first glyph is sound.\n\nspace 9\n{line}") catch e {
     expect e.line_number == 4
@@ -41,6 +45,8 @@ test flaw_of {
   "a 1 | ink 0,0 9,0 9"       => :bad_syntax
   "a 1 | blot 0,0 9,0 9,9"    => :bad_syntax
   "a = space b 0"             => :unknown_part
+  "a = b"                     => :unknown_part
+  "a = space space"           => :bad_syntax
   "ab 1"                      => :bad_syntax
   "space 1"                   => :repeated_glyph
   "a 99 | ink 0,0 99,0 99,99" => :too_wide

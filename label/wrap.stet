@@ -212,5 +212,6 @@ fn line_break_size(text: Str, at: Size) -> Int {
 
 // This only has to be right for the font's characters.
 fn is_letter(char: Char) -> Bool {
-  char is 'A'..='Z' | 'a'..='z' | 'À'..='Ö' | 'Ø'..='ö' | 'ø'..='ÿ' | 'µ' | 'ı'
+  char is 'A'..='Z' | 'a'..='z' | 'À'..='Ö' | 'Ø'..='ö' | 'ø'..='ÿ' | 'ı' | 'Œ' | 'œ'
+    or char is '\u{b5}' | '\u{3bc}'  // the micro sign and the Greek mu
 }
