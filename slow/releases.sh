@@ -53,4 +53,11 @@ calls=$(sed -n 's/^pub fn \([A-Za-z_.]*\).*/\1/p' "$package/lettering.stet" $par
 for each in $calls; do release_uses_of "$each"; done
 release_uses_of $calls
 
+# A program may rely on what the README says is proved, which has its release prove more.
+awk 'NR == 1 { print "must only panic explicitly\n" }
+  { print }
+  /^fn main/ { print "  claim terminates\n" }' src/main.stet > strict
+mv strict src/main.stet
+release
+
 echo "every program was released"
