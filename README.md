@@ -149,7 +149,7 @@ The proofs cover refusals, sizes, which characters are to be drawn and underline
 
 **Every call**
 - Measuring, fitting and drawing always finish. No call can panic, apart from the one check under "What's checked at run time". Running out of memory on a label that's within the limit isn't covered, and stops your program.
-- A label of more than 2^31 pixels is always refused, and a smaller one is never refused for its area. That the refusal takes no memory for an image is only tested.
+- A label of more than 2^31 pixels is always refused, and no other is refused for its area. That the refusal takes no memory for an image is only tested.
 - An image has one byte for each pixel, and has the width and height that you asked for. Its PGM file ends with all of those pixels, in order, as black on white. The file's header is only tested.
 - Each of the font's characters gets its own glyph and width, and no other character gets any. Reading the designs from font/glyphs.txt is only tested.
 
@@ -190,7 +190,7 @@ The proofs cover refusals, sizes, which characters are to be drawn and underline
 - A bar hides no character. Each keeps at least a third of its ink outside the bar.
 - Clipped text is exactly a crop of the same text on a larger label, and a fitted label loses no ink.
 - Drawing takes little memory besides the image, on labels of any shape (checks/memory.stet).
-- A program that adds the package can be released, whichever calls it uses. slow/releases.sh tries each call, all of them together, and the three examples above.
+- A program that adds the package can be released, whichever calls it uses. slow/releases.sh tries each call, all of them together, and the three examples above. It can also `claim terminates` of code that draws, but a release refuses `must terminate` there, since that doesn't see why two of the package's loops end.
 - The running sums don't overflow. They wrap, and a window's have room for a pixel that's covered four times over. Tests check that no glyph's outlines cross or overlap, and that no pixel of a random line is covered more than 1.01 times.
 
 ## What's checked at run time

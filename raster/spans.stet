@@ -368,9 +368,10 @@ inline fn cut_edges(
       }
     }
 
-    // Each pass cuts one span from every edge that has any left.
+    // Each pass cuts one span from every edge that has any left. Only proofs read `most_left`, but
+    // if it's a `spec var`, a user's release can't show that this loop ends.
     spec all_rest = rest
-    spec var most_left = max_bands * band_height
+    var most_left = max_bands * band_height
     while active != 0 {
       invariant are_kept(starts, extents, old starts, old extents, first)
       invariant are_held(starts, extents, first, count, slab, shape.columns)
@@ -449,7 +450,7 @@ inline fn cut_edges(
 
       count += active.count_ones()
       active = masks.bitmask_x16(k => rest[k] > 0)
-      spec most_left -= 1
+      most_left -= 1
     }
   }
 
