@@ -70,6 +70,12 @@ test "a number that's out of range is refused" {
   expect render_on(Label { ..small, baseline: bad }, "A", 9.0) fails :bad_position
 }
 
+test "a line that starts too far away is refused with the limit" {
+  expect render_on(Label { ..small, left: 1_000_000_001.0 }, "a", 10.0) fails :bad_position
+  expect "{Problem.bad_position}"
+    == "the text must start within 1,000,000,000 pixels of the label's corner"
+}
+
 test "a label that can't exist is refused" {
   bad = each(-1, 1_000_000_001)
   expect render_on(Label { ..small, width: bad }, "A", 9.0) fails :bad_label
@@ -89,6 +95,25 @@ test "a label of over 2^31 pixels is refused, for a line or whole, with or witho
   expect fit_label(width, height, []) fails :bad_label
   expect render_label(width, height, []) fails :bad_label
   expect render_on(Label { ..small, width, height }, "Jam", 9.0) fails :bad_label
+}
+
+test "the largest square label is just under 46,341 pixels each way" {
+  expect fit_label(46_340, 46_341, []).is_empty()
+  expect fit_label(46_341, 46_341, []) fails :bad_label
+  expect render_label(46_341, 46_341, []) fails :bad_label
+  expect render_on(Label { ..small, width: 46_341, height: 46_341 }, "Jam", 9.0) fails :bad_label
+}
+
+test "a label with a side of 0 has no pixels, and its other side can be up to a billion" {
+  (width, height) = each((1_000_000_000, 0), (0, 1_000_000_000))
+  whole = render_label(width, height, []).image
+  line = render_on(Label { ..small, width, height }, "Jam", 9.0)
+  for image in [whole, line] {
+    expect (image.width, image.height) == (width, height) and image.pixels.is_empty()
+  }
+
+  expect render_label(1_000_000_001, 0, []) fails :bad_label
+  expect render_on(Label { ..small, width: 1_000_000_001, height: 0 }, "Jam", 9.0) fails :bad_label
 }
 
 test "that refusal gives the limit" {

@@ -46,6 +46,28 @@ test "a block that's too tall is refused with the height that it needs" {
   expect fit_block(filling("oats, honey, salt", 40, 36, each(10.0, 12.0), 10.0)) fails :too_tall(37)
 }
 
+test "lines of only spaces are empty, and take their room" {
+  spaces = Block {
+    ..filling("  \n ", 101, 234, 100.0, 100.0),
+    align: :center,
+    underlines: [TextRange { start: 0, end: 4 }],
+  }
+
+  label = render_label(101, 234, [spaces])
+  expect label.blocks[0].lines == [
+    PlacedLine { text: "", left: 50.5, baseline: 92 },
+    PlacedLine { text: "", left: 50.5, baseline: 212 },
+  ]
+  expect label.image.pixels.all(ink => ink == 0)
+  expect fit_block(Block { ..spaces, box: Rect { ..spaces.box, height: 233 } }) fails :too_tall(234)
+}
+
+test "a step is worked out in floats, so 64.4 at a spacing of 250 rounds up to 162" {
+  block = Block { ..filling("a\nb", 99, 237, 64.4, 64.4), spacing: 250 }
+  expect baselines(block) == [60, 222]
+  expect fit_block(Block { ..block, box: Rect { ..block.box, height: 236 } }) fails :too_tall(237)
+}
+
 test "that height is exact for billions of lines of the largest size" {
   expect Leading(1e9, 300).height(4_000_000_001) == 12_000_000_001_140_000_000
 }

@@ -96,6 +96,27 @@ test "a whole label has the limits of a single line's" {
   expect fit_label(0, bad, []) fails :bad_label
 }
 
+fn printed_refusal(block: Block) -> Text {
+  _ = fit_label(100, 100, [block]) catch refusal { return "{refusal}" }
+  "accepted"
+}
+
+test "a refusal says in words what's wrong with a block's box, numbers or text" {
+  (block, reason) = each(
+    (Block { ..block_a, box: rect(0, 0, -1, 50) }, "its box has a negative side"),
+    (Block { ..block_a, box: rect(51, 0, 50, 50) }, "its box isn't wholly on the label"),
+    (
+      Block { ..block_a, smallest: 0.0 },
+      "the text's size must be above 0 and at most 1,000,000,000 pixels",
+    ),
+    (Block { ..block_a, smallest: 11.0 }, "its smallest size is above its largest"),
+    (Block { ..block_a, spacing: 301 }, "its spacing must be from 114 to 300 percent"),
+    (Block { ..block_a, text: "e\u{301}" }, "the font has no glyph for U+0301"),
+  )
+
+  expect printed_refusal(block) == "blocks[0]: {reason}"
+}
+
 fn message(fault: Fault) -> Text { "{Refusal.bad_block(1, fault)}" }
 
 test message {

@@ -107,6 +107,40 @@ test "a pixel that a bar and the next line reach has the ink of both" {
   expect drawn(block, [(0, 1)]).pixels[at] == 88
 }
 
+test "shared rows and bars are drawn in the right columns of a box that's away from the corner" {
+  box = Rect { left: 7, top: 3, width: 200, height: 30 }
+  bare = Block { text: "g\nÅ", box, largest: 7.0, smallest: 7.0, spacing: 114, align: :right }
+  underlined = Block { ..bare, underlines: [TextRange { start: 0, end: 1 }] }
+  (block, inks) = each((bare, [0, 10, 195, 141, 19, 0]), (underlined, [0, 18, 195, 141, 27, 0]))
+  label = render_label(210, 40, [block])
+  expect label.blocks[0].lines.map(line => line.baseline) == [10, 18]
+  expect label.image.pixels[11 * 210..][202..208].map(ink => Int(ink)) == inks
+}
+
+test "the bars of two blocks join where their boxes touch, in either order" {
+  oat = Block {
+    ..filling("oat", 250, 120),
+    align: :right,
+    underlines: [TextRange { start: 0, end: 3 }],
+  }
+
+  milk = Block {
+    ..filling("milk", 250, 120),
+    box: Rect { ..oat.box, left: 250 },
+    underlines: [TextRange { start: 0, end: 4 }],
+  }
+
+  pixels = render_label(500, 120, [oat, milk]).image.pixels
+  for row in 92..120 {
+    for column in 0..500 {
+      is_in_bar = 107 <= column <= 436 and 100 <= row <= 106
+      expect pixels[row * 500 + column] == if is_in_bar { 255 } else { 0 }
+    }
+  }
+
+  expect render_label(500, 120, [milk, oat]).image.pixels == pixels
+}
+
 // In "a_b" at size 100, the underscore is in columns 54 to 101.
 fn has_only_rows(image: Image, rows: [(Int, Int)]) -> Bool {
   every row in 0..image.height, column in 54..=101 {
