@@ -41,7 +41,7 @@ pub type Image {
   pub readonly height: Size,
   pub readonly pixels: List<u8>,
 }
-  claim @pixels.size == @width * @height <= 1 << 31
+  claim @pixels.size == @width * @height and is_label(@width, @height)
 
 // Encodes the image as a binary PGM file, with black ink on white.
 pub fn Image.to_pgm(self) -> List<u8> {
@@ -93,12 +93,6 @@ spec fn is_size(size: F64) -> Bool { 0.0 < size <= 1e9 }
 
 spec fn is_position(label: Label) -> Bool {
   label.left.abs() <= 1e9 and label.baseline.abs() <= 1e9
-}
-
-spec fn can_exist(label: Label) -> Bool {
-  0 <= label.width <= 1_000_000_000
-    and 0 <= label.height <= 1_000_000_000
-    and label.width * label.height <= 1 << 31
 }
 
 // Says that a label which just fits some text is within the limits.
@@ -201,11 +195,15 @@ pub fn render(text: Str, size: F64) -> Image fails Problem {
 // Draws text on a label of a given size, and clips whatever runs off it.
 pub fn render_on(label: Label, text: Str, size: F64) -> Image fails Problem {
   // Just the valid calls succeed, and a refusal gives a true reason.
-  claim succeeds == (is_size(size) and can_exist(label) and is_position(label) and is_in_font(text))
+  claim succeeds
+    == (is_size(size)
+      and is_label(label.width, label.height)
+      and is_position(label)
+      and is_in_font(text))
   claim if fails :no_glyph(char) { is_missing(char, text) }
   claim if fails :bad_size { not is_size(size) }
   claim if fails :bad_position { not is_position(label) }
-  claim if fails :bad_label { not can_exist(label) }
+  claim if fails :bad_label { not is_label(label.width, label.height) }
   claim if succeeds {
     result.width == label.width and result.height == label.height
   }
@@ -224,9 +222,7 @@ pub fn render_on(label: Label, text: Str, size: F64) -> Image fails Problem {
   claim terminates
 
   check_size(size)
-  width = Length.of(label.width) else fail :bad_label
-  height = Length.of(label.height) else fail :bad_label
-  if width * height > max_pixels { fail :bad_label }
+  (width, height) = checked_sides(label.width, label.height) else fail :bad_label
   Image { width, height, pixels: lay_out(label, text, size).draw(width, height) }
 }
 
@@ -248,7 +244,7 @@ spec fn shows(line: Line, label: Label, text: Str, size: F64) -> Bool {
 
 // The characters that come within a pixel of a label's columns, each with its pen's x on the grid.
 spec fn visible(chars: [Char], start: Origin, scale: F64, width: Length) -> [(Char, Int)] {
-  require chars.size <= 1 << 48
+  require chars.size <= Size.max_items()
 
   char = chars.last() else return []
   earlier = chars[..chars.size - 1]
@@ -261,7 +257,7 @@ spec fn visible(chars: [Char], start: Origin, scale: F64, width: Length) -> [(Ch
 
 // Places the glyphs that can be seen on a label.
 fn lay_out(label: Label, text: Str, size: F64) -> Line fails Problem {
-  proved require is_size(size), can_exist(label)
+  proved require is_size(size), is_label(label.width, label.height)
   claim succeeds == (is_position(label) and is_in_font(text))
   claim if fails :no_glyph(char) { is_missing(char, text) }
   claim if fails :bad_position { not is_position(label) }
@@ -314,6 +310,16 @@ fn lay_out(label: Label, text: Str, size: F64) -> Line fails Problem {
   }
 
   Line(stamps, baseline, scale)
+}
+
+// Returns a label's sides, or none if it's over the limits.
+fn checked_sides(width: Int, height: Int) -> (Length, Length)? {
+  claim (result is not none) == is_label(width, height)
+  claim if result is some((columns, rows)) { columns == width and rows == height }
+  claim never panics
+
+  (columns, rows) = (try Length.of(width), try Length.of(height))
+  if columns * rows <= max_pixels { (columns, rows) } else { none }
 }
 
 fn check_size(size: F64) fails Problem {

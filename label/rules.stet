@@ -233,7 +233,8 @@ spec fn is_clear_outside(blocks: [Block], pixels: [u8], width: Int, height: Int)
 }
 
 spec fn Rect.is_in_image(self, pixels: [u8], width: Int) -> Bool {
-  @is_on(width, 1_000_000_000) and (@top + @height) * width <= pixels.size <= 1 << 31
+  bottom = @top + @height
+  is_label(width, bottom) and @is_on(width, bottom) and bottom * width <= pixels.size
 }
 
 spec fn is_same_outside(area: Rect, pixels: [u8], before: [u8], width: Int) -> Bool {

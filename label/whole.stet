@@ -61,10 +61,7 @@ pub fn fit_label(width: Int, height: Int, blocks: [Block]) -> List<FittedBlock> 
   claim never panics
   claim terminates
 
-  columns = Length.of(width) else fail :bad_label
-  rows = Length.of(height) else fail :bad_label
-  if columns * rows > max_pixels { fail :bad_label }
-
+  (columns, rows) = checked_sides(width, height) else fail :bad_label
   var fitted = List<FittedBlock>()
   for index, block in blocks {
     // The blocks so far would make a label by themselves.

@@ -80,7 +80,8 @@ proof fn has_every_stamp(line: Line, label: Label, text: Str, size: F64) {
   spec chars = text.char_list()
   spec start = on_grid(label.left * 1024.0)
 
-  require is_size(size), can_exist(label), 0 <= start <= 1 << 42, shows(line, label, text, size)
+  require is_size(size), is_label(label.width, label.height)
+  require 0 <= start <= 1 << 42, shows(line, label, text, size)
   require F64(start) + F64(advance_of(chars)) * line.scale < F64((label.width + 1) * 1024)
 
   claim line.stamps.size == chars.size
@@ -92,7 +93,7 @@ proof fn has_every_stamp(line: Line, label: Label, text: Str, size: F64) {
 proof fn all_are_visible(chars: [Char], start: Origin, scale: Scale, width: Length) {
   spec shown = visible(chars, start, scale, width)
 
-  require chars.size <= 1 << 48, start >= 0
+  require chars.size <= Size.max_items(), start >= 0
   require F64(start) + F64(advance_of(chars)) * scale < F64((width + 1) * 1024)
 
   claim shown.size == chars.size and every i, char in chars { shown[i].0 == char }
