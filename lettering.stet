@@ -2,8 +2,9 @@
 //
 //     image = lettering.render("Oats, honey & almonds", 24.0)
 //
-// That's a single line. `render_label` sets a whole label, with text that wraps and shrinks to fit
-// its boxes.
+// This file has the calls for a single line. Those in label/whole.stet, `render_label` and
+// `fit_label`, set a whole label, with text that wraps and shrinks to fit its boxes. The terms that
+// their claims use are in single_line/rules.stet and label/rules.stet.
 //
 // Lengths are in pixels, with x running right and y running down. A size is the height of the
 // font's em, and capitals are 0.7 of that.
@@ -17,6 +18,8 @@ part label/proofs/underlines
 part label/rules
 part label/underlines
 part label/whole
+part single_line/layout
+part single_line/rules
 
 import ./font/font { GlyphId, in_pixels }
 import ./label/wrap { NoGlyph, Room, Run }
@@ -31,9 +34,6 @@ import ./raster/window { Stamp, are_in_order }
 
 // Nobody can know how much memory there is, so a label with more pixels than this is refused.
 const max_pixels = 1 << 31
-
-// Room for this many characters is made at once. Most of a longer text may be off the label.
-const usual_length = 1024
 
 // `pixels` has the rows from the top, with 0 for clear and 255 for fully inked.
 pub type Image {
@@ -87,32 +87,6 @@ pub fn has_glyph(char: Char) -> Bool {
   font.find(char) is not none
 }
 
-// What the claims mean by valid input. These share no table or limit with the code.
-spec fn is_in_font(text: Str) -> Bool { text.char_list().all(char => font.has(char)) }
-spec fn is_size(size: F64) -> Bool { 0.0 < size <= 1e9 }
-
-spec fn is_position(label: Label) -> Bool {
-  label.left.abs() <= 1e9 and label.baseline.abs() <= 1e9
-}
-
-// Says that a label which just fits some text is within the limits.
-spec fn can_be_held(room: Extent) -> Bool {
-  room.width.ceil().to_int() is some(width)
-    and (room.ascent.ceil() + room.descent.ceil()).to_int() is some(height)
-    and is_label(width, height)
-}
-
-spec fn is_missing(char: Char, text: Str) -> Bool {
-  text.char_list().has(char) and not font.has(char)
-}
-
-// How far some characters move the pen, in font units.
-spec fn advance_of(chars: [Char]) -> Int {
-  claim 0 <= result <= 255 * chars.size
-
-  chars.sum(char => font.advance_of(char))
-}
-
 pub fn measure(text: Str, size: F64) -> Extent fails Problem {
   // Just the valid calls succeed, and a refusal gives a true reason.
   claim succeeds == (is_size(size) and is_in_font(text))
@@ -139,24 +113,6 @@ pub fn measure(text: Str, size: F64) -> Extent fails Problem {
     ascent: in_pixels(font.ascent, size),
     descent: in_pixels(font.descent, size),
   }
-}
-
-// A text's width in font units.
-fn units_of(text: Str) -> Size fails Problem {
-  claim succeeds == is_in_font(text)
-  claim if fails problem { problem is :no_glyph(char) and is_missing(char, text) }
-  claim if succeeds { result == advance_of(text.char_list()) }
-  claim never panics
-  claim terminates
-
-  var units = 0
-  for char in text.chars {
-    invariant units + advance_of(_rest.char_list()) == advance_of(text.char_list())
-
-    units += font.advances[glyph_for(char)]
-  }
-
-  units
 }
 
 // Draws text on a label that's just large enough for its extent.
@@ -226,92 +182,6 @@ pub fn render_on(label: Label, text: Str, size: F64) -> Image fails Problem {
   Image { width, height, pixels: lay_out(label, text, size).draw(width, height) }
 }
 
-// The line has a stamp for each character that comes within a pixel of the label's columns. They're
-// in the text's order, and each is that character's own glyph, where the ones before it leave the
-// pen.
-spec fn shows(line: Line, label: Label, text: Str, size: F64) -> Bool {
-  chars = text.char_list()
-  scale = size * 1024.0 / 100.0
-  start = on_grid(label.left * 1024.0)
-  shown = visible(chars, start, scale, label.width)
-  line.scale == scale
-    and line.baseline == on_grid(label.baseline * 1024.0)
-    and line.stamps.size == shown.size
-    and every i, stamp in line.stamps {
-      font.characters[line.glyphs[stamp.shape]] == shown[i].0 and stamp.x == shown[i].1
-    }
-}
-
-// The characters that come within a pixel of a label's columns, each with its pen's x on the grid.
-spec fn visible(chars: [Char], start: Origin, scale: F64, width: Length) -> [(Char, Int)] {
-  require chars.size <= Size.max_items()
-
-  char = chars.last() else return []
-  earlier = chars[..chars.size - 1]
-  offset = F64(advance_of(earlier)) * scale
-  left = F64(start) + offset
-  is_near = left + F64(font.advance_of(char)) * scale > -1024.0 and left < F64((width + 1) * 1024)
-  visible(earlier, start, scale, width)
-    + if is_near { [(char, start + on_grid(offset))] } else { [] }
-}
-
-// Places the glyphs that can be seen on a label.
-fn lay_out(label: Label, text: Str, size: F64) -> Line fails Problem {
-  proved require is_size(size), is_label(label.width, label.height)
-  claim succeeds == (is_position(label) and is_in_font(text))
-  claim if fails :no_glyph(char) { is_missing(char, text) }
-  claim if fails :bad_position { not is_position(label) }
-  claim never fails :bad_size | :bad_label
-  claim if succeeds { shows(result, label, text, size) }
-  claim never panics
-  claim terminates
-
-  (start, baseline) = (grid_position(label.left), grid_position(label.baseline))
-  var stamps = List<Stamp>(), pen = 0
-  stamps.reserve(min(text.size, usual_length))
-  scale = size * F64(subpixels) / F64(font.units_per_em)
-  spec chars = text.char_list()
-  spec var done = 0
-  spec var last_offset = 0.0
-  for char in text.chars {
-    spec shown = visible(chars[..done], start, scale, label.width)
-
-    invariant 0 <= done <= chars.size and _rest.char_list() == chars[done..]
-    invariant 0 <= pen <= 255 * done and pen == advance_of(chars[..done])
-    invariant every each in chars[..done] { font.has(each) }
-    invariant stamps.size == shown.size
-    invariant every i, stamp in stamps {
-      stamp.shape < font.by_id.size
-        and font.characters[stamp.shape] == shown[i].0
-        and stamp.x == shown[i].1
-    }
-
-    invariant are_in_order(stamps)
-    invariant 0.0 <= last_offset <= 1e13 and last_offset <= F64(pen) * scale
-    invariant every stamp in stamps { stamp.x <= start + on_grid(last_offset) }
-
-    id = glyph_for(char)
-    advance = font.advances[id]
-
-    // Glyphs that miss the label by over a pixel are skipped. Their edges would only cancel out.
-    offset = F64(pen) * scale
-    left = F64(start) + offset
-    right = left + F64(advance) * scale
-    if right > F64(-subpixels) and left < F64((label.width + 1) * subpixels) {
-      prove 0.0 <= offset <= 1e13
-      proof rounding_keeps_order(last_offset, offset)
-      stamps.push(Stamp { shape: id, x: start + nearest(offset) })
-      spec last_offset = offset
-    }
-
-    proof scaling_keeps_order(pen, pen + advance, scale)
-    pen += advance
-    spec done += 1
-  }
-
-  Line(stamps, baseline, scale)
-}
-
 // Returns a label's sides, or none if it's over the limits.
 fn checked_sides(width: Int, height: Int) -> (Length, Length)? {
   claim (result is not none) == is_label(width, height)
@@ -325,12 +195,3 @@ fn checked_sides(width: Int, height: Int) -> (Length, Length)? {
 fn check_size(size: F64) fails Problem {
   if not (0.0 < size <= F64(max_length)) { fail :bad_size }
 }
-
-fn grid_position(pixels: F64) -> Origin fails Problem {
-  claim never panics
-
-  if not (pixels.abs() <= F64(max_length)) { fail :bad_position }
-  nearest(pixels * F64(subpixels))
-}
-
-fn glyph_for(char: Char) -> GlyphId fails Problem { font.find(char) else fail :no_glyph(char) }

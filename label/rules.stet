@@ -2,10 +2,6 @@
 
 part of lettering
 
-spec fn is_label(width: Int, height: Int) -> Bool {
-  0 <= width <= 1_000_000_000 and 0 <= height <= 1_000_000_000 and width * height <= 1 << 31
-}
-
 spec fn Rect.is_on(self, width: Int, height: Int) -> Bool {
   0 <= @left <= @left + @width <= width and 0 <= @top <= @top + @height <= height
 }
