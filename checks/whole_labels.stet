@@ -59,7 +59,7 @@ fn main() {
     compare(width, height, made_up.blocks(edit rng, width, height, 4 << rng.below(8)))
   }
 
-  // These lines are too large for spans, and each takes several panels.
+  // These lines are too large for spans, and each takes several patches.
   box = Rect { left: 3, top: 2, width: 5000, height: 9000 }
   huge = Block { text: "gj\nÅÉ", box, largest: 3900.5, smallest: 3900.5, spacing: 114 }
   compare(5005, 9005, [huge])

@@ -2,10 +2,10 @@
 
 part of lettering
 
-// A line is drawn on a label of its own and then copied. That's done in panels, so that it never
+// A line is drawn on a label of its own and then copied. That's done in patches, so that it never
 // takes more than 16 MB besides the whole label's image.
-const max_panel_rows = 1 << 12
-const max_panel_pixels = 1 << 24
+const max_patch_rows = 1 << 12
+const max_patch_pixels = 1 << 24
 
 // The label's rows are `width` long, and the box has to be clear.
 fn draw_block(edit pixels: [u8], width: Length, block: Block, fitted: FittedBlock) fails Problem {
@@ -15,19 +15,49 @@ fn draw_block(edit pixels: [u8], width: Length, block: Block, fitted: FittedBloc
   claim never panics except [add_area]
   claim terminates
 
+  // Each pass draws over rows of the one before, so their order matters. The first leaves a row
+  // that two lines share with only the lower one's ink. The second knows nothing of bars, and would
+  // wipe out one that's in such a row.
+  draw_lines(edit pixels, width, block, fitted)
+  draw_shared_rows(edit pixels, width, block, fitted)
+  if not block.underlines.is_empty() { draw_underlines(edit pixels, width, block, fitted) }
+}
+
+// Draws each line alone, on the rows from its ascent to its descent.
+fn draw_lines(edit pixels: [u8], width: Length, block: Block, fitted: FittedBlock) fails Problem {
+  proved require block.box.is_in_image(pixels, width), block.is_fitted_as(fitted)
+  claim is_same_outside(block.box, pixels, old pixels, width)
+  claim never fails
+  claim never panics except [add_area]
+  claim terminates
+
+  leading = Leading(fitted.size, block.spacing)
+  (ascent, descent) = (Int(leading.ascent), Int(leading.descent))
+  for line in fitted.lines {
+    invariant is_same_outside(block.box, pixels, old pixels, width)
+
+    area = Rect { ..block.box, top: line.baseline - ascent, height: ascent + descent }
+    draw_line(edit pixels, width, area, line, fitted.size)
+  }
+}
+
+// Rounding can put the bottom of one line and the top of the next in the same row. This draws each
+// such row again, with both.
+fn draw_shared_rows(edit pixels: [u8], width: Length, block: Block, fitted: FittedBlock)
+    fails Problem {
+  proved require block.box.is_in_image(pixels, width), block.is_fitted_as(fitted)
+  claim is_same_outside(block.box, pixels, old pixels, width)
+  claim never fails
+  claim never panics except [add_area]
+  claim terminates
+
   (box, size) = (block.box, fitted.size)
   leading = Leading(size, block.spacing)
-  (ascent, descent) = (Int(leading.ascent), Int(leading.descent))
-  for i, line in fitted.lines {
+  for i in 1..fitted.lines.size {
     invariant is_same_outside(box, pixels, old pixels, width)
 
-    top = line.baseline - ascent
-    draw_line(edit pixels, width, Rect { ..box, top, height: ascent + descent }, line, size)
-    if i == 0 { continue }
-
-    // Rounding can leave the line above with ink in this one's top row, which was just drawn over.
-    above = fitted.lines[i - 1]
-    for row in top..above.baseline + descent {
+    (above, line) = (fitted.lines[i - 1], fitted.lines[i])
+    for row in line.baseline - leading.ascent..above.baseline + leading.descent {
       area = Rect { ..box, top: row, height: 1 }
       both = [
         lay_out(above.seen_from(area), above.text, size),
@@ -37,11 +67,9 @@ fn draw_block(edit pixels: [u8], width: Length, block: Block, fitted: FittedBloc
       draw_shared_row(both, edit pixels[row * width + box.left..][..box.width], box.width)
     }
   }
-
-  if not block.underlines.is_empty() { draw_underlines(edit pixels, width, block, fitted) }
 }
 
-// Adds the bars to a block whose lines have been drawn.
+// Draws the rows that have bars again, with those bars.
 fn draw_underlines(edit pixels: [u8], width: Length, block: Block, fitted: FittedBlock)
     fails Problem {
   proved require block.box.is_in_image(pixels, width), block.is_fitted_as(fitted)
@@ -90,8 +118,8 @@ fn draw_bars(
   (first, end) = bar_rows(underlined.line.scale)
   proof bars_are_in_descent(size, underlined.line.scale)
   baseline = line.baseline - box.top
-  for top in baseline + first..baseline + end by max_panel_rows {
-    rows = min(max_panel_rows, baseline + end - top)
+  for top in baseline + first..baseline + end by max_patch_rows {
+    rows = min(max_patch_rows, baseline + end - top)
     for left in 0..box.width by strip_columns {
       columns = min(strip_columns, box.width - left)
       panel = Rect { left: box.left + left, top: box.top + top, width: columns, height: rows }
@@ -131,17 +159,18 @@ fn lay_out_underlined(placed: PlacedLine, box: Rect, size: F64, marks: [Bool]) -
 }
 
 // Replaces an area of the label with the part of a line that's in it. Clipping never moves an edge,
-// so the panels meet without a seam.
+// so the patches meet without a seam. Only a test passes `most_rows` and `most_pixels`, to get
+// several patches in a small area.
 fn draw_line(
   edit pixels: [u8],
   width: Length,
   area: Rect,
   line: PlacedLine,
   size: F64,
-  most_rows: Int = max_panel_rows,
-  most_pixels: Int = max_panel_pixels,
+  most_rows: Int = max_patch_rows,
+  most_pixels: Int = max_patch_pixels,
 ) fails Problem {
-  proved require 0 < most_rows <= most_pixels <= max_panel_pixels
+  proved require 0 < most_rows <= most_pixels <= max_patch_pixels
   proved require area.is_in_image(pixels, width), is_size(size), is_in_font(line.text)
   proved require 0.0 <= line.left <= 1e9, 0 <= line.baseline <= 1_000_000_000
   claim is_same_outside(area, pixels, old pixels, width)
@@ -154,10 +183,10 @@ fn draw_line(
     rows = min(most_rows, bottom - top)
     most_columns = most_pixels / rows
     for left in area.left..right by most_columns {
-      panel = Rect { left, top, width: min(most_columns, right - left), height: rows }
+      patch = Rect { left, top, width: min(most_columns, right - left), height: rows }
       spec before = pixels
-      paste(edit pixels, width, panel, render_on(line.seen_from(panel), line.text, size).pixels)
-      proof stays_same_outside(area, panel, pixels, before, old pixels, width)
+      paste(edit pixels, width, patch, render_on(line.seen_from(patch), line.text, size).pixels)
+      proof stays_same_outside(area, patch, pixels, before, old pixels, width)
     }
   }
 }

@@ -65,7 +65,7 @@ test "any label matches the plain version exactly" (seed: u64) {
   expect label.image.pixels == plain.draw_blocks(width, height, blocks, label.blocks)
 }
 
-test "a line's panels meet without a seam" (seed: u64) {
+test "a line's patches meet without a seam" (seed: u64) {
   var rng = random.new(seed)
   line = PlacedLine { text: "Åg%", left: 3.0 * rng.float(), baseline: 15 }
   size = 5.0 + 10.0 * rng.float()

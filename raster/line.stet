@@ -218,6 +218,7 @@ fn window_size(outlines: Outlines, all_bands: Int) -> (Size, Size) {
 
 // A canvas takes memory for each of its columns and bands, so a long or tall label is drawn in
 // panels, with a canvas for each. Clipping never moves an edge, so they meet without a seam.
+// Only a test passes `side`, to get several panels on a small label.
 fn Line.draw_on_canvas(
   self,
   width: Length,
