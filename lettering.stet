@@ -24,11 +24,12 @@ part single_line/rules
 import ./font/font { GlyphId, in_pixels }
 import ./label/wrap { NoGlyph, Room, Run }
 import ./raster/band { add_area }
+import ./raster/canvas { Canvas }
 import ./raster/grid {
   Length, Origin, Scale, max_length, nearest, on_grid, rounding_keeps_order, scaling_keeps_order,
   subpixels, truncated,
 }
-import ./raster/line { Line, Underlined, bar_rows, draw_shared_row, strip_columns }
+import ./raster/line { Line, Underlined, bar_rows }
 import ./raster/plain
 import ./raster/window { Stamp, are_in_order }
 

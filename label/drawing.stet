@@ -7,6 +7,11 @@ part of lettering
 const max_patch_rows = 1 << 12
 const max_patch_pixels = 1 << 24
 
+// Rows are drawn over on a canvas, in strips. A canvas keeps its edges, and one row of tiny text
+// has all of each glyph's, so a strip is narrow.
+const max_strip_rows = 1 << 12
+const max_strip_columns = 64
+
 // The label's rows are `width` long, and the box has to be clear.
 fn draw_block(edit pixels: [u8], width: Length, block: Block, fitted: FittedBlock) fails Problem {
   proved require block.box.is_in_image(pixels, width), block.is_fitted_as(fitted)
@@ -56,16 +61,16 @@ fn draw_shared_rows(edit pixels: [u8], width: Length, block: Block, fitted: Fitt
   for i in 1..fitted.lines.size {
     invariant is_same_outside(box, pixels, old pixels, width)
 
-    (above, line) = (fitted.lines[i - 1], fitted.lines[i])
-    for row in line.baseline - leading.ascent..above.baseline + leading.descent {
-      area = Rect { ..box, top: row, height: 1 }
-      both = [
-        lay_out(above.seen_from(area), above.text, size),
-        lay_out(line.seen_from(area), line.text, size),
-      ]
+    (above, below) = (fitted.lines[i - 1], fitted.lines[i])
+    (first, end) = (below.baseline - leading.ascent, above.baseline + leading.descent)
+    if first >= end { continue }
 
-      draw_shared_row(both, edit pixels[row * width + box.left..][..box.width], box.width)
-    }
+    upper = lay_out(above.seen_from(box), above.text, size)
+    lower = lay_out(below.seen_from(box), below.text, size)
+    draw_over(edit pixels, width, box, first, end, (edit canvas, left, top) => {
+      upper.add_to(edit canvas, left, top)
+      lower.add_to(edit canvas, left, top)
+    })
   }
 }
 
@@ -93,8 +98,8 @@ fn draw_underlines(edit pixels: [u8], width: Length, block: Block, fitted: Fitte
   }
 }
 
-// Replaces the rows of a box that a line's bars are in. The letters there are drawn again, so that
-// all of a pixel's area is added up before it's rounded.
+// Draws over the rows that one line's bars are in. The `next` line may reach into the last of
+// those.
 fn draw_bars(
   edit pixels: [u8],
   width: Length,
@@ -115,19 +120,13 @@ fn draw_bars(
 
   underlined = lay_out_underlined(line, box, size, marks)
   below = next.map(lower => lay_out(lower.seen_from(box), lower.text, size))
-  (first, end) = bar_rows(underlined.line.scale)
+  (shallowest, deepest) = bar_rows(underlined.line.scale)
   proof bars_are_in_descent(size, underlined.line.scale)
-  baseline = line.baseline - box.top
-  for top in baseline + first..baseline + end by max_patch_rows {
-    rows = min(max_patch_rows, baseline + end - top)
-    for left in 0..box.width by strip_columns {
-      columns = min(strip_columns, box.width - left)
-      panel = Rect { left: box.left + left, top: box.top + top, width: columns, height: rows }
-      spec before = pixels
-      paste(edit pixels, width, panel, underlined.draw_panel(below, left, top, columns, rows))
-      proof stays_same_outside(box, panel, pixels, before, old pixels, width)
-    }
-  }
+  (first, end) = (line.baseline + shallowest, line.baseline + deepest)
+  draw_over(edit pixels, width, box, first, end, (edit canvas, left, top) => {
+    underlined.add_to(edit canvas, left, top)
+    if below is some(lower) { lower.add_to(edit canvas, left, top) }
+  })
 }
 
 // Places a line's glyphs in its box. They're all visible there, so each mark has its own stamp.
@@ -156,6 +155,37 @@ fn lay_out_underlined(placed: PlacedLine, box: Rect, size: F64, marks: [Bool]) -
   length = F64(units_of(placed.text)) * line.scale
   proof end_is_near(start, length)
   Underlined { line, marks, end: start + nearest(length) }
+}
+
+// Draws a box's part of the label's rows from `first` up to `end` again, so that all of a pixel's
+// area is added up before it's rounded. `add_outlines` is given each strip's empty canvas, with its
+// corner's place in the box. It has to add all that has ink there, since a strip that it leaves
+// empty is taken to be clear already.
+inline fn draw_over(
+  edit pixels: [u8],
+  width: Length,
+  box: Rect,
+  first: Int,
+  end: Int,
+  add_outlines: fn(edit Canvas, Length, Length),
+) {
+  proved require box.is_in_image(pixels, width), box.top <= first, end <= box.top + box.height
+  claim is_same_outside(box, pixels, old pixels, width)
+
+  right = box.left + box.width
+  for top in first..end by max_strip_rows {
+    rows = min(max_strip_rows, end - top)
+    for left in box.left..right by max_strip_columns {
+      strip = Rect { left, top, width: min(max_strip_columns, right - left), height: rows }
+      var canvas = Canvas(strip.width, strip.height)
+      add_outlines(edit canvas, left - box.left, top - box.top)
+      if canvas.is_empty() { continue }
+
+      spec before = pixels
+      paste(edit pixels, width, strip, canvas.pixels())
+      proof stays_same_outside(box, strip, pixels, before, old pixels, width)
+    }
+  }
 }
 
 // Replaces an area of the label with the part of a line that's in it. Clipping never moves an edge,

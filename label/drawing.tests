@@ -73,3 +73,26 @@ test "a line's patches meet without a seam" (seed: u64) {
   draw_line(edit pixels, 30, square, line, size, rng.between(5, 20), rng.between(50, 200))
   expect pixels == alone(30, 30, line, size)
 }
+
+test "a row that lines share has the ink of all their areas" (seed: u64) {
+  var rng = random.new(seed)
+  size = 2.0.pow(9.0 * rng.float() - 1.0)
+  count = (300.0 / size).to_int_clamped(2, 60)
+  width = rng.between(1, 200)
+  var lines = List<Line>(), expected = Canvas(width, 1)
+  for _ in 0..2 {
+    text = Text.from_chars(List.filled_by(count, _ => font.characters[rng.below(font.by_id.size)]))
+    baseline = (1.3 * rng.float() - 0.3) * size + rng.float()
+    label = Label { width, height: 1, left: 0.0, baseline }
+    lines.push(lay_out(label, text, size))
+    _ = plain.add_text(edit expected, label, text, size, List.filled(count, false))
+  }
+
+  var row = List.filled(width, u8(0))
+  box = Rect { left: 0, top: 0, width, height: 1 }
+  draw_over(edit row, width, box, 0, 1, (edit canvas, left, top) => {
+    for line in lines { line.add_to(edit canvas, left, top) }
+  })
+
+  expect row == plain.fill(expected)
+}

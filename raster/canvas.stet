@@ -98,13 +98,25 @@ pub fn Canvas.erase_between(edit self, upper: Coordinate, lower: Coordinate) {
   }
 }
 
+pub fn Canvas.is_empty(self) -> Bool { @bands.all(edges => edges.is_empty()) }
+
+// Returns each pixel's ink, row by row from the top.
+pub fn Canvas.pixels(self) -> List<u8> {
+  claim result.size == @width * @height
+  claim never panics except [add_area]
+
+  var pixels = List.filled(@width * @height, u8(0))
+  @fill(edit pixels, @width, 0)
+  pixels
+}
+
 // Inks the canvas's part of some `pixels`, which has to be clear. Those have a row for each of the
 // canvas's, which is `width` long, and the canvas's first column is `left` in that.
 pub fn Canvas.fill(self, edit pixels: [u8], width: Length, left: Length) {
   require pixels.size == @height * width, left + @width <= width
   claim never panics except [add_area]
 
-  if @width == 0 or @bands.all(edges => edges.is_empty()) { return }
+  if @width == 0 or @is_empty() { return }
 
   var band = Band(@width)
   for index, edges in @bands {

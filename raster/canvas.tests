@@ -12,12 +12,6 @@ fn any_corners(edit rng: random.Rng, count: Int) -> List<Point> {
   })
 }
 
-fn Canvas.pixels(self) -> List<u8> {
-  var pixels = List.filled(@width * @height, u8(0))
-  @fill(edit pixels, @width, 0)
-  pixels
-}
-
 fn filled(corners: [Point], width: Length, height: Length) -> List<u8> {
   var canvas = Canvas(width, height)
   for i, corner in corners { canvas.add_line(corner, corners[(i + 1) % corners.size]) }

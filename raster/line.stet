@@ -26,10 +26,6 @@ const fewest_tiles_across = 4
 // A canvas this wide has 16 MB of cells. Smaller panels would flatten a huge glyph more often.
 const max_panel_side = 1 << 18
 
-// A canvas keeps its edges, and one scanline of tiny text has all of each glyph's. So a scanline
-// that lines share, or that has a bar, is drawn this many columns at a time.
-pub const strip_columns = 64
-
 type PanelSide = Int where 0 < it <= max_panel_side
 
 // The stamps run from left to right, and `glyphs` has each of their different glyphs once.
@@ -245,19 +241,13 @@ fn Line.draw_on_canvas(
   pixels
 }
 
-// Draws the top scanline of a label that has several lines on it, adding up all their areas before
-// any becomes ink. A pixel that none of them reaches has to be clear already.
-pub fn draw_shared_row(lines: [Line], edit row: [u8], width: Length) {
-  require row.size == width
-  claim never panics except [add_area]
+// Adds all of the line that reaches a canvas, whose corner is at `left` and `top` on the label.
+pub fn Line.add_to(self, edit canvas: Canvas, left: Length, top: Length) {
+  claim canvas.width == old canvas.width and canvas.height == old canvas.height
+  claim never panics
   claim terminates
 
-  for left in 0..width by strip_columns {
-    columns = min(strip_columns, width - left)
-    var canvas = Canvas(columns, 1)
-    for line in lines { line.add_glyphs(edit canvas, left, 0, _ => true) }
-    canvas.fill(edit row, width, left)
-  }
+  @add_glyphs(edit canvas, left, top, _ => true)
 }
 
 // Adds the stamps that reach a canvas, and whose indexes are wanted.

@@ -43,28 +43,7 @@ test "panels of any size meet without a seam" (seed: u64) {
   expect line.draw_on_canvas(width, height, side) == line.draw_in_spans(width, height)
 }
 
-test "a scanline that lines share has the ink of all their areas" (seed: u64) {
-  var rng = random.new(seed)
-  size = 2.0.pow(9.0 * rng.float() - 1.0)
-  count = (300.0 / size).to_int_clamped(2, 60)
-  width = rng.between(1, 200)
-  var lines = List<Line>(), canvas = Canvas(width, 1)
-  for _ in 0..2 {
-    own = line_of(List.filled_by(count, _ => rng.below(font.by_id.size)), size)
-    baseline = nearest((130.0 * rng.float() - 30.0) * own.scale) + rng.below(subpixels)
-    lines.push(Line { ..own, baseline })
-    for stamp in own.stamps {
-      char = font.characters[own.glyphs[stamp.shape]]
-      plain.add_glyph(edit canvas, char, Point { x: stamp.x, y: baseline }, own.scale)
-    }
-  }
-
-  var row = List.filled(width, u8(0))
-  draw_shared_row(lines, edit row, width)
-  expect row == plain.fill(canvas)
-}
-
-test "any panel of a line's bars is a crop of the plain version" (seed: u64) {
+test "any strip of a line's bars is a crop of the plain version" (seed: u64) {
   var rng = random.new(seed)
   size = 2.0.pow(17.0 * rng.float() - 8.5)
   ids = List.filled_by((300.0 / size).to_int_clamped(2, 60), _ => rng.below(font.by_id.size))
@@ -85,5 +64,7 @@ test "any panel of a line's bars is a crop of the plain version" (seed: u64) {
   (columns, rows) = (width - left, height - top)
   crop =
     List.filled_by(columns * rows, at => whole[(top + at / columns) * width + left + at % columns])
-  expect Underlined { line, marks, end }.draw_panel(none, left, top, columns, rows) == crop
+  var strip = Canvas(columns, rows)
+  Underlined { line, marks, end }.add_to(edit strip, left, top)
+  expect strip.pixels() == crop
 }

@@ -1,4 +1,4 @@
-// Draws the scanlines that a line's bars are in.
+// Adds an underlined line to a canvas, for the scanlines that its bars are in.
 //
 // A bar crosses descenders, and adding their areas would count what both cover twice. But a glyph
 // stays within its advance, and its bar fills that. So an underlined glyph is drawn with a gap from
@@ -18,29 +18,22 @@ pub fn bar_rows(scale: Scale) -> (Int, Int) {
   (nearest(bar_top * scale) / subpixels, nearest(bar_bottom * scale).ceil_div(subpixels))
 }
 
-// Returns the ink of a panel that's within the bars' scanlines, and whose corner is at `left` and
-// `top`. The line `below` may reach into the last of those.
-pub fn Underlined.draw_panel(
-  self,
-  below: Line?,
-  left: Length,
-  top: Length,
-  columns: PanelSide,
-  rows: PanelSide,
-) -> List<u8> {
-  claim result.size == columns * rows
-  claim never panics except [add_area]
+// Adds the line and its bars to a canvas that's within the bars' scanlines, and whose corner is at
+// `left` and `top` on the label. The canvas has to be empty, or the gap would go through what it
+// has.
+pub fn Underlined.add_to(self, edit canvas: Canvas, left: Length, top: Length) {
+  claim canvas.width == old canvas.width and canvas.height == old canvas.height
+  claim never panics
   claim terminates
 
   baseline = @line.baseline - top * subpixels
   upper = baseline + nearest(bar_top * @line.scale)
   lower = baseline + nearest(bar_bottom * @line.scale)
-  var canvas = Canvas(columns, rows)
   @line.add_glyphs(edit canvas, left, top, i => @marks[i])
   canvas.erase_between(upper, lower)
 
   // Where two bars meet, their sides cancel exactly.
-  (first, end) = @line.stamps_in(left, columns)
+  (first, end) = @line.stamps_in(left, canvas.width)
   for i in first..end {
     if not @marks[i] { continue }
     from = @line.stamps[i].x - left * subpixels
@@ -50,9 +43,4 @@ pub fn Underlined.draw_panel(
   }
 
   @line.add_glyphs(edit canvas, left, top, i => not @marks[i])
-  if below is some(next) { next.add_glyphs(edit canvas, left, top, _ => true) }
-
-  var pixels = List.filled(columns * rows, u8(0))
-  canvas.fill(edit pixels, columns, 0)
-  pixels
 }
