@@ -4,8 +4,7 @@ import random
 import /font/font
 import /lettering { Label, measure, render_on }
 import /raster/plain
-
-const characters = font.glyphs.keys()
+import /tests/made_up
 
 data Differs { text: Text, size: F64, label: Label }
 
@@ -17,7 +16,7 @@ fn compare(label: Label, text: Str, size: F64) {
 
 fn main() {
   // The largest text that's drawn in 32-bit lanes is 1,000 pixels.
-  for char in characters {
+  for char in font.characters {
     for size in [399.9, 1000.0, 1000.5] {
       compare(Label { width: 1020, height: 1150, left: 0.999, baseline: 921.3 }, "{char}", size)
     }
@@ -37,7 +36,7 @@ fn main() {
   for _ in 0..3000 {
     size = 2.0.pow(rng.float() * 16.0 - 5.5)
     length = rng.between(1, (2000.0 / size).to_int_clamped(2, 300))
-    text = List.filled_by(length, _ => "{characters[rng.below(characters.size)]}").join("")
+    text = made_up.any_text(edit rng, length)
     (width, height) = (rng.between(1, 400), rng.between(1, 200))
     label = Label {
       width,

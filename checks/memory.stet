@@ -2,12 +2,11 @@
 // shows.
 import random
 import tasks
-import /font/font
 import /lettering {
   Block, Label, Rect, Refusal, TextRange, measure, render, render_label, render_on,
 }
-
-const characters = font.glyphs.keys()
+import /tests/helpers { crop }
+import /tests/made_up
 
 // What drawing may take besides the image, whatever the label and the size.
 const spare_bytes = 64 << 20
@@ -29,8 +28,8 @@ fn draw_in_its_room(label: Label, text: Str, size: F64) {
     (x, y) = (label.width - width, label.height - height)
     first = Label { ..label, width, height }
     last = Label { width, height, left: label.left - F64(x), baseline: label.baseline - F64(y) }
-    crop(pixels, label.width, 0, first) == render_on(first, text, size).pixels
-      and crop(pixels, label.width, y * label.width + x, last) == render_on(last, text, size).pixels
+    crop(pixels, label.width, 0, 0, width, height) == render_on(first, text, size).pixels
+      and crop(pixels, label.width, x, y, width, height) == render_on(last, text, size).pixels
   }) catch tasks.StopReport(report) {
     fail Stopped { label, size, report }
   }
@@ -131,18 +130,12 @@ data WrongAnswer {}
 data Stopped { label: Label, size: F64, report: tasks.StopReport }
 data Differs { label: Label, size: F64 }
 
-fn crop(pixels: [u8], width: Int, start: Int, part: Label) -> List<u8> {
-  List.filled_by(part.width * part.height, at => {
-    pixels[start + at / part.width * width + at % part.width]
-  })
-}
-
 // A label of 2^24 pixels, of any shape, that text of any size runs across.
 fn draw_any_label(edit rng: random.Rng) {
   width = 1 << (rng.choice([0, 24, rng.below(25), rng.below(25)]) else panic("there are four"))
   height = (1 << 24) / width
   size = 2.0.pow(rng.float() * 24.0 + 5.0).floor()
-  word = List.filled_by(8, _ => "{characters[rng.below(characters.size)]}").join("")
+  word = made_up.any_text(edit rng, 8)
   word_width = measure(word, size).width
 
   // Some texts go on far past the label.

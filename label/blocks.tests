@@ -1,20 +1,17 @@
-// A block whose box is a whole label.
-fn filling(text: Str, width: Int, height: Int, largest: F64, smallest: F64) -> Block {
-  Block { text, box: Rect { left: 0, top: 0, width, height }, largest, smallest }
-}
+import ../tests/helpers { filling }
 
 fn baselines(block: Block) -> List<Int> { fit_block(block).lines.map(line => line.baseline) }
 
 test "the first baseline is an ascent down, and each other is a step below the last" {
-  expect fit_block(filling("oats, honey, salt", 533, 400, 100.0, 100.0)).lines == [
+  expect fit_block(filling("oats, honey, salt", 533, 400, 100.0)).lines == [
     PlacedLine { text: "oats, honey,", left: 0.0, baseline: 92 },
     PlacedLine { text: "salt", left: 0.0, baseline: 212 },
   ]
-  expect baselines(Block { ..filling("g\nÅ", 30, 30, 7.0, 7.0), spacing: 114 }) == [7, 15]
+  expect baselines(Block { ..filling("g\nÅ", 30, 30, 7.0), spacing: 114 }) == [7, 15]
 }
 
 test "lines are aligned by their widths, and an empty one takes its room" {
-  jam = filling("  Jam  \r\n\nFig  jam\n", 200, 101, 20.0, 20.0)
+  jam = filling("  Jam  \r\n\nFig  jam\n", 200, 101, 20.0)
   lines = fit_block(Block { ..jam, align: :right, vertical_align: :middle }).lines
   expect lines.map(line => (line.text, line.baseline)) == [("Jam", 33), ("", 57), ("Fig  jam", 81)]
   expect lines[0].left.is_near(164.8, 1e-6) and lines[2].left.is_near(131.8, 1e-6)
@@ -42,13 +39,13 @@ test "a block that's too wide is refused with its first such piece, even if it's
 }
 
 test "a block that's too tall is refused with the height that it needs" {
-  expect baselines(filling("oats, honey, salt", 40, 37, 10.0, 10.0)) == [10, 22, 34]
+  expect baselines(filling("oats, honey, salt", 40, 37, 10.0)) == [10, 22, 34]
   expect fit_block(filling("oats, honey, salt", 40, 36, each(10.0, 12.0), 10.0)) fails :too_tall(37)
 }
 
 test "lines of only spaces are empty, and take their room" {
   spaces = Block {
-    ..filling("  \n ", 101, 234, 100.0, 100.0),
+    ..filling("  \n ", 101, 234, 100.0),
     align: :center,
     underlines: [TextRange { start: 0, end: 4 }],
   }
@@ -63,7 +60,7 @@ test "lines of only spaces are empty, and take their room" {
 }
 
 test "a step is worked out in floats, so 64.4 at a spacing of 250 rounds up to 162" {
-  block = Block { ..filling("a\nb", 99, 237, 64.4, 64.4), spacing: 250 }
+  block = Block { ..filling("a\nb", 99, 237, 64.4), spacing: 250 }
   expect baselines(block) == [60, 222]
   expect fit_block(Block { ..block, box: Rect { ..block.box, height: 236 } }) fails :too_tall(237)
 }
@@ -73,5 +70,5 @@ test "that height is exact for billions of lines of the largest size" {
 }
 
 test "a block with a character that the font lacks is refused" {
-  expect fit_block(filling("a\n\tb", 100, 100, 10.0, 10.0)) fails :no_glyph('\t')
+  expect fit_block(filling("a\n\tb", 100, 100, 10.0)) fails :no_glyph('\t')
 }

@@ -81,7 +81,7 @@ test "a row that lines share has the ink of all their areas" (seed: u64) {
   width = rng.between(1, 200)
   var lines = List<Line>(), expected = Canvas(width, 1)
   for _ in 0..2 {
-    text = Text.from_chars(List.filled_by(count, _ => font.characters[rng.below(font.by_id.size)]))
+    text = made_up.any_text(edit rng, count)
     baseline = (1.3 * rng.float() - 0.3) * size + rng.float()
     label = Label { width, height: 1, left: 0.0, baseline }
     lines.push(lay_out(label, text, size))

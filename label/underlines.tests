@@ -1,11 +1,11 @@
 import random
+import ../tests/helpers { filling }
 import ../tests/made_up
 
 // A block's lines at size 100, with each underlined character as a caret.
 fn marked(text: Str, width: Int, ranges: [(Int, Int)]) -> Text {
-  box = Rect { left: 0, top: 0, width, height: 999 }
   underlines = ranges.map(((start, end)) => TextRange { start, end })
-  block = Block { text, box, largest: 100.0, smallest: 100.0, underlines }
+  block = Block { ..filling(text, width, 999), underlines }
   lines = fit_block(block).lines
   var rest = block.marks(lines).reversed(), shown = List<Text>()
   for line in lines {
@@ -30,24 +30,20 @@ test marked {
   "", 500, [(0, 0)]                          => ""
 }
 
-fn any_block(seed: u64) -> Block {
-  var rng = random.new(seed)
-  box = Rect { left: 0, top: 0, width: rng.below(60), height: rng.below(40) }
-  made_up.underlined(edit rng, made_up.block(edit rng, box, 20))
-}
-
 test "any block's marks are those of the plain version" (seed: u64) {
-  block = any_block(seed)
+  var rng = random.new(seed)
+  block = made_up.underlined(edit rng, made_up.any_block(edit rng))
   fitted = fit_block(block) catch _ { return }
   expect block.marks(fitted.lines) == plain.marks(block, fitted.lines).flat_map(marks => marks)
 }
 
 test "underlines never change a block's size, lines, places or refusal" (seed: u64) {
-  block = any_block(seed)
-  bare = fit_label(60, 40, [Block { ..block, underlines: [] }]) catch refusal {
-    expect fit_label(60, 40, [block]) fails refusal
+  var rng = random.new(seed)
+  block = made_up.underlined(edit rng, made_up.any_block(edit rng))
+  bare = fit_label(70, 50, [Block { ..block, underlines: [] }]) catch refusal {
+    expect fit_label(70, 50, [block]) fails refusal
     return
   }
 
-  expect fit_label(60, 40, [block]) == bare
+  expect fit_label(70, 50, [block]) == bare
 }

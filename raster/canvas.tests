@@ -1,5 +1,6 @@
 import random
 import /tests/exact { covered_share, curve_points }
+import /tests/helpers { crop }
 import ./plain
 
 // Corners in and around a canvas of 20 by 40 pixels. Many are on a pixel's or a band's border.
@@ -44,8 +45,7 @@ test "clipping a polygon gives exactly a crop of the whole picture" (seed: u64) 
   width = rng.below(21)
   height = rng.below(41)
   whole = filled(moved(corners, 13), 46, 66)
-  crop = List.filled_by(width * height, at => whole[(at / width + 13) * 46 + at % width + 13])
-  expect filled(corners, width, height) == crop
+  expect filled(corners, width, height) == crop(whole, 46, 13, 13, width, height)
 }
 
 test "filling matches the plain version exactly, even where outlines cross" (seed: u64) {

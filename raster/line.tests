@@ -1,5 +1,6 @@
 import random
 import /lettering { Label }
+import /tests/helpers { crop }
 import ./plain
 
 // A line of some glyphs, which begins at the left of its label, on a baseline a `size` down.
@@ -62,9 +63,7 @@ test "any strip of a line's bars is a crop of the plain version" (seed: u64) {
 
   (left, top) = (rng.below(width), rng.between(first_row, height - 1))
   (columns, rows) = (width - left, height - top)
-  crop =
-    List.filled_by(columns * rows, at => whole[(top + at / columns) * width + left + at % columns])
   var strip = Canvas(columns, rows)
   Underlined { line, marks, end }.add_to(edit strip, left, top)
-  expect strip.pixels() == crop
+  expect strip.pixels() == crop(whole, width, left, top, columns, rows)
 }

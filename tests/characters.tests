@@ -1,12 +1,8 @@
 // Checks which characters are accepted, and how the less usual ones are drawn and broken.
 import random
 import /font/font
-import /lettering { Block, Rect, fit_label, has_glyph, measure, render, render_label }
-
-// A block of size 100, whose box is a whole label.
-fn filling(text: Str, width: Int, height: Int) -> Block {
-  Block { text, box: Rect { left: 0, top: 0, width, height }, largest: 100.0, smallest: 100.0 }
-}
+import /lettering { fit_label, has_glyph, measure, render, render_label }
+import ./helpers { crop, filling }
 
 fn lines_of(text: Str, width: Int, height: Int) -> List<Text> {
   fit_label(width, height, [filling(text, width, height)])[0].lines.map(line => line.text)
@@ -49,10 +45,7 @@ test "œ and curly quotes are drawn, in a single line and in a block" {
   text = "ŒUFS, œufs, “light”, ‘n’"
   line = render(text, 100.0)
   block = render_label(2000, 120, [filling(text, 2000, 120)]).image
-  for row in 0..line.height {
-    expect block.pixels[row * 2000..][..line.width] == line.pixels[row * line.width..][..line.width]
-  }
-
+  expect crop(block.pixels, 2000, 0, 0, line.width, line.height) == line.pixels
   expect line.pixels.has(255)
   expect render("smør", 100.0) fails :no_glyph('\u{f8}')
 }

@@ -1,5 +1,6 @@
 // Checks every pixel of text that's large enough to be drawn in several slabs, or on a canvas.
-import /lettering { Block, Image, Rect, TextRange, render, render_label }
+import /lettering { Block, Image, TextRange, render, render_label }
+import ./helpers { filling }
 
 // Says that some rectangles are fully inked, and that every other pixel is clear. Each is given by
 // its first and last columns, and then its first and last rows.
@@ -26,14 +27,7 @@ test "an upright stroke is exact on a canvas" {
 
 test "an underlined stroke that's thousands of rows tall has no seam" {
   set_time_limit(120s)
-  block = Block {
-    text: "|",
-    box: Rect { left: 0, top: 0, width: 1250, height: 5700 },
-    largest: 5000.0,
-    smallest: 5000.0,
-    underlines: [TextRange { start: 0, end: 1 }],
-  }
-
+  block = Block { ..filling("|", 1250, 5700, 5000.0), underlines: [TextRange { start: 0, end: 1 }] }
   image = render_label(1250, 5700, [block]).image
   expect has_only(image, [(400, 849, 800, 5599), (0, 1249, 5000, 5349)])
 }

@@ -74,14 +74,9 @@ fn model(block: Block) -> Outcome {
   try_size(block, block.smallest)
 }
 
-fn any_block(seed: u64) -> Block {
-  var rng = random.new(seed)
-  box = Rect { left: rng.below(9), top: rng.below(9), width: rng.below(60), height: rng.below(40) }
-  made_up.block(edit rng, box, 20)
-}
-
 test "a block gets the model's size and lines, or its refusal" (seed: u64) {
-  block = any_block(seed)
+  var rng = random.new(seed)
+  block = made_up.any_block(edit rng)
   match model(block) {
     :fits(fitted) => expect fit_label(70, 50, [block]) == [fitted]
     :too_wide(piece) => expect fit_label(70, 50, [block]) fails :bad_block(0, :too_wide(piece))
@@ -94,7 +89,8 @@ fn without_blanks(text: Str) -> Text { text.replace("\r\n", "").replace("\n", ""
 test "no character is lost, moved or left outside its box, or set below the smallest size" (
   seed: u64,
 ) {
-  block = any_block(seed)
+  var rng = random.new(seed)
+  block = made_up.any_block(edit rng)
   fitted = fit_label(70, 50, [block]) catch _ { return }
   (box, size, lines) = (block.box, fitted[0].size, fitted[0].lines)
   expect block.smallest <= size <= block.largest

@@ -1,5 +1,6 @@
-// Made-up labels with valid numbers, for tests and checks.
+// Made-up text, and labels with valid numbers, for tests and checks.
 import random
+import /font/font
 import /lettering { Align, Block, Rect, TextRange, VerticalAlign, fit_label }
 
 // These make awkward places to break, and reach as high and as low as the font does.
@@ -44,6 +45,13 @@ pub fn text(edit rng: random.Rng, most_scraps: Int) -> Text {
   List.filled_by(rng.below(most_scraps + 1), _ => scraps[rng.below(scraps.size)]).join("")
 }
 
+pub fn any_char(edit rng: random.Rng) -> Char { font.characters[rng.below(font.characters.size)] }
+
+// Any of the font's characters, where `text` sticks to those that are awkward in a block.
+pub fn any_text(edit rng: random.Rng, count: Int) -> Text {
+  Text.from_chars(List.filled_by(count, _ => any_char(edit rng)))
+}
+
 // A size under `limit`, which is a multiple of a quarter half of the time.
 fn size(edit rng: random.Rng, limit: F64) -> F64 {
   any_size = max(limit * rng.float(), 0.001)
@@ -68,8 +76,14 @@ pub fn blocks(edit rng: random.Rng, width: Int, height: Int, most_scraps: Int) -
   found
 }
 
+// A block that's on a label of 70 by 50. Its text may not fit.
+pub fn any_block(edit rng: random.Rng) -> Block {
+  box = Rect { left: rng.below(9), top: rng.below(9), width: rng.below(60), height: rng.below(40) }
+  block(edit rng, box, 20)
+}
+
 // Its text may not fit.
-pub fn block(edit rng: random.Rng, box: Rect, most_scraps: Int) -> Block {
+fn block(edit rng: random.Rng, box: Rect, most_scraps: Int) -> Block {
   side = F64(min(box.width, box.height))
   smallest = size(edit rng, side / 6.0)
   Block {

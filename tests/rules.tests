@@ -4,15 +4,9 @@ import /font/font
 import /font/outlines { Spot }
 import /lettering { Block, Image, Label, Rect, TextRange, measure, render, render_label, render_on }
 import ./exact { Polygon, clipped, covered_share, curve_points }
+import ./helpers { crop, total_ink }
+import ./made_up { any_char, any_text }
 import /raster/plain
-
-const characters = font.glyphs.keys()
-
-fn any_char(edit rng: random.Rng) -> Char { rng.choice(characters) else panic("there are glyphs") }
-
-fn any_text(edit rng: random.Rng, count: Int) -> Text {
-  List.filled_by(count, _ => "{any_char(edit rng)}").join("")
-}
 
 // A glyph's outlines in pixels, with their curves followed far more closely than the package does.
 fn true_outlines(char: Char, size: F64, left: F64, baseline: F64) -> List<Polygon> {
@@ -61,7 +55,7 @@ fn check_pixel(image: Image, outlines: [Polygon], column: Int, row: Int) {
 
 test "every glyph has solid strokes, clear holes and edges as dark as they're covered" {
   set_time_limit(120s)
-  for char in characters {
+  for char in font.characters {
     image = render("{char}", 20.0)
     outlines = true_outlines(char, 20.0, 0.0, 19.0)
     for at in 0..image.pixels.size {
@@ -221,8 +215,7 @@ test "text that runs off a label is exactly a crop of the same text on a larger 
   width = rng.between(1, 100)
   height = rng.between(1, 70 - y)
   label = Label { width, height, left: left - F64(x), baseline: baseline - F64(y) }
-  crop = List.filled_by(width * height, at => whole.pixels[(y + at / width) * 230 + x + at % width])
-  expect render_on(label, text, size).pixels == crop
+  expect render_on(label, text, size).pixels == crop(whole.pixels, 230, x, y, width, height)
 }
 
 test "so it is at any size, wherever the label cuts the windows and slabs" (seed: u64) {
@@ -236,8 +229,7 @@ test "so it is at any size, wherever the label cuts the windows and slabs" (seed
   (x, y) = (rng.below(200), rng.below(min(size.to_int_clamped() + 1, 199)))
   (width, height) = (rng.between(1, 300 - x), rng.between(1, 200 - y))
   label = Label { width, height, left: left - F64(x), baseline: baseline - F64(y) }
-  crop = List.filled_by(width * height, at => whole.pixels[(y + at / width) * 300 + x + at % width])
-  expect render_on(label, text, size).pixels == crop
+  expect render_on(label, text, size).pixels == crop(whole.pixels, 300, x, y, width, height)
 }
 
 test "a fitted label holds all of its text's ink" (seed: u64) {
@@ -249,8 +241,6 @@ test "a fitted label holds all of its text's ink" (seed: u64) {
   roomy = Label { width: fitted.width + 10, height: fitted.height + 10, left: 5.0, baseline }
   expect total_ink(fitted) == total_ink(render_on(roomy, text, size))
 }
-
-fn total_ink(image: Image) -> Int { image.pixels.sum(ink => Int(ink)) }
 
 test "the end of a long line is as clean as its start" {
   set_time_limit(120s)

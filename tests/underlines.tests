@@ -3,11 +3,7 @@ import /font/font
 import /lettering {
   Block, Image, Label, PlacedLine, Rect, TextRange, measure, render_label, render_on,
 }
-
-// A block of one size, whose box is a whole label.
-fn filling(text: Str, width: Int, height: Int, size: F64 = 100.0) -> Block {
-  Block { text, box: Rect { left: 0, top: 0, width, height }, largest: size, smallest: size }
-}
+import ./helpers { crop, filling, total_ink }
 
 fn drawn(block: Block, ranges: [(Int, Int)]) -> Image {
   underlines = ranges.map(((start, end)) => TextRange { start, end })
@@ -26,7 +22,7 @@ fn painted(block: Block, bars: [(Int, Int, Int)]) -> List<u8> {
 }
 
 fn four_down(image: Image, column: Int, top: Int) -> List<u8> {
-  List.filled_by(4, i => image.pixels[(top + i) * image.width + column])
+  crop(image.pixels, image.width, column, top, 1, 4)
 }
 
 test "a bar is under just its own characters, and an empty range has none" {
@@ -158,8 +154,6 @@ test "an underscore is on the baseline, well clear of its bar" {
   expect has_only_rows(render_on(label, "a_b", 100.0), [(88, 95)])
   expect measure("a_b", 100.0).width == 158.0
 }
-
-fn total_ink(image: Image) -> Int { image.pixels.sum(ink => Int(ink)) }
 
 // At size 100, a bar fills 7 rows of its character's width.
 fn is_hidden_by_its_bar(char: Char) -> Bool {
