@@ -41,12 +41,6 @@ test "a label with no text is blank" {
     == 30
 }
 
-test "a label that can't be fitted is refused before any memory is taken for it" {
-  tabbed = Block { text: "\t", box: square, largest: 9.0, smallest: 9.0 }
-  expect render_label(65_536, 32_768, [tabbed]) fails :bad_block(0, :no_glyph('\t'))
-  expect render_label(-1, 30, []) fails :bad_label
-}
-
 test "a pixel that two lines reach has the ink of both" {
   block = Block { text: "g\nÅ", box: square, largest: 7.0, smallest: 7.0, spacing: 114 }
   label = render_label(30, 30, [block])

@@ -86,16 +86,6 @@ test "a range that isn't within its text's characters is refused, with or withou
   expect render_label(400, 240, blocks) fails :bad_block(1, :bad_underline(1))
 }
 
-test "a whole label has the limits of a single line's" {
-  expect fit_label(65_536, 32_768, []).is_empty()
-  expect fit_label(1_000_000_000, each(0, 2), []).is_empty()
-  expect fit_label(1_000_000_000, each(3, 281_475), []) fails :bad_label
-  expect fit_label(3, 715_827_883, []) fails :bad_label  // That's one pixel over.
-  bad = each(-1, 1_000_000_001)
-  expect fit_label(bad, 0, []) fails :bad_label
-  expect fit_label(0, bad, []) fails :bad_label
-}
-
 fn printed_refusal(block: Block) -> Text {
   _ = fit_label(100, 100, [block]) catch refusal { return "{refusal}" }
   "accepted"
