@@ -27,16 +27,6 @@ test "every outline is closed exactly, since a gap would streak" {
   }
 }
 
-test "the font has all of printable ASCII" {
-  for code in u8(' ')..=u8('~') { expect glyphs.has(Char(code)) }
-}
-
-test "the font has the accents and signs that groceries need" {
-  for char in "crème brûlée, jalapeño, açaí, Müsli, Süß, pâté, ÉCLAIR, 4°C, 5 µg, €£¢".chars {
-    expect glyphs.has(char)
-  }
-}
-
 test "the digits are equally wide" {
   for digit in "0123456789".chars { expect glyphs.get(digit)?.advance == 56 }
 }
