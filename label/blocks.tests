@@ -65,7 +65,7 @@ test "a step is worked out in floats, so 64.4 at a spacing of 250 rounds up to 1
   expect fit_block(Block { ..block, box: Rect { ..block.box, height: 236 } }) fails :too_tall(237)
 }
 
-test "that height is exact for billions of lines of the largest size" {
+test "the height that a block needs is exact for billions of lines of the largest size" {
   expect Leading(1e9, 300).height(4_000_000_001) == 12_000_000_001_140_000_000
 }
 

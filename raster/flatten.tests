@@ -32,7 +32,7 @@ test "every glyph's curves flatten to the same edges as on a canvas" {
   for id in 0..font.by_id.size { check_glyph(id, size * 10.24) }
 }
 
-test "so do any glyph's, at any size" (seed: u64) {
+test "any glyph's curves flatten to the same edges as on a canvas, at any size" (seed: u64) {
   var rng = random.new(seed)
   check_glyph(rng.below(font.by_id.size), 2.0.pow(rng.float() * 20.0 - 7.0))
 }

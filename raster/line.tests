@@ -22,7 +22,7 @@ test "every glyph is drawn in spans, up to the largest size for those" {
   for id in 0..font.by_id.size { expect line_of([id], size).draw_in_spans(1, height) succeeds }
 }
 
-test "so is any line, and a canvas gives it the same pixels" (seed: u64) {
+test "any line up to size 1,000 is drawn in spans, with the pixels of a canvas" (seed: u64) {
   var rng = random.new(seed)
   size = 1000.0 * 2.0.pow(-12.0 * rng.float())
   line = line_of(List.filled_by(rng.below(12), _ => rng.below(font.by_id.size)), size)
@@ -30,7 +30,7 @@ test "so is any line, and a canvas gives it the same pixels" (seed: u64) {
   expect line.draw_in_spans(width, height) == line.draw_on_canvas(width, height)
 }
 
-test "larger text is left to the canvas" {
+test "text over size 1,000 is left to the canvas" {
   expect line_of([1], 1000.001).draw_in_spans(9, 9) fails :too_large
 }
 

@@ -51,7 +51,7 @@ test "every glyph is cut as the plain version cuts it" {
   for id in 0..font.by_id.size { check_glyph(id, size * 10.24, 700, 0, 70) }
 }
 
-test "so is any slab of any glyph, at any size" (seed: u64) {
+test "any slab of any glyph is cut as the plain version cuts it, at any size" (seed: u64) {
   var rng = random.new(seed)
   scale = max_scale * 2.0.pow(-9.0 * rng.float())
   first_row = rng.below(nearest(scale / 9.0) + 1)
@@ -66,7 +66,7 @@ test "no line in the font is shallow enough to make a span that's too wide" {
   }
 }
 
-test "nor is any edge of a curve that wide, even at the largest size" {
+test "no edge of a curve is too wide for a span, even at the largest size" {
   for id in 0..font.by_id.size {
     outlines = flatten([u8(id)], Sizing { scale: max_scale, baseline: 0 })
     xs = outlines.xs[..outlines.shapes[0].points.end]

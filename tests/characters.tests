@@ -21,7 +21,7 @@ test "the font has every promised character, and no others but the parts of acce
   expect font.characters.filter(char => not promised().has(char)) == "ı´ˆ¨˜˚¸".char_list()
 }
 
-test "any text of those is accepted, and a block gives it back as it was written" (seed: u64) {
+test "any promised characters are accepted, and a block gives them back as written" (seed: u64) {
   var rng = random.new(seed)
   text = "({Text.from_chars(rng.sample(promised(), 12))})"
   expect render(text, 4.0) succeeds
@@ -50,7 +50,7 @@ test "œ and curly quotes are drawn, in a single line and in a block" {
   expect render("smør", 100.0) fails :no_glyph('\u{f8}')
 }
 
-test "a line breaks after a hyphen next to œ, Œ or μ, but not next to the other five" {
+test "a line breaks after a hyphen next to œ, Œ or μ, but not a quote or a no-break character" {
   expect lines_of("demi-œuf", 300, 400) == ["demi-", "œuf"]
   letter = each("œ", "Œ", "\u{3bc}")
   expect lines_of("W-{letter}-W", 140, 400) == ["W-", "{letter}-", "W"]

@@ -61,7 +61,7 @@ test "a label that can't be fitted is refused before any memory is taken for it"
   expect render_label(-1, 30, []) fails :bad_label
 }
 
-test "that refusal gives the limit" {
+test "the refusal of a bad label gives the limits" {
   expect each("{Problem.bad_label}", "{Refusal.bad_label}")
     == "a label's sides must be from 0 to 1,000,000,000 pixels, and its area at most 2,147,483,648"
 }

@@ -64,7 +64,7 @@ test "every glyph has solid strokes, clear holes and edges as dark as they're co
   }
 }
 
-test "so does any glyph at any size, seen through a small label on its outline" (seed: u64) {
+test "the pixels on any glyph's outline are as dark as they're covered, at any size" (seed: u64) {
   var rng = random.new(seed)
   char = any_char(edit rng)
   size = 2.0.pow(rng.float() * 14.0 - 2.0)
@@ -81,7 +81,7 @@ test "so does any glyph at any size, seen through a small label on its outline" 
   for at in 0..25 { check_pixel(image, outlines, at % 5, at / 5) }
 }
 
-test "so does a line of glyphs, where one window hands over to the next" (seed: u64) {
+test "pixels are as dark as they're covered where one window hands over to the next" (seed: u64) {
   var rng = random.new(seed)
   size = 2.0.pow(rng.float() * 7.0 + 1.0)
   text = any_text(edit rng, (300.0 / size).to_int_clamped(3, 40))
@@ -112,7 +112,7 @@ fn with_bar(glyph: [Polygon], size: F64, left: F64, width: F64, baseline: F64) -
   glyph + [bar] + glyph.map(outline => clipped(outline, left, top, width, bottom - top).reversed())
 }
 
-test "so do bars, and the descenders that cross them or stand beside them" (seed: u64) {
+test "bars, and descenders in or beside them, are as dark as they're covered" (seed: u64) {
   var rng = random.new(seed)
   size = 2.0.pow(rng.float() * 8.0 - 1.0)
   descenders = "gjpqyQçµ,;()[]\{}|_@".char_list()
@@ -173,7 +173,7 @@ test "any text matches the plain version exactly" (seed: u64) {
   expect render_on(label, text, size).pixels == plain.draw(label, text, size)
 }
 
-test "so does a long line of small text, whose glyphs share pixels" (seed: u64) {
+test "a long line of small text, whose glyphs share pixels, matches the plain version" (seed: u64) {
   var rng = random.new(seed)
   size = 2.0.pow(rng.float() * 6.0 - 1.0)
   text = any_text(edit rng, 60)
@@ -187,7 +187,7 @@ test "so does a long line of small text, whose glyphs share pixels" (seed: u64) 
   expect render_on(label, text, size).pixels == plain.draw(label, text, size)
 }
 
-test "so does text that's too small to see, or is drawn in several slabs, or on a canvas" {
+test "text that's too small to see, in several slabs or on a canvas matches the plain version" {
   set_max_claim_steps(100_000_000)
   set_time_limit(120s)
   (text, size) = each(
@@ -218,7 +218,7 @@ test "text that runs off a label is exactly a crop of the same text on a larger 
   expect render_on(label, text, size).pixels == crop(whole.pixels, 230, x, y, width, height)
 }
 
-test "so it is at any size, wherever the label cuts the windows and slabs" (seed: u64) {
+test "clipped text is a crop at any size, wherever the label cuts windows and slabs" (seed: u64) {
   var rng = random.new(seed)
   size = 2.0.pow(rng.float() * 12.0 - 1.5)
   text = any_text(edit rng, (600.0 / size).to_int_clamped(2, 100))

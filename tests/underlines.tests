@@ -62,7 +62,7 @@ test "a no-break space at a line's end is underlined, and a space there isn't" {
   expect drawn(block, [(0, 6)]).pixels == painted(block, [(0, 212, 100)])
 }
 
-test "so is a narrow no-break space" {
+test "a narrow no-break space at a line's end is underlined" {
   block = filling("milk\u{202f} ", 500, 240)
   expect drawn(block, [(0, 6)]).pixels == painted(block, [(0, 200, 100)])
 }
