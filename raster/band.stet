@@ -1,4 +1,4 @@
-// A band is a strip of scanlines that are drawn together. This one is a Canvas's, for text of any
+// A band is a group of scanlines that are drawn together. This one is a Canvas's, for text of any
 // size. Most text is drawn by a Window, which gives the same pixels sooner.
 //
 // Each edge deposits its signed area into the cells that it crosses. A cell then holds how much

@@ -55,17 +55,17 @@ fn Line.draw_in_slabs(self, edit pixels: [u8], width: Length, height: Length) fa
   }
 }
 
-// Moves the window along a slab, whose pixels are the `strip`.
+// Moves the window along a slab, and inks its `pixels`.
 inline fn Line.draw_slab(
   self,
   edit window: Window,
   spans: Spans,
-  edit strip: [u8],
+  edit pixels: [u8],
   width: Length,
   rows: Size,
   slab: ProofOnly<Slab>,
 ) {
-  proved require strip.size == rows * width, slab.bands() == (rows + band_rows - 1) / band_rows
+  proved require pixels.size == rows * width, slab.bands() == (rows + band_rows - 1) / band_rows
   proved require spans.cuts.size == @glyphs.size, spans.are_in(slab)
   proved require window.is_empty(),
     window.is_marked(slab.bands()),
@@ -85,7 +85,7 @@ inline fn Line.draw_slab(
     left = @stamps[done].x >> subpixel_bits
     done += window.deposit(@stamps[done..], spans, left, slab)
     step = @stamps.get(done).map(next => Size((next.x >> subpixel_bits) - left))
-    window.sweep(edit strip, width, rows, left, step)
+    window.sweep(edit pixels, width, rows, left, step)
   }
 }
 

@@ -29,7 +29,7 @@ fn Line.draw_on_canvas(
     for top in 0..height by side {
       rows = min(side, height - top)
       var canvas = Canvas(columns, rows)
-      for stamp in @stamps[first..end] { @add_glyph(edit canvas, stamp, left, top) }
+      for stamp in @stamps[first..end] { @add_stamp(edit canvas, stamp, left, top) }
       canvas.fill(edit pixels[top * width..(top + rows) * width], width, left)
     }
   }
@@ -43,11 +43,11 @@ pub fn Line.add_to(self, edit canvas: Canvas, left: Length, top: Length) {
   claim never panics
   claim terminates
 
-  @add_glyphs(edit canvas, left, top, _ => true)
+  @add_wanted_to(edit canvas, left, top, _ => true)
 }
 
 // Adds the stamps that reach a canvas, and whose indexes are wanted.
-fn Line.add_glyphs(
+fn Line.add_wanted_to(
   self,
   edit canvas: Canvas,
   left: Length,
@@ -59,7 +59,7 @@ fn Line.add_glyphs(
   (first, end) = @stamps_in(left, canvas.width)
   for i in first..end {
     if is_wanted(i) and @reaches_rows(@stamps[i], top, canvas.height) {
-      @add_glyph(edit canvas, @stamps[i], left, top)
+      @add_stamp(edit canvas, @stamps[i], left, top)
     }
   }
 }
@@ -87,7 +87,7 @@ fn Line.stamps_in(self, left: Length, columns: Length) -> (Size, Size) {
 }
 
 // Adds a stamp's outlines to a canvas, whose corner is at `left` and `top` on the label.
-fn Line.add_glyph(self, edit canvas: Canvas, stamp: Stamp, left: Length, top: Length) {
+fn Line.add_stamp(self, edit canvas: Canvas, stamp: Stamp, left: Length, top: Length) {
   proved require stamp.shape < @glyphs.size
   claim canvas.width == old canvas.width and canvas.height == old canvas.height
   claim never panics

@@ -7,7 +7,7 @@ import masks
 import ./band { band_rows }
 import ./grid { subpixel_bits, subpixels }
 import ./spans {
-  Extent, Start, Width, left_of, right_of, max_columns, max_width, row_bits, width_bits,
+  Delta, Start, Width, left_of, right_of, max_columns, max_width, row_bits, width_bits,
 }
 import ./vectors { keep, lanes, set_lane }
 
@@ -29,14 +29,14 @@ pub data Entries<n> { cells: [u32; n] = [0; n], areas: [[i32; n]; 3] = [[0; n]; 
 pub type Queue = Entries<queue_size>
 
 type Fraction = i32 where 0 <= it < subpixels
-pub type Rise = i32 where -subpixels <= it <= subpixels
+pub type SignedHeight = i32 where -subpixels <= it <= subpixels
 
 // Sixteen spans. Each begins at `left` in the pixel of its `cell`, and has a signed height.
 data Lanes {
   cell: [Start; lanes] = [0; lanes],
   left: [Fraction; lanes] = [0; lanes],
   width: [Width; lanes] = [0; lanes],
-  height: [Rise; lanes] = [0; lanes],
+  height: [SignedHeight; lanes] = [0; lanes],
 }
 
 // What a window knows about its cells: only those before `end`, in the `touched` tiles, can be
@@ -85,15 +85,15 @@ pub inline fn enqueue(
   edit queue: Queue,
   first: Size,
   starts: [Start],
-  extents: [Extent],
+  deltas: [Delta],
   count: Size,
   pen: Inset,
   marks: ProofOnly<Marks>,
 ) -> Size {
-  require starts.size == lanes, extents.size == lanes, first <= drain_at, count <= lanes
-  proved require queue.are_allowed(first, marks), every k in count..lanes { extents[k] == 0 }
+  require starts.size == lanes, deltas.size == lanes, first <= drain_at, count <= lanes
+  proved require queue.are_allowed(first, marks), every k in count..lanes { deltas[k] == 0 }
   proved require every k in 0..count {
-    marks.allow(pen + left_of(starts[k]), pen + right_of(starts[k], extents[k]), extents[k] == 0)
+    marks.allow(pen + left_of(starts[k]), pen + right_of(starts[k], deltas[k]), deltas[k] == 0)
   }
 
   claim queue.are_allowed(result, marks)
@@ -108,11 +108,11 @@ pub inline fn enqueue(
     start = starts[k] + (pen << row_bits)
     spans.cell[k] = ((start >> subpixel_bits) & -band_rows) | (start & (band_rows - 1))
     spans.left[k] = (start >> row_bits) & (subpixels - 1)
-    (spans.width[k], spans.height[k]) = (extents[k] & max_width, extents[k] >> width_bits)
-    proof if k < count { unpacks(starts[k], extents[k], pen, spans, k) }
+    (spans.width[k], spans.height[k]) = (deltas[k] & max_width, deltas[k] >> width_bits)
+    proof if k < count { unpacks(starts[k], deltas[k], pen, spans, k) }
   }
 
-  var done = [Rise(0); lanes], wide = spans.past(2), queued = first + count
+  var done = [SignedHeight(0); lanes], wide = spans.past(2), queued = first + count
   if wide == 0 {
     put(edit queue, first, spans.pair(0, done, spans.height, marks), proof_only(count), marks)
     return queued
@@ -193,11 +193,11 @@ inline fn Lanes.past(self, columns: i32) -> u16 {
 }
 
 // How much of each span's height is in its first few pixels.
-inline fn Lanes.heights_to(self, columns: i32) -> [Rise; lanes] {
+inline fn Lanes.heights_to(self, columns: i32) -> [SignedHeight; lanes] {
   require 1 <= columns <= 18
   claim @bound(result)
 
-  var heights = [Rise(0); lanes]
+  var heights = [SignedHeight(0); lanes]
   for k in 0..lanes {
     width = max(@width[k], 1)
     heights[k] = share(@height[k], min(columns * subpixels - @left[k], width), width)
@@ -209,7 +209,7 @@ inline fn Lanes.heights_to(self, columns: i32) -> [Rise; lanes] {
 // The share of a span's height that's in `part` of its width, rounded toward zero. An F32 gives the
 // same answer as whole numbers would, since the product is under 2^24. The prover can't see that,
 // so slow/every_share.stet tries every case.
-pub inline fn share(height: Rise, part: i32, width: Width) -> Rise {
+pub inline fn share(height: SignedHeight, part: i32, width: Width) -> SignedHeight {
   require 0 <= part <= width, width > 0
   claim if height == 0 { result == 0 }
 
@@ -228,8 +228,8 @@ pub inline fn share(height: Rise, part: i32, width: Width) -> Rise {
 inline fn Lanes.pair(
   self,
   column: i32,
-  before: [Rise; lanes],
-  after: [Rise; lanes],
+  before: [SignedHeight; lanes],
+  after: [SignedHeight; lanes],
   marks: ProofOnly<Marks>,
 ) -> Entries<lanes> {
   proved require 0 <= column <= 16, @bound(before), @bound(after)

@@ -5,7 +5,7 @@ import ./grid { Point }
 
 test "any spans deposit just what the plain version does, up to the widest" (seed: u64) {
   var rng = random.new(seed)
-  var starts = [Start(0); lanes], extents = [Extent(0); lanes]
+  var starts = [Start(0); lanes], deltas = [Delta(0); lanes]
   var expected = List.filled(band_rows, List.filled(24, 0))
   (count, pen) = (rng.between(1, lanes), rng.below(2 * subpixels))
   widest = rng.choice([1, subpixels, 3 * subpixels, max_width]) else panic("there are widths")
@@ -17,7 +17,7 @@ test "any spans deposit just what the plain version does, up to the widest" (see
     height = min(rng.between(1, 2 * subpixels), subpixels)
     (row, direction) = (rng.below(band_rows), 2 * rng.below(2) - 1)
     starts[k] = i32((left << row_bits) + row)
-    extents[k] = i32(((height * direction) << width_bits) + width)
+    deltas[k] = i32(((height * direction) << width_bits) + width)
 
     top = Point { x: pen + left, y: 0 }
     bottom = Point { x: pen + left + width, y: height }
@@ -27,7 +27,7 @@ test "any spans deposit just what the plain version does, up to the widest" (see
 
   var queue = Queue {}, cells = List.filled(24 * band_rows, i32(0))
   marks: ProofOnly<Marks> = proof_only(Marks { touched: 3, end: 24 * band_rows })
-  queued = enqueue(edit queue, 0, starts, extents, count, i32(pen), marks)
+  queued = enqueue(edit queue, 0, starts, deltas, count, i32(pen), marks)
   drain(queue, queued, edit cells, marks)
   for at, cell in cells {
     expect cell == i32.wrap(255 * expected[at % band_rows][at / band_rows])

@@ -62,9 +62,9 @@ inline fn Slab.depth(self, y: Position) -> Depth { min(max(y - @top, 0), @height
 
 // A span is the piece of an edge that's in one scanline. It's packed into two numbers:
 // - Its start is where its left end is, along the bands' cells, times 16, plus its row in its band.
-// - Its extent is its height, which is negative if its edge runs up, times 2^14, plus its width.
+// - Its delta is its height, which is negative if its edge runs up, times 2^14, plus its width.
 pub type Start = i32 where -(1 << 29) <= it <= 1 << 29
-pub type Extent = i32 where -(subpixels << width_bits) <= it < (subpixels + 1) << width_bits
+pub type Delta = i32 where -(subpixels << width_bits) <= it < (subpixels + 1) << width_bits
 
 pub const row_bits = 4
 pub const width_bits = 14
@@ -87,11 +87,11 @@ pub type Misfit = too_large | too_wide | no_room
 // vector, and there's room at the end, so that a whole vector can be written at any span.
 pub type Spans {
   pub readonly starts: List<Start> = [],
-  pub readonly extents: List<Extent> = [],
+  pub readonly deltas: List<Delta> = [],
   pub readonly uprights: List<Upright> = [],
   pub readonly cuts: List<Cut> = [],
 }
-  claim @starts.size == @extents.size
+  claim @starts.size == @deltas.size
 
 // Says that a stretch along the bands' cells is inside a glyph's columns in one of the bands.
 pub spec fn Slab.holds(self, left: Int, right: Int, glyph_columns: Int) -> Bool {
@@ -119,24 +119,24 @@ pub spec fn covers(tiles: u64, left: Int, right: Int) -> Bool {
 }
 
 pub spec fn left_of(start: Start) -> Int { start >> row_bits }
-pub spec fn right_of(start: Start, extent: Extent) -> Int { left_of(start) + (extent & max_width) }
+pub spec fn right_of(start: Start, delta: Delta) -> Int { left_of(start) + (delta & max_width) }
 
-pub spec fn Slab.holds_span(self, start: Start, extent: Extent, glyph_columns: Int) -> Bool {
-  @holds(left_of(start), right_of(start, extent), glyph_columns)
+pub spec fn Slab.holds_span(self, start: Start, delta: Delta, glyph_columns: Int) -> Bool {
+  @holds(left_of(start), right_of(start, delta), glyph_columns)
 }
 
 // Says that a glyph's spans are all there, are inside its columns and only touch its tiles, and
 // that the rest of their last vector is empty.
-pub spec fn Cut.has_spans(self, starts: [Start], extents: [Extent], slab: Slab) -> Bool {
+pub spec fn Cut.has_spans(self, starts: [Start], deltas: [Delta], slab: Slab) -> Bool {
   @spans.start <= @spans.end
     and @spans.start % lanes == 0
     and padded(@spans.end) <= starts.size
-    and starts.size == extents.size
+    and starts.size == deltas.size
     and (every i in @spans.start..@spans.end {
-      slab.holds_span(starts[i], extents[i], @columns)
-        and (extents[i] == 0 or covers(@tiles, left_of(starts[i]), right_of(starts[i], extents[i])))
+      slab.holds_span(starts[i], deltas[i], @columns)
+        and (deltas[i] == 0 or covers(@tiles, left_of(starts[i]), right_of(starts[i], deltas[i])))
     })
-    and (every i in @spans.end..padded(@spans.end) { extents[i] == 0 })
+    and (every i in @spans.end..padded(@spans.end) { deltas[i] == 0 })
 }
 
 pub spec fn padded(count: Int) -> Int { (count + lanes - 1) / lanes * lanes }
@@ -151,7 +151,7 @@ pub spec fn Cut.has_uprights(self, uprights: [Upright], slab: Slab) -> Bool {
 pub spec fn Spans.are_in(self, slab: Slab) -> Bool {
   every cut in @cuts {
     cut.columns <= slab.columns
-      and cut.has_spans(@starts, @extents, slab)
+      and cut.has_spans(@starts, @deltas, slab)
       and cut.has_uprights(@uprights, slab)
   }
 }
@@ -164,7 +164,7 @@ pub fn Spans.new(outlines: Outlines, bands: Int, all_bands: Int) -> Spans {
   var spans = Spans {}
   expected = 2 * outlines.xs.size * bands / all_bands + 1536
   spans.starts.reserve_exact(expected)
-  spans.extents.reserve_exact(expected)
+  spans.deltas.reserve_exact(expected)
   spans.uprights.reserve_exact(outlines.strokes.size * min(bands, 3))
   spans.cuts.reserve_exact(outlines.shapes.size)
   spans
@@ -189,10 +189,10 @@ pub simd fn Spans.cut(edit self, outlines: Outlines, slab: Slab) fails Misfit {
     needed = count + 2 * shape.points.size() + crossings + 2 * lanes
     if needed > @starts.size {
       @starts.grow_to(needed + 256, 0)
-      @extents.grow_to(needed + 256, 0)
+      @deltas.grow_to(needed + 256, 0)
     }
 
-    cut = cut_shape(edit @starts, edit @extents, edit @uprights, count, outlines, shape, slab)
+    cut = cut_shape(edit @starts, edit @deltas, edit @uprights, count, outlines, shape, slab)
     @cuts.push(cut)
     count = cut.spans.end.round_up(lanes)
   }
@@ -201,22 +201,22 @@ pub simd fn Spans.cut(edit self, outlines: Outlines, slab: Slab) fails Misfit {
 // Cuts one glyph, whose spans go from `first` on.
 inline fn cut_shape(
   edit starts: [Start],
-  edit extents: [Extent],
+  edit deltas: [Delta],
   edit uprights: List<Upright>,
   first: Size,
   outlines: Outlines,
   shape: Shape,
   slab: Slab,
 ) -> Cut fails Misfit {
-  require starts.size == extents.size
+  require starts.size == deltas.size
   proved require first % lanes == 0, first <= starts.size, shape.columns <= slab.columns
   proved require shape.has_points(outlines.xs), shape.has_strokes(outlines.strokes)
   claim if succeeds {
     result.spans.start == first
       and result.columns == shape.columns
-      and result.has_spans(starts, extents, slab)
+      and result.has_spans(starts, deltas, slab)
       and result.has_uprights(uprights, slab)
-      and are_kept(starts, extents, old starts, old extents, first)
+      and are_kept(starts, deltas, old starts, old deltas, first)
       and (old uprights).is_prefix_of(uprights)
   }
 
@@ -224,18 +224,18 @@ inline fn cut_shape(
 
   var count = first
   for line in outlines.strokes[shape.slants.start..shape.slants.end] {
-    invariant are_kept(starts, extents, old starts, old extents, first)
-    invariant are_held(starts, extents, first, count, slab, shape.columns)
+    invariant are_kept(starts, deltas, old starts, old deltas, first)
+    invariant are_held(starts, deltas, first, count, slab, shape.columns)
 
-    count = cut_slant(edit starts, edit extents, count, line, slab, proof_only(shape.columns))
+    count = cut_slant(edit starts, edit deltas, count, line, slab, proof_only(shape.columns))
   }
 
-  count = cut_edges(edit starts, edit extents, count, outlines, shape, slab)
+  count = cut_edges(edit starts, edit deltas, count, outlines, shape, slab)
 
   // The last vector is filled with spans that have no height or width.
   check_room(starts, count)
   starts[count..count + lanes].copy_from([Start(0); lanes])
-  extents[count..count + lanes].copy_from([Extent(0); lanes])
+  deltas[count..count + lanes].copy_from([Delta(0); lanes])
 
   first_upright = uprights.size
   var upright_tiles: u64 = 0
@@ -247,7 +247,7 @@ inline fn cut_shape(
   }
 
   end = count.round_up(lanes)
-  span_tiles = tiles_of(starts[first..end], extents[first..end], slab, shape.columns)
+  span_tiles = tiles_of(starts[first..end], deltas[first..end], slab, shape.columns)
   proof union_covers(upright_tiles, span_tiles)
   Cut {
     spans: Range { start: first, end: count },
@@ -269,19 +269,20 @@ inline fn Slab.start(self, left: i32, depth: i32) -> Start {
 }
 
 // Only a lane that's about to be dropped can be too wide here.
-inline fn extent(
+inline fn delta(
   is_kept: ProofOnly<Bool>,
   x: i32,
   next_x: i32,
   height: i32,
   direction: Direction,
-) -> Extent {
+) -> Delta {
   proved require if is_kept { (x - next_x).abs() <= max_width }
 
   ((height * direction) << width_bits) + min(max(x - next_x, next_x - x), max_width)
 }
 
-type Rise = i32 where 0 <= it <= subpixels
+// A span's height, before its edge's direction gives it a sign.
+type UnsignedHeight = i32 where 0 <= it <= subpixels
 
 // A Position plus an Offset.
 type Reach = i32 where -(3 << 22) <= it <= 3 << 22
@@ -291,16 +292,16 @@ const no_positions = [Position(0); lanes]
 // Cuts the edges between a glyph's points, with one edge in each lane. Returns the new count.
 inline fn cut_edges(
   edit starts: [Start],
-  edit extents: [Extent],
+  edit deltas: [Delta],
   first: Size,
   outlines: Outlines,
   shape: Shape,
   slab: Slab,
 ) -> Size fails Misfit {
-  proved require starts.size == extents.size, first <= starts.size, shape.has_points(outlines.xs)
+  proved require starts.size == deltas.size, first <= starts.size, shape.has_points(outlines.xs)
   claim if succeeds {
-    are_kept(starts, extents, old starts, old extents, first)
-      and are_held(starts, extents, first, result, slab, shape.columns)
+    are_kept(starts, deltas, old starts, old deltas, first)
+      and are_held(starts, deltas, first, result, slab, shape.columns)
   }
 
   claim never panics
@@ -309,8 +310,8 @@ inline fn cut_edges(
   var count = first, at = own.start
   while at + 1 < own.end {
     invariant own.start <= at
-    invariant are_kept(starts, extents, old starts, old extents, first)
-    invariant are_held(starts, extents, first, count, slab, shape.columns)
+    invariant are_kept(starts, deltas, old starts, old deltas, first)
+    invariant are_held(starts, deltas, first, count, slab, shape.columns)
 
     xs = outlines.xs[at..at + lanes + 1]
     ys = outlines.ys[at..at + lanes + 1]
@@ -373,8 +374,8 @@ inline fn cut_edges(
     spec all_rest = rest
     var most_left = max_bands * band_height
     while active != 0 {
-      invariant are_kept(starts, extents, old starts, old extents, first)
-      invariant are_held(starts, extents, first, count, slab, shape.columns)
+      invariant are_kept(starts, deltas, old starts, old deltas, first)
+      invariant are_held(starts, deltas, first, count, slab, shape.columns)
       invariant every k in 0..lanes {
         has_bit(active, k) == (rest[k] > 0) and rest[k] <= min(all_rest[k], max(most_left, 0))
       }
@@ -391,7 +392,7 @@ inline fn cut_edges(
       spec (old_rest, old_x) = (rest, x)
       prove has_bit(active, active.trailing_zeros())
       prove most_left > 0
-      var height = [Rise(0); lanes], depth = no_positions, next_x = [Reach(0); lanes]
+      var height = [UnsignedHeight(0); lanes], depth = no_positions, next_x = [Reach(0); lanes]
       for k in 0..lanes {
         invariant every j in k..lanes { rest[j] == old_rest[j] }
         invariant every j in 0..k {
@@ -418,16 +419,14 @@ inline fn cut_edges(
         }
       }
 
-      var new_starts = [Start(0); lanes], new_extents = [Extent(0); lanes]
+      var new_starts = [Start(0); lanes], new_deltas = [Delta(0); lanes]
       for k in 0..lanes {
         invariant every j in 0..lanes {
           x[j] == if j < k { next_x[j] } else { old_x[j] }
         }
 
         invariant every j in 0..k {
-          if height[j] > 0 {
-            slab.holds_span(new_starts[j], new_extents[j], shape.columns)
-          }
+          if height[j] > 0 { slab.holds_span(new_starts[j], new_deltas[j], shape.columns) }
         }
 
         top = (stop[k] - rest[k]) - height[k]
@@ -436,16 +435,16 @@ inline fn cut_edges(
         }
 
         new_starts[k] = slab.start(min(x[k], next_x[k]), top)
-        new_extents[k] = extent(proof_only(height[k] > 0), x[k], next_x[k], height[k], direction[k])
+        new_deltas[k] = delta(proof_only(height[k] > 0), x[k], next_x[k], height[k], direction[k])
         x[k] = next_x[k]
       }
 
       check_room(starts, count)
       keep(edit starts[count..count + lanes], new_starts, active)
-      keep(edit extents[count..count + lanes], new_extents, active)
+      keep(edit deltas[count..count + lanes], new_deltas, active)
       prove every i in count..count + active.count_ones() {
         starts[i] == new_starts[set_lane(active, i - count)]
-          and extents[i] == new_extents[set_lane(active, i - count)]
+          and deltas[i] == new_deltas[set_lane(active, i - count)]
       }
 
       count += active.count_ones()
@@ -460,16 +459,16 @@ inline fn cut_edges(
 // Cuts a long edge, with one scanline in each lane. Returns the new count.
 inline fn cut_slant(
   edit starts: [Start],
-  edit extents: [Extent],
+  edit deltas: [Delta],
   first: Size,
   line: Stroke,
   slab: Slab,
   columns: ProofOnly<Columns>,
 ) -> Size fails Misfit {
-  proved require starts.size == extents.size, first <= starts.size, line.is_inside(columns)
+  proved require starts.size == deltas.size, first <= starts.size, line.is_inside(columns)
   claim if succeeds {
-    are_kept(starts, extents, old starts, old extents, first)
-      and are_held(starts, extents, first, result, slab, columns)
+    are_kept(starts, deltas, old starts, old deltas, first)
+      and are_held(starts, deltas, first, result, slab, columns)
   }
 
   claim never panics
@@ -485,16 +484,16 @@ inline fn cut_slant(
   var count = first, row_top: Depth = top - top % subpixels
   loop {
     invariant top - subpixels < row_top < bottom
-    invariant are_kept(starts, extents, old starts, old extents, first)
-    invariant are_held(starts, extents, first, count, slab, columns)
+    invariant are_kept(starts, deltas, old starts, old deltas, first)
+    invariant are_held(starts, deltas, first, count, slab, columns)
     decreases bottom - row_top
 
     check_room(starts, count)
-    var found_starts = [Start(0); lanes], found_extents = [Extent(0); lanes]
+    var found_starts = [Start(0); lanes], found_deltas = [Delta(0); lanes]
     for k in 0..lanes {
       invariant every j in 0..k {
         if row_top + j * subpixels < bottom {
-          slab.holds_span(found_starts[j], found_extents[j], columns)
+          slab.holds_span(found_starts[j], found_deltas[j], columns)
         }
       }
 
@@ -514,11 +513,11 @@ inline fn cut_slant(
       }
 
       found_starts[k] = slab.start(min(x, next_x), depth)
-      found_extents[k] = extent(proof_only(true), x, next_x, next_depth - depth, line.direction)
+      found_deltas[k] = delta(proof_only(true), x, next_x, next_depth - depth, line.direction)
     }
 
     starts[count..count + lanes].copy_from(found_starts)
-    extents[count..count + lanes].copy_from(found_extents)
+    deltas[count..count + lanes].copy_from(found_deltas)
     if bottom - row_top <= band_height {
       return count + ((bottom - row_top + subpixels - 1) >> subpixel_bits)
     }
@@ -575,20 +574,20 @@ inline fn tiles_between(left: i32, right: i32) -> u64 {
 }
 
 // The tiles that a glyph's spans can touch, given whole vectors of them.
-inline fn tiles_of(starts: [Start], extents: [Extent], slab: Slab, columns: Columns) -> u64 {
-  require starts.size == extents.size
+inline fn tiles_of(starts: [Start], deltas: [Delta], slab: Slab, columns: Columns) -> u64 {
+  require starts.size == deltas.size
   proved require starts.size % lanes == 0, columns <= slab.columns
   proved require every i, start in starts {
-    extents[i] == 0 or slab.holds_span(start, extents[i], columns)
+    deltas[i] == 0 or slab.holds_span(start, deltas[i], columns)
   }
 
   claim every i, start in starts {
-    extents[i] == 0 or covers(result, left_of(start), right_of(start, extents[i]))
+    deltas[i] == 0 or covers(result, left_of(start), right_of(start, deltas[i]))
   }
 
   claim never panics
 
-  if columns > 2 * tile_width { return tiles_under(starts, extents) }
+  if columns > 2 * tile_width { return tiles_under(starts, deltas) }
 
   // It isn't worth finding which of a narrow glyph's few tiles are empty.
   tiles = slab.first_tiles | if columns > tile_width { slab.first_tiles <<% 1 } else { 0 }
@@ -596,10 +595,10 @@ inline fn tiles_of(starts: [Start], extents: [Extent], slab: Slab, columns: Colu
   tiles
 }
 
-inline fn tiles_under(starts: [Start], extents: [Extent]) -> u64 {
-  require starts.size == extents.size
+inline fn tiles_under(starts: [Start], deltas: [Delta]) -> u64 {
+  require starts.size == deltas.size
   proved require starts.size % lanes == 0
-  claim every i, start in starts { is_marked(result, start, extents[i]) }
+  claim every i, start in starts { is_marked(result, start, deltas[i]) }
   claim never panics
 
   var tiles = [u64(0); lanes], at: Size = 0
@@ -607,12 +606,12 @@ inline fn tiles_under(starts: [Start], extents: [Extent]) -> u64 {
     invariant at % lanes == 0 and at <= starts.size
 
     for k in 0..lanes {
-      invariant every i in 0..at + k { is_marked(tiles[i % lanes], starts[i], extents[i]) }
+      invariant every i in 0..at + k { is_marked(tiles[i % lanes], starts[i], deltas[i]) }
 
       left = starts[at + k] >> row_bits
-      under = tiles_between(left, left + (extents[at + k] & max_width))
-      proof union_covers(tiles[k], if extents[at + k] == 0 { 0 } else { under })
-      tiles[k] |= if extents[at + k] == 0 { 0 } else { under }
+      under = tiles_between(left, left + (deltas[at + k] & max_width))
+      proof union_covers(tiles[k], if deltas[at + k] == 0 { 0 } else { under })
+      tiles[k] |= if deltas[at + k] == 0 { 0 } else { under }
     }
 
     at += lanes
@@ -621,7 +620,7 @@ inline fn tiles_under(starts: [Start], extents: [Extent]) -> u64 {
   var all: u64 = 0
   for k in 0..lanes {
     invariant every i, start in starts {
-      if i % lanes < k { is_marked(all, start, extents[i]) }
+      if i % lanes < k { is_marked(all, start, deltas[i]) }
     }
 
     all |= tiles[k]

@@ -15,9 +15,9 @@ fn cut(id: Int, sizing: Sizing, slab: Slab) -> List<Piece> {
 
   band_length = Int(slab.columns) * subpixels
   for i in 0..spans.cuts[0].spans.end {
-    (start, extent) = (Int(spans.starts[i]), Int(spans.extents[i]))
+    (start, delta) = (Int(spans.starts[i]), Int(spans.deltas[i]))
     (band, left) = (start / 16 / band_length, start / 16 % band_length)
-    pieces.push((16 * band + start % 16, left, left + (extent & 0x3fff), extent >> 14))
+    pieces.push((16 * band + start % 16, left, left + (delta & 0x3fff), delta >> 14))
   }
 
   for upright in spans.uprights {
@@ -77,11 +77,11 @@ test "no edge of a curve is too wide for a span, even at the largest size" {
 }
 
 test "an edge that's too wide for a span, or has no room, is refused" {
-  var starts = [Start(0); 2 * lanes], extents = [Extent(0); 2 * lanes]
+  var starts = [Start(0); 2 * lanes], deltas = [Delta(0); 2 * lanes]
   slab = Slab(0, band_rows, 4)
   shallow = Stroke { ends: [0, 0, 40 * subpixels, 2 * subpixels], direction: 1 }
   steep = Stroke { ends: [0, 0, 30 * subpixels, 2 * subpixels], direction: 1 }
-  expect cut_slant(edit starts, edit extents, 0, shallow, slab, proof_only(64)) fails :too_wide
-  expect cut_slant(edit starts, edit extents, lanes, steep, slab, proof_only(64)) == lanes + 2
-  expect cut_slant(edit starts, edit extents, lanes + 1, steep, slab, proof_only(64)) fails :no_room
+  expect cut_slant(edit starts, edit deltas, 0, shallow, slab, proof_only(64)) fails :too_wide
+  expect cut_slant(edit starts, edit deltas, lanes, steep, slab, proof_only(64)) == lanes + 2
+  expect cut_slant(edit starts, edit deltas, lanes + 1, steep, slab, proof_only(64)) fails :no_room
 }

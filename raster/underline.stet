@@ -29,7 +29,7 @@ pub fn Underlined.add_to(self, edit canvas: Canvas, left: Length, top: Length) {
   baseline = @line.baseline - top * subpixels
   upper = baseline + nearest(bar_top * @line.scale)
   lower = baseline + nearest(bar_bottom * @line.scale)
-  @line.add_glyphs(edit canvas, left, top, i => @marks[i])
+  @line.add_wanted_to(edit canvas, left, top, i => @marks[i])
   canvas.erase_between(upper, lower)
 
   // Where two bars meet, their sides cancel exactly.
@@ -42,5 +42,5 @@ pub fn Underlined.add_to(self, edit canvas: Canvas, left: Length, top: Length) {
     canvas.add_line(Point { x: to, y: lower }, Point { x: to, y: upper })
   }
 
-  @line.add_glyphs(edit canvas, left, top, i => not @marks[i])
+  @line.add_wanted_to(edit canvas, left, top, i => not @marks[i])
 }

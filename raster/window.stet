@@ -45,7 +45,9 @@ pub fn Window.new(tiles_across: Size, bands: Size) -> Window {
   Window { tiles_across, cells: List.filled(tiles_across * bands * tile_cells, 0) }
 }
 
-// A copy of one of the line's shapes, and where the pen is as it begins.
+// A copy of a glyph, and where the pen is as it begins. In a stamp that's given to `Line.new`,
+// `shape` is the glyph's id in the font. That rewrites it in place, so in a Line's stamps, which
+// are all that a window sees, it's an index into the line's `glyphs`.
 pub data Stamp { shape: u8, x: Origin }
 
 pub spec fn are_in_order(stamps: [Stamp]) -> Bool {
@@ -133,8 +135,8 @@ inline fn queue_spans(
       queued = 0
     }
 
-    (starts, extents) = (spans.starts[at..at + lanes], spans.extents[at..at + lanes])
-    queued = enqueue(edit queue, queued, starts, extents, min(own.end - at, lanes), pen, marks)
+    (starts, deltas) = (spans.starts[at..at + lanes], spans.deltas[at..at + lanes])
+    queued = enqueue(edit queue, queued, starts, deltas, min(own.end - at, lanes), pen, marks)
     at += lanes
   }
 

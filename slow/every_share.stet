@@ -4,10 +4,10 @@
 //     stet build slow/every_share.stet -o tmp/every_share && tmp/every_share
 import parallel
 import /raster/grid { subpixels }
-import /raster/queue { Rise, share }
+import /raster/queue { SignedHeight, share }
 import /raster/spans { Width, max_width }
 
-simd fn count_wrong(height: Rise, width: Width) -> i32 {
+simd fn count_wrong(height: SignedHeight, width: Width) -> i32 {
   require width > 0
 
   var wrong: i32 = 0

@@ -16,13 +16,13 @@ spec fn Lanes.x(self, k: Int) -> Int {
 }
 
 // Says that a span with no height has no share of one.
-spec fn Lanes.bound(self, shares: [Rise; lanes]) -> Bool {
+spec fn Lanes.bound(self, shares: [SignedHeight; lanes]) -> Bool {
   every k in 0..lanes {
     if @height[k] == 0 { shares[k] == 0 }
   }
 }
 
-proof fn unpacks(packed: Start, extent: Extent, pen: Inset, spans: Lanes, k: Int) {
+proof fn unpacks(packed: Start, delta: Delta, pen: Inset, spans: Lanes, k: Int) {
   spec start = packed + pen * 16
 
   require 0 <= k < lanes, pen + left_of(packed) >= 0
@@ -30,10 +30,10 @@ proof fn unpacks(packed: Start, extent: Extent, pen: Inset, spans: Lanes, k: Int
   require spans.left[k] == (start >> row_bits) & (subpixels - 1)
 
   claim spans.cell[k] >= 0 and spans.x(k) == pen + left_of(packed)
-  claim (extent == 0) == (extent & max_width == 0 and extent >> width_bits == 0)
+  claim (delta == 0) == (delta & max_width == 0 and delta >> width_bits == 0)
 }
 
-proof fn share_is_in_range(height: Rise, part: i32, whole: i32) {
+proof fn share_is_in_range(height: SignedHeight, part: i32, whole: i32) {
   spec exact = F32(height) * F32(part) / F32(whole)
 
   require 0 <= part <= whole, 1 <= whole <= max_width

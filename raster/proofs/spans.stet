@@ -5,30 +5,30 @@ part of spans
 // Says that the spans before `first` were left alone.
 spec fn are_kept(
   starts: [Start],
-  extents: [Extent],
+  deltas: [Delta],
   old_starts: [Start],
-  old_extents: [Extent],
+  old_deltas: [Delta],
   first: Int,
 ) -> Bool {
   starts.size == old_starts.size
-    and extents.size == old_extents.size
+    and deltas.size == old_deltas.size
     and 0 <= first <= starts.size
-    and starts.size == extents.size
+    and starts.size == deltas.size
     and (every i in 0..first { starts[i] == old_starts[i] })
-    and (every i in 0..first { extents[i] == old_extents[i] })
+    and (every i in 0..first { deltas[i] == old_deltas[i] })
 }
 
 spec fn are_held(
   starts: [Start],
-  extents: [Extent],
+  deltas: [Delta],
   first: Int,
   end: Int,
   slab: Slab,
   columns: Int,
 ) -> Bool {
   0 <= first <= end <= starts.size
-    and starts.size == extents.size
-    and every i in first..end { slab.holds_span(starts[i], extents[i], columns) }
+    and starts.size == deltas.size
+    and every i in first..end { slab.holds_span(starts[i], deltas[i], columns) }
 }
 
 spec fn are_covered(uprights: [Upright], first: Int, tiles: u64, slab: Slab, columns: Int) -> Bool {
@@ -39,11 +39,9 @@ spec fn are_covered(uprights: [Upright], first: Int, tiles: u64, slab: Slab, col
 }
 
 // Says that a mask covers a span, if that has any size and is in a window.
-spec fn is_marked(tiles: u64, start: Start, extent: Extent) -> Bool {
-  if extent != 0
-      and 0 <= left_of(start)
-      and right_of(start, extent) < (max_columns - 2) * subpixels {
-    covers(tiles, left_of(start), right_of(start, extent))
+spec fn is_marked(tiles: u64, start: Start, delta: Delta) -> Bool {
+  if delta != 0 and 0 <= left_of(start) and right_of(start, delta) < (max_columns - 2) * subpixels {
+    covers(tiles, left_of(start), right_of(start, delta))
   } else {
     true
   }
@@ -111,7 +109,7 @@ proof fn span_is_held(
   columns: Columns,
 ) {
   spec start = slab.start(min(x, next_x), depth)
-  spec packed = extent(proof_only(true), x, next_x, height, direction)
+  spec packed = delta(proof_only(true), x, next_x, height, direction)
 
   require is_inside(x, columns), is_inside(next_x, columns), (x - next_x).abs() <= max_width
   require 0 <= depth < slab.height, 0 <= height <= subpixels

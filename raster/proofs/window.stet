@@ -26,19 +26,19 @@ spec fn are_allowed(spans: Spans, own: Range, pen: Inset, marks: Marks) -> Bool 
   own.start <= own.end
     and own.start % lanes == 0
     and padded(own.end) <= spans.starts.size
-    and (every i in own.end..padded(own.end) { spans.extents[i] == 0 })
+    and (every i in own.end..padded(own.end) { spans.deltas[i] == 0 })
     and every i in own.start..own.end {
       marks.allow(
         pen + left_of(spans.starts[i]),
-        pen + right_of(spans.starts[i], spans.extents[i]),
-        spans.extents[i] == 0,
+        pen + right_of(spans.starts[i], spans.deltas[i]),
+        spans.deltas[i] == 0,
       )
     }
 }
 
 proof fn glyph_is_allowed(spans: Spans, slab: Slab, glyph: Cut, pen: Inset, marks: Marks) {
   require is_stamped(slab, glyph, pen, marks)
-  require glyph.has_spans(spans.starts, spans.extents, slab),
+  require glyph.has_spans(spans.starts, spans.deltas, slab),
     glyph.has_uprights(spans.uprights, slab)
   claim are_allowed(spans, glyph.spans, pen, marks)
   claim every i in glyph.uprights.start..glyph.uprights.end {
