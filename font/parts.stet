@@ -6,15 +6,17 @@ import ./outlines { Glyph, Segment, Spot }
 
 pub const curve_lanes = 8
 
-// The drawing's proofs rely on the limits in these types. A glyph that breaks one stops the build.
 // At 1,000 pixels, an advance any larger than this wouldn't fit in a window.
-pub type Advance = u8 where it <= 101
+pub const max_advance = 101
+
+// The drawing's proofs rely on the limits in these types. A glyph that breaks one stops the build.
+pub type Advance = u8 where it <= max_advance
 
 // A distance above the baseline.
 pub type Altitude = F64 where F64(-font.descent) <= it <= F64(font.ascent)
 
 // A distance to the right of the pen.
-pub type Across = F64 where 0.0 <= it <= 101.0
+pub type Across = F64 where 0.0 <= it <= F64(max_advance)
 
 // The square root of how far a curve bends. No curve within the limits above has a larger one.
 pub type Root = F64 where 0.0 <= it <= 18.0
@@ -32,9 +34,9 @@ pub data Curves {
 
 // `ends` has the x and y of a line's top, and then those of its bottom.
 pub data Straight { ends: [F64; 4], direction: Direction }
-  where 0.0 <= ends[0] <= 101.0
+  where 0.0 <= ends[0] <= F64(max_advance)
     and F64(-font.descent) <= ends[1] <= F64(font.ascent)
-    and 0.0 <= ends[2] <= 101.0
+    and 0.0 <= ends[2] <= F64(max_advance)
     and F64(-font.descent) <= ends[3] <= F64(font.ascent)
 
 pub fn Straight.is_within(self, advance: Advance) -> Bool {

@@ -9,7 +9,7 @@ part underline
 
 import masks
 import ../font/font { GlyphId }
-import ../font/parts { Curves, curve_lanes }
+import ../font/parts { Curves, curve_lanes, max_advance }
 import ./band { add_area, band_rows }
 import ./canvas { Canvas }
 import ./flatten { Outlines, Sizing, flatten, max_scale }

@@ -81,7 +81,7 @@ fn Line.stamps_in(self, left: Length, columns: Length) -> (Size, Size) {
   claim never panics
 
   // The build refuses a glyph that's any wider. Rounding can make its bar a step longer.
-  reach = nearest(101.0 * @scale) + 1
+  reach = nearest(F64(max_advance) * @scale) + 1
   first = @stamps.partition_point(stamp => stamp.x + reach <= left * subpixels)
   (first, first + @stamps[first..].partition_point(stamp => stamp.x < (left + columns) * subpixels))
 }
@@ -116,13 +116,13 @@ fn Line.add_curve(self, edit canvas: Canvas, pen: Pen, curves: Curves, k: Int) {
   canvas.add_curve(start, control, end)
 }
 
-// Where a glyph begins, from a panel's corner.
+// Where a glyph begins, from a canvas's corner.
 data Pen { x: FromCorner, y: FromCorner }
 
 type FromCorner = Int where -(3 << 41) <= it <= 1 << 42
 
 fn Line.place(self, pen: Pen, x: F64, y: F64) -> Point {
-  proved require 0.0 <= x <= 101.0, F64(-font.descent) <= y <= F64(font.ascent)
+  proved require 0.0 <= x <= F64(max_advance), F64(-font.descent) <= y <= F64(font.ascent)
   claim 0 <= result.x - pen.x <= 1_200_000_000_000
   claim -1_100_000_000_000 <= result.y - pen.y <= 300_000_000_000
   claim never panics
