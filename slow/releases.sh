@@ -4,20 +4,20 @@
 set -e
 . checks/empty_program.sh
 
-use_example 1 "ingredients.pgm, heading.pgm"
-release
-out/main
-test "$(head -c 15 heading.pgm)" = "$(printf 'P5\n800 160\n255')"
-
-use_example 2 granola.pgm
+use_example 1 granola.pgm
 release
 out/main > printed
 sed -n 's/^    size /size /p' "$package/README.md" | diff - printed
 
-use_example 3 granola.pgm
+use_example 2 granola.pgm
 release
 out/main
 test "$(head -c 15 granola.pgm)" = "$(printf 'P5\n464 116\n255')"
+
+use_example 3 "ingredients.pgm, heading.pgm"
+release
+out/main
+test "$(head -c 15 heading.pgm)" = "$(printf 'P5\n800 160\n255')"
 
 # A release only proves what its own calls need, so each is tried alone, and then all together.
 use_of() {

@@ -23,14 +23,14 @@ release
 test "$(out/main)" = 0
 
 # The README's example of a whole label prints what the README says.
-use_example 2 granola.pgm
+use_example 1 granola.pgm
 stet build
 tmp/main > printed
 sed -n 's/^    size /size /p' "$package/README.md" | diff - printed
 test "$(head -c 15 granola.pgm)" = "$(printf 'P5\n464 196\n255')"
 
 # Its example of underlines saves a picture.
-use_example 3 granola.pgm
+use_example 2 granola.pgm
 stet build
 tmp/main
 test "$(head -c 15 granola.pgm)" = "$(printf 'P5\n464 116\n255')"
