@@ -41,7 +41,7 @@ fn main() {
     size 39.75, baseline 57: Honey & Almond Granola
     size 27.5, baseline 110: Ingredients: OATS (62%), honey,
     size 27.5, baseline 143: sun-dried apricots, ALMONDS.
-    size 27.5, baseline 176: Net 500 g
+    size 27.5, baseline 176: Net 500 g
 
 The label is 464 pixels wide and 196 tall, and has two blocks of text. Each block takes the largest size that fits its box, from its `largest` down to its `smallest`. All lengths are in pixels, and capitals are 0.7 of the size.
 
