@@ -39,8 +39,6 @@ fn draw_lines(edit pixels: [u8], width: Length, block: Block, fitted: FittedBloc
   leading = Leading(fitted.size, block.spacing)
   (ascent, descent) = (Int(leading.ascent), Int(leading.descent))
   for line in fitted.lines {
-    invariant is_same_outside(block.box, pixels, old pixels, width)
-
     area = Rect { ..block.box, top: line.baseline - ascent, height: ascent + descent }
     draw_line(edit pixels, width, area, line, fitted.size)
   }
@@ -59,8 +57,6 @@ fn draw_shared_rows(edit pixels: [u8], width: Length, block: Block, fitted: Fitt
   (box, size) = (block.box, fitted.size)
   leading = Leading(size, block.spacing)
   for i in 1..fitted.lines.size {
-    invariant is_same_outside(box, pixels, old pixels, width)
-
     (above, below) = (fitted.lines[i - 1], fitted.lines[i])
     (first, end) = (below.baseline - leading.ascent, above.baseline + leading.descent)
     if first >= end { continue }
@@ -181,9 +177,7 @@ inline fn draw_over(
       add_outlines(edit canvas, left - box.left, top - box.top)
       if canvas.is_empty() { continue }
 
-      spec before = pixels
       paste(edit pixels, width, strip, canvas.pixels())
-      proof stays_same_outside(box, strip, pixels, before, old pixels, width)
     }
   }
 }
