@@ -15,6 +15,9 @@ pub fn filling(
 
 // Copies some columns and rows out of an image whose rows are `width` long.
 pub fn crop(pixels: [u8], width: Int, left: Int, top: Int, columns: Int, rows: Int) -> List<u8> {
+  require 0 <= left <= left + columns <= width, 0 <= top <= top + rows
+  require (top + rows) * width <= pixels.size
+
   List.filled_by(columns * rows, at => pixels[(top + at / columns) * width + left + at % columns])
 }
 
